@@ -1,0 +1,42 @@
+// tollroads --listen HOST:PORT --words FILE
+//
+// Serves Toll Roads Between Words, a word-ladder race, to players with a line-by-line client.
+
+import cli
+import io
+import net
+import tasks
+import server/config
+import server/listener
+import ./talk
+import ./words { WordList }
+
+data Options is cli.Cli {
+  listen: net.Address,  // where players connect
+  words: cli.File,      // the word list, with a word on each line
+}
+
+// The exit code is 2 for a bad option, and 1 for any other failure.
+fn main() {
+  options = cli.read<Options>("tollroads")
+  word_list = load_words(options.words)
+  address = options.listen
+  has_listened = listener.serve(
+    address.host,
+    address.port,
+    talk.options,
+    port => Console.line("listening on {address.line_with_port(port)}"),
+    connection => talk.handle_connection(edit connection, word_list),
+    talk.send_goodbye,
+  )
+  if not has_listened { tasks.quit(1) }
+}
+
+fn load_words(file: cli.File) -> WordList {
+  word_list = words.parse(io.read_text(file.path())) catch words.NoSteps(_) {
+    fail config.invalid("--words", "no two of its words are one letter apart")
+  }
+
+  Log.line("read {word_list.spellings.size} words")
+  word_list
+}

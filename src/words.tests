@@ -1,0 +1,30 @@
+import ./samples { Drawn, list_of }
+
+expect normalize(" Cold\r") == "cold"
+expect normalize("E\u{301}TE\u{301}") == "été"
+expect normalize(each("", " ", "don't", "c0ld", "co_d", "two words", "a\u{1b}")) is none
+expect normalize("a".repeat(200)) is not none and normalize("a".repeat(201)) is none
+
+expect is_one_letter_apart("cold", "cord") and is_one_letter_apart("bar", "bär")
+expect not is_one_letter_apart("cold", each("cold", "card", "clod", "col", "colds", "old", ""))
+
+test "a list is read in any case and order, without its repeats and its other lines" {
+  words = parse("\u{feff}cord\r\nCOLD\n\ncold\ncold's\n  card \nat")
+  expect words.spellings == ["at", "card", "cold", "cord"]
+  expect words.has("cord") and not words.has("warm")
+  expect words.neighbors("cord") == ["card", "cold"]
+  expect words.neighbors("at").is_empty()
+}
+
+expect parse(each("", "cold", "cold\nCOLD", "cold\nwarm\ncolds")) fails NoSteps {}
+
+test "a listed word can be typed as it's shown" (text: Text) {
+  if normalize(text) is some(word) { expect normalize(word) == word }
+}
+
+test "a word's neighbors are just the listed words that are one letter apart" (drawn: List<Drawn>) {
+  words = list_of(drawn)
+  for word in words.spellings {
+    expect words.neighbors(word) == words.spellings.filter(to => is_one_letter_apart(word, to))
+  }
+}

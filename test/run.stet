@@ -1,0 +1,20 @@
+// Runs the built server on real sockets. Its path is in PROGRAM, and a free port is in PORT.
+import exec
+import io
+import net
+import settings
+
+fn main() {
+  program = Env.get("PROGRAM") else panic("PROGRAM isn't set")
+  port = settings.port("PORT") else panic("PORT isn't set")
+  io.save("words.txt", "cold\ncord\n")
+  command = exec.any_program(program, ["--listen", "127.0.0.1:{port}", "--words", "words.txt"])
+  :started(server) = exec.start(command, exec.Start { output: :pipe, error: :inherit })
+    else panic("the server didn't start")
+  if Exec.stream(server, :output)?.next() is none { panic("the server didn't start") }
+
+  client = net.connect("127.0.0.1", port)
+  client.add("/look cold\n".bytes)
+  if (client.next() else []).utf8_lossy() != "From cold: cord\n" { panic("wrong steps") }
+  if exec.stop(server, :term, 10s) is not :exited(0) { panic("the server didn't stop cleanly") }
+}
