@@ -8,6 +8,7 @@ import net
 import tasks
 import server/config
 import server/listener
+import ./lobby { Shared }
 import ./talk
 import ./words { WordList }
 
@@ -21,15 +22,17 @@ fn main() {
   options = cli.read<Options>("tollroads")
   word_list = load_words(options.words)
   address = options.listen
-  has_listened = listener.serve(
-    address.host,
-    address.port,
-    talk.options,
-    port => Console.line("listening on {address.line_with_port(port)}"),
-    connection => talk.handle_connection(edit connection, word_list),
-    talk.send_goodbye,
-  )
-  if not has_listened { tasks.quit(1) }
+  with Shared = lobby.new() {
+    has_listened = listener.serve(
+      address.host,
+      address.port,
+      talk.options,
+      port => Console.line("listening on {address.line_with_port(port)}"),
+      connection => talk.handle_connection(edit connection, word_list),
+      talk.send_goodbye,
+    )
+    if not has_listened { tasks.quit(1) }
+  }
 }
 
 fn load_words(file: cli.File) -> WordList {

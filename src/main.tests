@@ -1,5 +1,7 @@
 // These tests run the real main on a simulated network and clock.
-import server/scenarios { checkpoint, send_sigterm, write_bytes }
+import tasks
+import server/scenarios { checkpoint, close, send_sigterm, wait, write_bytes }
+import ./messages
 
 with scenarios
 
@@ -19,8 +21,73 @@ fn send(connection: Str, text: Str) -> Text {
 
 fn receive(connection: Str) -> Text { send(connection, "") }
 
-test "a client can look up the steps from a word" {
+// Joins each name to the main room, on a connection of that name, and reads the greetings.
+fn gather(names: [Str]) {
+  for name in names { _ = send(name, "{name}\n") }
+  for name in names { _ = receive(name) }
+}
+
+test "players in a room hear who comes and goes, and other rooms don't" {
   with_server(() => {
+    expect receive("ann") == "{messages.welcome}\n"
+    expect send("ann", "Ann\r\n") == "ann joined room main. Here now: ann.\n{messages.help}\n"
+    expect send("other", "ann attic\n").contains("ann joined room attic. Here now: ann.\n")
+
+    gather(["bo", "cy"])
+    goodbye = write_bytes("bo", "/quit\n/help\n", 1s)
+    expect goodbye.bytes() == "Goodbye.\n" and goodbye.is_closed()
+    close("cy")
+    expect receive("ann") == """
+      bo joined room main. Here now: ann, bo.
+      cy joined room main. Here now: ann, bo, cy.
+      bo left.
+      cy left.
+
+      """
+    expect receive("other") == ""
+  })
+}
+
+test "a client whose name is refused can try again" {
+  with_server(() => {
+    gather(["ann"])
+    expect send("new", "a:b\n").ends_with("{messages.bad_name}\n")
+    expect send("new", "ANN\n") == "That name is taken in this room. Try another.\n"
+    close("ann")
+    wait(1s)
+    expect send("new", "ann\n").starts_with("ann joined room main.")
+  })
+}
+
+test "of eight who join at once, six get in" {
+  with_server(() => {
+    replies = simulate(only: [], () => tasks.map_index(8, i => send("p{i}", "p{i}\n")))
+    expect replies.count(reply => reply.contains("joined room main")) == 6
+    expect replies.count(reply => reply.contains("That room is full.")) == 2
+  })
+}
+
+test "a player may be silent for hours, but a client with no name may not" {
+  with_server(() => {
+    gather(["ann"])
+    _ = receive("nameless")
+    wait(3h)
+    expect receive("nameless") == "You took too long. Goodbye.\n"
+    expect send("ann", "/help\n") == "{messages.help}\n"
+  })
+}
+
+test "a mistyped line is forgiven, but an endless one isn't" {
+  with_server(() => {
+    gather(["ann"])
+    expect send("ann", "\n/dance\n") == "{messages.bad_command}\n"
+    expect send("ann", "a".repeat(1000)) == "That line is too long. Goodbye.\n"
+  })
+}
+
+test "a player can look up the steps from a word" {
+  with_server(() => {
+    gather(["ann"])
     expect send("ann", "/look CORD\r\n") == "From cord: card cold\n"
     expect send("ann", "/look core\n") == "That isn't in the word list.\n"
   })
@@ -28,7 +95,7 @@ test "a client can look up the steps from a word" {
 
 test "a shutdown says goodbye, and doesn't wait for an idle client" {
   with_server(() => {
-    _ = send("ann", "/look cord\n")
+    gather(["ann"])
     since = checkpoint()
     send_sigterm()
     expect receive("ann") == "The server is shutting down.\n"

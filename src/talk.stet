@@ -1,7 +1,11 @@
-// Handles one connection: it reads each line, and sends the reply.
+// Handles one connection: it admits a player, passes on their commands, and sends their mail.
 import net
+import shared_state
 import tasks
 import server/listener
+import ./commands { Member }
+import ./lobby { Shared }
+import ./messages
 import ./words { WordList }
 
 const max_line_size = words.max_word_size + 56
@@ -12,16 +16,54 @@ pub const options: listener.Options = listener.Options {
   limits: tasks.Limits { cpu: :per_slice(10s), memory: 1 << 20 },
 }
 
+// However a connection ends, even in a panic, its Presence is dropped, and the member leaves.
+unique type Presence { member: Member } cleanup leave(member)
+
+fn leave(member: Member) {
+  shared_state.change(Shared, (state, tx) => state.leave(edit tx, member))
+}
+
 pub fn handle_connection(edit connection: listener.Connection, word_list: WordList) {
+  connection.send("{messages.welcome}\n")
+  presence = admit(edit connection)
+  member = presence.member
+  connection.idle_timeout = forever  // A player may wait for friends, or think for a long time.
+  loop {
+    outbox = shared_state.change(Shared, (state, _) => state.take_outbox(presence.member))
+    connection.send(outbox.text)
+    if outbox.is_last { return }
+
+    connection.mark_idle()
+    line = connection.read_line_or(
+      max_line_size,
+      lobby.mail_notice(member),
+      () => shared_state.read(Shared, state => state.has_mail(member)),
+    ) else continue
+
+    typed = line.utf8_lossy()
+    if commands.parse(typed) is some(command) {
+      shared_state.change(Shared, (state, tx) => state.run(edit tx, word_list, member, command))
+    } else if not typed.is_blank() {
+      connection.send("{messages.bad_command}\n")
+    }
+  }
+}
+
+// Asks for a name and a room until the client gives a pair that's free.
+fn admit(edit connection: listener.Connection) -> Presence {
   loop {
     connection.mark_idle()
-    line = connection.read_line(max_line_size).utf8_lossy()
-    ["/look", typed] = line.words().list() else return connection.send("Type /look WORD.\n")
-    if words.normalize(typed) is some(word) and word_list.has(word) {
-      connection.send("From {word}: {word_list.neighbors(word).join(" ")}\n")
-    } else {
-      connection.send("That isn't in the word list.\n")
+    member = commands.parse_member(connection.read_line(max_line_size).utf8_lossy()) else {
+      connection.send("{messages.bad_name}\n")
+      continue
     }
+
+    shared_state.change(Shared, (state, tx) => state.join(edit tx, member)) catch refusal {
+      connection.send("{refusal.message}\n")
+      continue
+    }
+
+    return Presence { member }
   }
 }
 

@@ -21,6 +21,7 @@ pub fn count_changes(from: Str, to: Str) -> Int? {
     invariant 0 <= changes <= at
     invariant (changes == 0) == every i in 0..at { before[i] == after[i] }
     invariant (changes == 1) == differ_in_one_place(before, after, at)
+
     if before[at] != after[at] { changes += 1 }
   }
 

@@ -14,7 +14,10 @@ fn main() {
   if Exec.stream(server, :output)?.next() is none { panic("the server didn't start") }
 
   client = net.connect("127.0.0.1", port)
-  client.add("/look cold\n".bytes)
-  if (client.next() else []).utf8_lossy() != "From cold: cord\n" { panic("wrong steps") }
+  client.add("ann\n/look cold\n/quit\n".bytes)
+  var heard = ""
+  while client.next() is some(bytes) { heard.add(bytes.utf8_lossy()) }
+
+  if not heard.contains("From cold: cord\n") { panic("wrong steps") }
   if exec.stop(server, :term, 10s) is not :exited(0) { panic("the server didn't stop cleanly") }
 }

@@ -1,0 +1,41 @@
+// Reads what players type. Commands begin with a slash, since "look" and "help" are words too.
+import ./words
+
+pub const max_name_size = 16
+const default_room = "main"
+
+// Who a connection is. No two connections have the same name in the same room.
+pub data Member { name: Text, room: Text }
+
+pub type Command = look(Text) | help | quit
+
+// Reads a connection's first line, which is a name, and may have a room after it.
+pub fn parse_member(line: Str) -> Member? {
+  match line.words().list() {
+    [name] => Member { name: try parse_name(name), room: default_room }
+    [name, room] => Member { name: try parse_name(name), room: try parse_name(room) }
+    else => none
+  }
+}
+
+// Everyone in the room sees a name, so it mustn't be able to pass for the server's own words.
+fn parse_name(typed: Str) -> Text? {
+  is_name = typed.size <= max_name_size and typed.bytes.all(b => b.is_letter() or b.is_digit())
+  if is_name { typed.lower_ascii() } else { none }
+}
+
+pub fn parse(line: Str) -> Command? {
+  match line.lower_ascii().words().list() {
+    ["/look", word] => :look(try words.normalize(word))
+    ["/help"] => :help
+    ["/quit"] => :quit
+    else => none
+  }
+}
+
+expect parse_member(" Ann ") == Member { name: "ann", room: "main" }
+expect parse_member("bo Attic2") == Member { name: "bo", room: "attic2" }
+expect parse_member(each("", "a b c", "ann:", "ann a/b", "a\u{1b}", "seventeenletterss")) is none
+
+expect parse("/LOOK Cold") == :look("cold")
+expect parse(each("/look c0ld", "/look a b", "/dance", "/quit now")) is none

@@ -1,0 +1,69 @@
+// The state that all connections share: the rooms, and what each member has yet to be sent. A
+// change runs on a draft, so if it fails or panics, the state stays as it was.
+import shared_state { SharedState, Table, Tx, Visitor }
+import tasks
+import ./commands { Command, Member }
+import ./room { JoinRefusal, Mail, Room }
+import ./words { WordList }
+
+const max_outbox_size = 64 << 10  // A member who falls further behind than this is disconnected.
+const mail_arrived = tasks.Notify.new()
+
+// If `is_last` is set, the member's connection ends once the text has been sent.
+pub data Outbox { text: Text = "", is_last: Bool = false }
+
+pub shared port Shared = SharedState<Lobby>
+pub type Lobby { rooms: Table<Text, Room> = Table(), outboxes: Table<Member, Outbox> = Table() }
+
+fn Lobby.visit_tables(edit self, edit visitor: Visitor) {
+  @rooms.visit(edit visitor)
+  @outboxes.visit(edit visitor)
+}
+
+pub fn new() -> SharedState<Lobby> { shared_state.new(Lobby {}, Lobby.visit_tables) }
+
+pub fn mail_notice(member: Member) -> tasks.Notify {
+  mail_arrived.derive_from_text("{member.room}/{member.name}")
+}
+
+pub fn Lobby.join(edit self, edit tx: Tx, member: Member) fails JoinRefusal {
+  var mail = Mail {}
+  @rooms.get_or_insert(member.room, Room(member.room)).join(edit mail, member.name)
+  @outboxes.put(member, Outbox {})
+  @deliver(edit tx, member.room, mail)
+}
+
+// A connection's cleanup calls this, so it has to be safe to repeat.
+pub fn Lobby.leave(edit self, edit tx: Tx, member: Member) {
+  if not @outboxes.has(member) { return }
+  @outboxes.remove(member)
+
+  var mail = Mail {}
+  @rooms.at_to_edit(member.room).leave(edit mail, member.name)
+  @deliver(edit tx, member.room, mail)
+  if @rooms.at(member.room).names.is_empty() { @rooms.remove(member.room) }
+}
+
+pub fn Lobby.run(edit self, edit tx: Tx, word_list: WordList, member: Member, command: Command) {
+  var mail = Mail {}
+  @rooms.at(member.room).run(edit mail, word_list, member.name, command)
+  @deliver(edit tx, member.room, mail)
+  if command is :quit { @outboxes.at_to_edit(member).is_last = true }
+}
+
+fn Lobby.deliver(edit self, edit tx: Tx, room_title: Str, mail: Mail) {
+  for letter in mail.letters {
+    member = Member { name: letter.to, room: room_title }
+    edit outbox = @outboxes.at_to_edit(member)
+    if outbox.is_last { continue }
+    outbox.is_last = outbox.text.size > max_outbox_size
+    outbox.text.add(if outbox.is_last { "You fell too far behind.\n" } else { "{letter.text}\n" })
+    tx.wake_all(mail_notice(member))
+  }
+}
+
+pub fn Lobby.has_mail(self, member: Member) -> Bool { not @outboxes.at(member).text.is_empty() }
+
+pub fn Lobby.take_outbox(edit self, member: Member) -> Outbox {
+  replace(edit @outboxes.at_to_edit(member), Outbox {})
+}

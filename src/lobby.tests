@@ -1,0 +1,23 @@
+const ann = Member { name: "ann", room: "main" }
+const bo = Member { name: "bo", room: "main" }
+
+test "nothing is kept of a room once its last member has left" {
+  var lobby = Lobby {}, tx = Tx.for_test()
+  lobby.join(edit tx, ann)
+  lobby.leave(edit tx, ann)
+  lobby.leave(edit tx, ann)
+  expect lobby.rooms.is_empty() and lobby.outboxes.is_empty()
+}
+
+test "a member who doesn't read is cut off, and their outbox stops growing" {
+  var lobby = Lobby {}, tx = Tx.for_test()
+  lobby.join(edit tx, ann)
+  for _ in 0..3000 {
+    lobby.join(edit tx, bo)
+    lobby.leave(edit tx, bo)
+  }
+
+  outbox = lobby.take_outbox(ann)
+  expect outbox.is_last and outbox.text.ends_with("You fell too far behind.\n")
+  expect outbox.text.size < max_outbox_size + 100
+}
