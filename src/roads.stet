@@ -1,0 +1,65 @@
+// Who owns each step, and what it costs to take.
+import shared_state { Table, Visitor }
+
+// A toll is more than two new roads, so a detour by one more word is the cheaper way.
+pub const building_cost = 1
+pub const toll = 3
+
+// A player's position in their race.
+pub type Seat = Size
+
+pub type Passage = unclaimed | own_road | toll_road(Seat)
+
+pub fn Passage.price(self) -> u32 {
+  match self {
+    :unclaimed => building_cost
+    :own_road => 0
+    :toll_road(_) => toll
+  }
+}
+
+// A road has one row, under its two words in order, so its directions can't have different owners.
+pub type Roads { owners: Table<(Text, Text), Seat> = Table() }
+
+pub fn Roads.new() -> Roads { Roads {} }
+
+pub fn Roads.visit_tables(edit self, edit visitor: Visitor) { @owners.visit(edit visitor) }
+
+fn ends(from: Str, to: Str) -> (Text, Text) {
+  if from < to { (from, to) } else { (to, from) }
+}
+
+pub fn Roads.owner(self, from: Str, to: Str) -> Seat? { @owners.get(ends(from, to)) }
+
+pub proof fn owner_is_the_same_both_ways(roads: Roads, from: Str, to: Str) {
+  claim roads.owner(from, to) == roads.owner(to, from)
+}
+
+pub fn Roads.passage(self, traveler: Seat, from: Str, to: Str) -> Passage {
+  owner = @owner(from, to) else return :unclaimed
+  if owner == traveler { :own_road } else { :toll_road(owner) }
+}
+
+// Gives the road to `builder`, unless it has an owner already.
+pub fn Roads.build(edit self, builder: Seat, from: Str, to: Str) {
+  claim @owner(from, to) == ((old self).owner(from, to) else builder)
+  claim every a: Text, b: Text {
+    (a == from and b == to) or (a == to and b == from) or @owner(a, b) == (old self).owner(a, b)
+  }
+
+  if @owner(from, to) is none { @owners.put(ends(from, to), builder) }
+}
+
+// Calls `visit` with the two ends of each road that has an owner, in no particular order.
+pub fn Roads.each(self, visit: fn(Str, Str)) { @owners.each((road, _) => visit(road.0, road.1)) }
+
+test "the first to build a road keeps it, and it's a toll road both ways for everyone else" {
+  var roads = Roads()
+  expect roads.passage(0, "cold", "cord") == :unclaimed
+
+  roads.build(0, "cold", "cord")
+  roads.build(1, "cord", "cold")
+  (from, to) = each(("cold", "cord"), ("cord", "cold"))
+  expect roads.passage(0, from, to) == :own_road and roads.passage(1, from, to) == :toll_road(0)
+  expect roads.passage(0, "cord", "card") == :unclaimed
+}
