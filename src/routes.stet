@@ -15,6 +15,8 @@ pub fn cheapest(word_list: WordList, roads: Roads, traveler: Seat, from: Str, to
   // A coin outweighs the steps of any route, since a route has no word twice.
   coin = u32(word_list.spellings.size)
   var search = graph.Search(word_list.steps.node_count)
+
+  // allow(slow-guard): it checks a list of one.
   search.start([graph.Step { to: word_list.number(from), cost: 0 }])
   while search.next() is some((at, weight)) {
     if at == goal {

@@ -29,11 +29,14 @@ pub fn count_changes(from: Str, to: Str) -> Int? {
 }
 
 pub fn is_one_letter_apart(from: Str, to: Str) -> Bool {
-  spec before = from.char_list()
-  spec after = to.char_list()
-  claim result == (before.size == after.size and differ_in_one_place(before, after, before.size))
+  claim result == changes_one_letter(from, to)
 
   count_changes(from, to) == 1
+}
+
+pub spec fn changes_one_letter(from: Str, to: Str) -> Bool {
+  (before, after) = (from.char_list(), to.char_list())
+  before.size == after.size and differ_in_one_place(before, after, before.size)
 }
 
 // Among the first `size` letters, one differs and all of the others are the same.
@@ -49,6 +52,7 @@ pub type WordList {
   numbers: Map<Text, Size>,
   pub readonly steps: Graph,
 }
+  claim every word in @spellings { @numbers.has(word) }
 
 // No two words of the list are one letter apart, so there's no journey to deal.
 pub data NoSteps {}

@@ -1,0 +1,27 @@
+import ./samples { Drawn, list_of }
+
+test "any list with a step in it gives journeys between two different words" (
+  drawn: List<Drawn>,
+  taken: List<Drawn>,
+  seed: u8,
+) {
+  word_list = Frozen.of(list_of(drawn))
+  var rng = random.new(seed)
+  journey = District.choose(word_list, edit rng).deal(taken.map(word => word.spell()), edit rng)
+  expect journey.start() != journey.destination()
+  expect journey.ladder.size - 1 <= max_steps
+  expect journey.ladder.all(word => word_list.has(word))
+}
+
+test "journeys are on the largest island of a small list, and avoid the starts that are taken" {
+  word_list = Frozen.of(words.parse("at\nit\nquiz\ncold\ncord\ncard\nward\nwarm"))
+  var rng = random.new(each(0..20))
+  journey = District.choose(word_list, edit rng).deal(["cord", "card", "ward", "warm"], edit rng)
+  expect journey.start() == "cold" and journey.destination() == "warm"
+}
+
+test "two words are enough, even when both are taken" {
+  var rng = random.new(each(0..5))
+  district = District.choose(Frozen.of(words.parse("at\nit\nquiz")), edit rng)
+  expect district.deal(["at", "it"], edit rng).ladder.sorted() == ["at", "it"]
+}
