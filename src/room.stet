@@ -1,9 +1,8 @@
 // A room of players. It uses no ports, and puts what it has to say in a Mail.
 import ./commands { Command }
 import ./messages
+import ./race { max_players }
 import ./words { WordList }
-
-pub const max_players = 6
 
 pub data Letter { to: Text, text: Text }
 pub data Mail { letters: List<Letter> = [] }

@@ -1,0 +1,172 @@
+// The rules of one race: steps, tolls, prizes and who wins.
+import random { Rng }
+import shared_state { Visitor }
+import ./journeys { District, Journey }
+import ./roads { Passage, Roads, Seat, building_cost, toll }
+import ./routes { Route }
+import ./words { WordList, changes_one_letter }
+
+pub const min_players = 2
+pub const max_players = 6
+pub const starting_coins = 10
+pub const prize = 10
+
+// A journey that's under way. `cheapest` is at the prices of the moment it was dealt.
+pub data Trip { journey: Journey, cheapest: Route, at: Text, steps: Int = 0, spent: Int = 0 }
+
+// A player who leaves keeps their seat, so that their roads still have an owner to pay.
+pub data Player {
+  name: Text,
+  trip: Trip,
+  coins: Int = starting_coins,  // Below zero, it's a debt.
+  arrivals: Int = 0,
+  has_left: Bool = false,
+}
+
+pub type Race {
+  pub readonly district: District,
+  pub readonly players: List<Player>,
+  pub readonly roads: Roads,
+}
+  claim min_players <= @players.size <= max_players
+  claim every player in @players { player.trip.journey.can_be_made(@district.word_list) }
+
+  // A road never changes hands, and is never lost.
+  claim every method except [visit_tables] {
+    every from: Text, to: Text {
+      if (old self).roads.owner(from, to) is some(owner) { @roads.owner(from, to) == owner }
+    }
+  }
+
+pub fn Race.visit_tables(edit self, edit visitor: Visitor) { @roads.visit_tables(edit visitor) }
+
+pub fn Race.new(word_list: Frozen<WordList>, names: [Text], edit rng: Rng) -> Race {
+  require min_players <= names.size <= max_players
+  claim identical(result.district.word_list, word_list)
+
+  district = District.choose(word_list, edit rng)
+  network = Roads()
+  var players = List<Player>()
+  for seat, name in names {
+    players.push(Player { name, trip: deal(district, network, players, seat, edit rng) })
+  }
+
+  Race { district, players, roads: network }
+}
+
+// A fresh journey begins away from where anyone stands, and where anyone's journey began.
+fn deal(district: District, network: Roads, players: [Player], seat: Seat, edit rng: Rng) -> Trip {
+  claim result.journey.can_be_made(district.word_list) and result.at == result.journey.start()
+
+  var taken = List<Text>()
+  for player in players {
+    taken.extend([player.trip.at, copy player.trip.journey.start()])
+  }
+
+  journey = district.deal(taken, edit rng)
+  (start, destination) = (journey.start(), journey.destination())
+  cheapest = routes.cheapest(district.word_list, network, seat, start, destination)
+    else panic("a journey can be made")
+  Trip { journey, cheapest, at: start }
+}
+
+pub fn Race.seat_of(self, name: Str) -> Seat? {
+  @players.find_where(player => player.name == name and not player.has_left)
+}
+
+pub type BadStep = not_one_letter | not_listed
+
+// `finished` is the trip that this step completed, if it did.
+pub data Move { from: Text, to: Text, passage: Passage, finished: Trip? }
+
+// Takes a step and pays for it. At the destination, it pays the prize and deals a fresh journey.
+pub fn Race.move(edit self, seat: Seat, to: Text, edit rng: Rng) -> Move fails BadStep {
+  require seat < @players.size
+  spec before = old self
+  spec from = before.players[seat].trip.at
+  spec owner = before.roads.owner(from, to)
+  spec has_arrived = to == before.players[seat].trip.journey.destination()
+  spec price = if owner is none { building_cost } else if owner == seat { 0 } else { toll }
+  spec winnings = if has_arrived { prize } else { 0 }
+
+  claim succeeds == (changes_one_letter(from, to) and before.district.word_list.has(to))
+  claim if fails { identical(self, before) }
+  claim identical(@district, before.district) and @players.size == before.players.size
+  claim if succeeds {
+    @players[seat].trip.at == if has_arrived { @players[seat].trip.journey.start() } else { to }
+  }
+
+  // The step is the mover's if it was nobody's, and no other road is affected.
+  claim if succeeds { @roads.owner(from, to) == (owner else seat) }
+  claim every a: Text, b: Text {
+    (a == from and b == to)
+      or (a == to and b == from)
+      or @roads.owner(a, b) == before.roads.owner(a, b)
+  }
+
+  // The mover pays the price once, and the owner gets the whole toll.
+  claim if succeeds {
+    @players[seat].coins == before.players[seat].coins - price + winnings
+  }
+
+  claim every other in 0..@players.size {
+    if succeeds and other != seat {
+      @players[other].coins == before.players[other].coins + if owner == other { toll } else { 0 }
+    }
+  }
+
+  // Someone else's move never costs me a coin, moves me or changes my journey.
+  claim every other in 0..@players.size {
+    if other != seat {
+      @players[other].coins >= before.players[other].coins
+        and identical(@players[other].trip, before.players[other].trip)
+    }
+  }
+
+  // On a road that has an owner, coins only change hands. None are made or lost, but for a prize.
+  claim if succeeds and owner is not none {
+    @players.sum(player => player.coins) == before.players.sum(player => player.coins) + winnings
+  }
+
+  at = @players[seat].trip.at
+  if not words.is_one_letter_apart(at, to) { fail :not_one_letter }
+  if not @district.word_list.has(to) { fail :not_listed }
+
+  passage = @roads.passage(seat, at, to)
+  match passage {
+    :unclaimed => @roads.build(seat, at, to)
+    :own_road => {}
+    :toll_road(payee) => @players[payee].coins += toll
+  }
+
+  @players[seat].travel(to, passage.price())
+  if to != @players[seat].trip.journey.destination() {
+    return Move { from: at, to, passage, finished: none }
+  }
+
+  fresh = deal(@district, @roads, @players, seat, edit rng)
+  Move { from: at, to, passage, finished: @players[seat].arrive(fresh) }
+}
+
+fn Player.travel(edit self, to: Str, price: Int) {
+  @coins -= price
+  @trip.at = to
+  @trip.steps += 1
+  @trip.spent += price
+}
+
+// Returns the trip that has ended.
+fn Player.arrive(edit self, take fresh: Trip) -> Trip {
+  @coins += prize
+  @arrivals += 1
+  replace(edit @trip, fresh)
+}
+
+pub fn Race.leave(edit self, seat: Seat) { @players[seat].has_left = true }
+
+// The richest of those who stayed. Nobody can win by walking out while they're ahead.
+pub fn Race.winners(self) -> List<Text> {
+  stayed = @players.filter(player => not player.has_left)
+  most = stayed.map(player => player.coins).max()
+  stayed.filter(player => player.coins == most).map(player => player.name)
+}

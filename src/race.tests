@@ -1,0 +1,95 @@
+import ./samples { Drawn, list_of }
+
+const ann: Seat = 0
+const bo: Seat = 1
+
+// Deals until ann goes from cold to warm, and bo from warm to cold.
+fn head_on(edit rng: Rng) -> Race {
+  word_list = Frozen.of(words.parse("cold\ncord\ncard\nward\nwarm"))
+  loop {
+    race = Race(word_list, ["ann", "bo"], edit rng)
+    if race.players.map(player => player.trip.at) == ["cold", "warm"] { return race }
+  }
+}
+
+fn Race.coins(self) -> List<Int> { @players.map(player => player.coins) }
+
+fn Race.walk(edit self, seat: Seat, path: [Text], edit rng: Rng) {
+  for word in path { _ = @move(seat, word, edit rng) }
+}
+
+test "a step that isn't allowed says why" {
+  var rng = random.new(1), race = head_on(edit rng)
+  expect race.move(ann, each("cold", "card", "colds", ""), edit rng) fails :not_one_letter
+  expect race.move(ann, "bold", edit rng) fails :not_listed
+}
+
+test "the first over a step builds it, and the next pays them, even from the other end" {
+  var rng = random.new(1), race = head_on(edit rng)
+  race.walk(ann, ["cord", "card"], edit rng)
+  race.walk(bo, ["ward", "card"], edit rng)
+  expect race.coins() == [8, 8]
+
+  expect race.move(bo, "cord", edit rng).passage == :toll_road(ann)
+  expect race.coins() == [11, 5]
+  expect race.move(ann, "cord", edit rng).passage == :own_road
+  expect race.coins() == [11, 5]
+}
+
+test "a toll is paid in full by a player in debt, and to a player who has left, who can't win" {
+  var rng = random.new(1), race = head_on(edit rng)
+  expect race.winners() == ["ann", "bo"]
+  race.walk(ann, ["cord", "card"], edit rng)
+  race.leave(ann)
+  race.walk(bo, ["ward", "card", "cord", "card", "cord", "card"], edit rng)
+  expect race.coins() == [20, -4]
+  expect race.winners() == ["bo"]
+}
+
+test "an arrival pays the prize, and reports the cheapest route as it was at the deal" {
+  var rng = random.new(1), race = head_on(edit rng)
+  race.walk(bo, ["ward"], edit rng)
+  race.walk(ann, ["cord", "cold", "cord", "card", "ward"], edit rng)
+  trip = race.move(ann, "warm", edit rng).finished else panic("ann has arrived")
+  expect trip.steps == 6 and trip.spent == 6
+  expect trip.cheapest == Route { words: ["cold", "cord", "card", "ward", "warm"], cost: 4 }
+  expect race.coins() == [14, 12] and race.players[ann].arrivals == 1
+
+  fresh = race.players[ann].trip
+  expect fresh.steps == 0 and fresh.spent == 0 and fresh.at != "cold" and fresh.at != "warm"
+}
+
+type PlayerCount = Int where min_players <= it <= max_players
+type Act = wander(player: u8, way: u8) | finish(player: u8)
+
+test "no finisher pays less than the cheapest route, and taking it at once costs just that" (
+  drawn: List<Drawn>,
+  count: PlayerCount,
+  acts: List<Act>,
+  seed: u8,
+) {
+  word_list = Frozen.of(list_of(drawn))
+  var rng = random.new(seed), race = Race(word_list, List.filled_by(count, i => "p{i}"), edit rng)
+  var last_mover: Int? = none
+  for act in acts {
+    (:wander(player, _) | :finish(player)) = act
+    seat = Int(player) % count
+    trip = race.players[seat].trip
+    is_just_dealt = trip.steps == 0 and (last_mover is none or last_mover == seat)
+    ways = word_list.neighbors(trip.at)
+    path: List<Text> = match act {
+      :wander(_, way) => [ways[Int(way) % ways.size]]
+      :finish(_) if trip.steps == 0 => trip.cheapest.words[1..]
+      :finish(_) => continue
+    }
+
+    for word in path {
+      finished = race.move(seat, word, edit rng).finished else continue
+      expect finished.spent >= finished.cheapest.cost
+      if act is :finish(_) and is_just_dealt { expect finished.spent == finished.cheapest.cost }
+    }
+
+    if act is :finish(_) { expect race.players[seat].trip.steps == 0 }
+    last_mover = seat
+  }
+}
