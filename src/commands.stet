@@ -7,7 +7,7 @@ const default_room = "main"
 // Who a connection is. No two connections have the same name in the same room.
 pub data Member { name: Text, room: Text }
 
-pub type Command = look(Text) | help | quit
+pub type Command = step(Text) | look(Text?) | start | help | quit
 
 // Reads a connection's first line, which is a name, and may have a room after it.
 pub fn parse_member(line: Str) -> Member? {
@@ -26,9 +26,12 @@ fn parse_name(typed: Str) -> Text? {
 
 pub fn parse(line: Str) -> Command? {
   match line.lower_ascii().words().list() {
+    ["/look"] => :look(none)
     ["/look", word] => :look(try words.normalize(word))
+    ["/start"] => :start
     ["/help"] => :help
     ["/quit"] => :quit
+    [word] => :step(try words.normalize(word))
     else => none
   }
 }
@@ -37,5 +40,5 @@ expect parse_member(" Ann ") == Member { name: "ann", room: "main" }
 expect parse_member("bo Attic2") == Member { name: "bo", room: "attic2" }
 expect parse_member(each("", "a b c", "ann:", "ann a/b", "a\u{1b}", "seventeenletterss")) is none
 
-expect parse("/LOOK Cold") == :look("cold")
-expect parse(each("/look c0ld", "/look a b", "/dance", "/quit now")) is none
+expect parse("/LOOK Cold") == :look("cold") and parse(" Look ") == :step("look")
+expect parse(each("/look c0ld", "/look a b", "/dance", "/quit now", "cold cord")) is none

@@ -1,10 +1,10 @@
 // The state that all connections share: the rooms, and what each member has yet to be sent. A
 // change runs on a draft, so if it fails or panics, the state stays as it was.
+import random { Rng }
 import shared_state { SharedState, Table, Tx, Visitor }
 import tasks
 import ./commands { Command, Member }
-import ./room { JoinRefusal, Mail, Room }
-import ./words { WordList }
+import ./room { JoinRefusal, Mail, Room, Setup }
 
 const max_outbox_size = 64 << 10  // A member who falls further behind than this is disconnected.
 const mail_arrived = tasks.Notify.new()
@@ -16,7 +16,7 @@ pub shared port Shared = SharedState<Lobby>
 pub type Lobby { rooms: Table<Text, Room> = Table(), outboxes: Table<Member, Outbox> = Table() }
 
 fn Lobby.visit_tables(edit self, edit visitor: Visitor) {
-  @rooms.visit(edit visitor)
+  @rooms.visit_with_rows(edit visitor, Room.visit_tables)
   @outboxes.visit(edit visitor)
 }
 
@@ -44,9 +44,16 @@ pub fn Lobby.leave(edit self, edit tx: Tx, member: Member) {
   if @rooms.at(member.room).names.is_empty() { @rooms.remove(member.room) }
 }
 
-pub fn Lobby.run(edit self, edit tx: Tx, word_list: WordList, member: Member, command: Command) {
+pub fn Lobby.run(
+  edit self,
+  edit tx: Tx,
+  setup: Setup,
+  member: Member,
+  command: Command,
+  edit rng: Rng,
+) {
   var mail = Mail {}
-  @rooms.at(member.room).run(edit mail, word_list, member.name, command)
+  @rooms.at_to_edit(member.room).run(edit mail, setup, member.name, command, edit rng)
   @deliver(edit tx, member.room, mail)
   if command is :quit { @outboxes.at_to_edit(member).is_last = true }
 }

@@ -9,6 +9,7 @@ import tasks
 import server/config
 import server/listener
 import ./lobby { Shared }
+import ./room { Setup }
 import ./talk
 import ./words { WordList }
 
@@ -20,7 +21,7 @@ data Options is cli.Cli {
 // The exit code is 2 for a bad option, and 1 for any other failure.
 fn main() {
   options = cli.read<Options>("tollroads")
-  word_list = load_words(options.words)
+  setup = Setup { word_list: Frozen.of(load_words(options.words)) }
   address = options.listen
   with Shared = lobby.new() {
     has_listened = listener.serve(
@@ -28,7 +29,7 @@ fn main() {
       address.port,
       talk.options,
       port => Console.line("listening on {address.line_with_port(port)}"),
-      connection => talk.handle_connection(edit connection, word_list),
+      connection => talk.handle_connection(edit connection, setup),
       talk.send_goodbye,
     )
     if not has_listened { tasks.quit(1) }

@@ -5,11 +5,11 @@ import ./messages
 
 with scenarios
 
-fn with_server(scenario: fn()) {
+fn with_server(list: Str = "cold\ncord\ncard\nward\nwarm\n", scenario: fn()) {
   scenarios.run(
     main,
     settings: ["--listen", "127.0.0.1:8090", "--words", "words.txt"],
-    files: [("words.txt", "cold\ncord\ncard\nward\nwarm\n")],
+    files: [("words.txt", list)],
     scenario,
   )
 }
@@ -90,6 +90,24 @@ test "a player can look up the steps from a word" {
     gather(["ann"])
     expect send("ann", "/look CORD\r\n") == "From cord: card cold\n"
     expect send("ann", "/look core\n") == "That isn't in the word list.\n"
+  })
+}
+
+test "players who take the same new step at once make one road, and the rest pay its builder" {
+  with_server("at\nit", () => {
+    names: List<Text> = ["ann", "bo", "cy"]
+    gather(names)
+    _ = send("ann", "/start\n")
+    goals =
+      names.map(name => if send(name, "/look\n").contains("bound for at") { "at" } else { "it" })
+
+    heard = simulate(only: [], () => tasks.map_index(3, i => send(names[i], "{goals[i]}\n")))
+    expect heard.count(text => text.contains("You built")) == 1
+    builder = heard.find_where(text => text.contains("You built")) else panic("one did")
+    for i, name in names {
+      expect heard[i].contains("You paid {names[builder]} 3") == (i != builder)
+      expect send(name, "/look\n").contains(if i == builder { "25 coins" } else { "17 coins" })
+    }
   })
 }
 

@@ -1,5 +1,7 @@
 // What the server says to players. Each message is whole lines, without the last line's ending.
 import ./commands { max_name_size }
+import ./race { Move, Player, Race, Trip, prize }
+import ./roads { Passage, Seat, building_cost, toll }
 
 pub const welcome = """
   TOLL ROADS BETWEEN WORDS
@@ -7,14 +9,84 @@ pub const welcome = """
   """
 
 pub const bad_name = "A name or a room is 1 to {max_name_size} letters (a-z) or digits. Try again."
-pub const bad_command = "That isn't a command. Type /help for the list."
+pub const bad_command = "That isn't a word or a command. Type /help for the list."
 pub const not_listed = "That isn't in the word list."
 
+pub const too_few_players = "A race needs at least two players."
+pub const already_racing = "A race is on already."
+pub const no_race = "There's no race on. Type /start to begin one."
+pub const only_watching = "You're watching this race, and will be in the next."
+
 pub const help = """
-  /look WORD  the steps from a word
-  /quit       leave
+  Reach your secret destination by changing one letter at a time, and win {prize} coins.
+  A new step costs {building_cost} and becomes your road, both ways. Anyone else pays you {toll} to use it.
+    WORD        step to that word
+    /look       where you are, and what each step from there costs
+    /look WORD  the steps from any word
+    /start      begin a race, with everyone in the room
+    /quit       leave
   """
+
+fn coins(amount: Int) -> Text { amount.with_noun("coin", "coins") }
 
 pub fn joined(name: Str, room: Str, names: [Text]) -> Text {
   "{name} joined room {room}. Here now: {names.join(", ")}."
+}
+
+pub fn started(name: Str, race: Race) -> Text {
+  starts = race.players.map(player => "{player.name} at {player.trip.at}")
+  "{name} starts a race, with {starts.join(", ")}."
+}
+
+// This and `position` name a destination, so they're for its player alone.
+pub fn dealt(trip: Trip) -> Text {
+  "Your secret journey: {trip.journey.start()} to {trip.journey.destination()}."
+}
+
+pub fn position(race: Race, seat: Seat) -> Text {
+  Player { trip, coins: balance, .. } = race.players[seat]
+  heading = "You're at {trip.at}, bound for {trip.journey.destination()}, with {coins(balance)}."
+  "{heading}{priced_steps(race, seat, trip.at)}"
+}
+
+// Begins a line for each price, with the steps from `word` that cost it.
+pub fn priced_steps(race: Race, viewer: Seat?, word: Str) -> Text {
+  by_owner = race.district.word_list.neighbors(word).group_by(to => race.roads.owner(word, to))
+  var text = ""
+  for owner in by_owner.keys()
+      .sorted_by(owner => (owner is not none, owner != viewer, owner else 0)) {
+    label = match owner {
+      none => "new, {coins(building_cost)}"
+      some(seat) if seat == viewer => "yours, free"
+      some(seat) => "{race.players[seat].name}'s, toll {toll}"
+    }
+
+    text.add("\n  {label}: {by_owner[owner].join(" ")}")
+  }
+
+  text
+}
+
+// A step, as it's told to the player in seat `viewer`, or to someone who's watching.
+pub fn moved(race: Race, mover: Seat, move: Move, viewer: Seat?) -> Text {
+  who = if mover == viewer { "You" } else { race.players[mover].name }
+  step = "{move.from} > {move.to}"
+  match move.passage {
+    :unclaimed => "{who} built {step}."
+    :own_road => "{who} went {step} for free."
+    :toll_road(owner) if owner == viewer => {
+      "{who} paid you {toll} for {step}. You have {coins(race.players[owner].coins)}."
+    }
+    :toll_road(owner) => "{who} paid {race.players[owner].name} {toll} for {step}."
+  }
+}
+
+pub fn arrived(name: Str, trip: Trip) -> Text {
+  journey = "{trip.journey.start()} to {trip.journey.destination()}"
+  steps = trip.steps.with_noun("step", "steps")
+  verdict = if trip.spent == trip.cheapest.cost { " Perfect!" } else { "" }
+  """
+    * {name} got from {journey} in {steps}, spent {trip.spent} and wins {prize}.{verdict}
+    * The cheapest route cost {trip.cheapest.cost}: {trip.cheapest.words.join(" > ")}
+    """
 }

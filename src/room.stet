@@ -1,8 +1,14 @@
 // A room of players. It uses no ports, and puts what it has to say in a Mail.
+import random { Rng }
+import shared_state { Visitor }
 import ./commands { Command }
 import ./messages
-import ./race { max_players }
+import ./race { Race, max_players, min_players }
+import ./roads { Seat }
 import ./words { WordList }
+
+// What the host has chosen for every room.
+pub data Setup { word_list: Frozen<WordList> }
 
 pub data Letter { to: Text, text: Text }
 pub data Mail { letters: List<Letter> = [] }
@@ -13,11 +19,16 @@ fn Mail.tell_all(edit self, names: [Text], text: Str) {
   for name in names { @tell(name, text) }
 }
 
-// `names` has those who are connected, in the order that they joined.
-pub type Room { pub readonly title: Text, pub readonly names: List<Text> = [] }
+// `names` has those who are connected, in the order that they joined. Those who have no seat in the
+// race are watching it.
+pub type Room { pub readonly title: Text, pub readonly names: List<Text> = [], race: Race? = none }
   claim @names.size <= max_players
 
 pub fn Room.new(title: Str) -> Room { Room { title } }
+
+pub fn Room.visit_tables(edit self, edit visitor: Visitor) {
+  if edit @race is some(race) { race.visit_tables(edit visitor) }
+}
 
 pub table JoinRefusal | message: Str {
   name_taken          | "That name is taken in this room. Try another."
@@ -30,20 +41,77 @@ pub fn Room.join(edit self, edit mail: Mail, name: Str) fails JoinRefusal {
   @names.push(name)
   mail.tell_all(@names, messages.joined(name, @title, @names))
   mail.tell(name, messages.help)
+  if @race is not none { mail.tell(name, messages.only_watching) }
 }
 
 pub fn Room.leave(edit self, edit mail: Mail, name: Str) {
   @names.retain(other => other != name)
   mail.tell_all(@names, "{name} left.")
+  if edit @race is some(race) and race.seat_of(name) is some(seat) { race.leave(seat) }
 }
 
-pub fn Room.run(self, edit mail: Mail, word_list: WordList, name: Str, command: Command) {
+pub fn Room.run(
+  edit self,
+  edit mail: Mail,
+  setup: Setup,
+  name: Str,
+  command: Command,
+  edit rng: Rng,
+) {
   match command {
-    :look(word) if word_list.has(word) => {
-      mail.tell(name, "From {word}: {word_list.neighbors(word).join(" ")}")
-    }
-    :look(_) => mail.tell(name, messages.not_listed)
+    :step(word) => @step(edit mail, name, word, edit rng)
+    :look(none) => mail.tell(name, @position(name))
+    :look(some(word)) => mail.tell(name, @steps_from(setup.word_list, name, word))
+    :start => @start(edit mail, setup, name, edit rng)
     :help => mail.tell(name, messages.help)
     :quit => mail.tell(name, "Goodbye.")
   }
+}
+
+fn Room.start(edit self, edit mail: Mail, setup: Setup, name: Str, edit rng: Rng) {
+  if @race is not none { return mail.tell(name, messages.already_racing) }
+  if @names.size < min_players { return mail.tell(name, messages.too_few_players) }
+
+  race = Race(setup.word_list, @names, edit rng)
+  mail.tell_all(@names, messages.started(name, race))
+  for seat in 0..race.players.size { mail.tell_journey(race, seat) }
+
+  @race = race
+}
+
+fn Mail.tell_journey(edit self, race: Race, seat: Seat) {
+  player = race.players[seat]
+  @tell(player.name, "{messages.dealt(player.trip)}\n{messages.position(race, seat)}")
+}
+
+fn Room.step(edit self, edit mail: Mail, name: Str, word: Text, edit rng: Rng) {
+  edit race = @race else return mail.tell(name, messages.no_race)
+  seat = race.seat_of(name) else return mail.tell(name, messages.only_watching)
+  move = race.move(seat, word, edit rng) catch refusal {
+    return mail.tell(name, match refusal {
+      :not_one_letter => "Change exactly one letter of {race.players[seat].trip.at}."
+      :not_listed => messages.not_listed
+    })
+  }
+
+  for other in @names {
+    mail.tell(other, messages.moved(race, seat, move, race.seat_of(other)))
+  }
+
+  trip = move.finished else return mail.tell(name, messages.position(race, seat))
+  mail.tell_all(@names, messages.arrived(name, trip))
+  mail.tell_journey(race, seat)
+}
+
+fn Room.position(self, name: Str) -> Text {
+  race = @race else return messages.no_race
+  messages.position(race, race.seat_of(name) else return messages.only_watching)
+}
+
+fn Room.steps_from(self, word_list: WordList, name: Str, word: Str) -> Text {
+  if not word_list.has(word) { return messages.not_listed }
+  neighbors = word_list.neighbors(word)
+  if neighbors.is_empty() { return "No step leads from {word}." }
+  race = @race else return "From {word}: {neighbors.join(" ")}"
+  "From {word}:{messages.priced_steps(race, race.seat_of(name), word)}"
 }

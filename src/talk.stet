@@ -1,19 +1,21 @@
 // Handles one connection: it admits a player, passes on their commands, and sends their mail.
 import net
+import random
 import shared_state
 import tasks
 import server/listener
-import ./commands { Member }
+import ./commands { Command, Member }
 import ./lobby { Shared }
 import ./messages
-import ./words { WordList }
+import ./room { Setup }
+import ./words
 
 const max_line_size = words.max_word_size + 56
 
 pub const options: listener.Options = listener.Options {
   shutdown_timeout: 4s,
   files_per_connection: 0,
-  limits: tasks.Limits { cpu: :per_slice(10s), memory: 1 << 20 },
+  limits: tasks.Limits { cpu: :per_slice(10s), memory: 256 << 20 },
 }
 
 // However a connection ends, even in a panic, its Presence is dropped, and the member leaves.
@@ -23,7 +25,7 @@ fn leave(member: Member) {
   shared_state.change(Shared, (state, tx) => state.leave(edit tx, member))
 }
 
-pub fn handle_connection(edit connection: listener.Connection, word_list: WordList) {
+pub fn handle_connection(edit connection: listener.Connection, setup: Setup) {
   connection.send("{messages.welcome}\n")
   presence = admit(edit connection)
   member = presence.member
@@ -42,11 +44,19 @@ pub fn handle_connection(edit connection: listener.Connection, word_list: WordLi
 
     typed = line.utf8_lossy()
     if commands.parse(typed) is some(command) {
-      shared_state.change(Shared, (state, tx) => state.run(edit tx, word_list, member, command))
+      run(setup, member, command)
     } else if not typed.is_blank() {
       connection.send("{messages.bad_command}\n")
     }
   }
+}
+
+fn run(setup: Setup, member: Member, command: Command) {
+  shared_state.change(Shared, (state, tx) => {
+    // A fresh seed, so that the journeys that a player has seen say nothing about later ones.
+    var rng = random.new(Random.bytes(8).load_le64(0))
+    state.run(edit tx, setup, member, command, edit rng)
+  })
 }
 
 // Asks for a name and a room until the client gives a pair that's free.

@@ -1,0 +1,108 @@
+const ladder = "cold\ncord\ncard\nward\nwarm\nquiz"
+
+// A room, and what each name has been told since they last listened.
+type Game {
+  setup: Setup,
+  room: Room = Room("main"),
+  mail: Mail = Mail {},
+  rng: Rng = random.new(1),
+}
+
+fn Game.new(names: [Str]) -> Game {
+  var game = Game { setup: Setup { word_list: Frozen.of(words.parse(ladder)) } }
+  for name in names { game.room.join(edit game.mail, name) }
+
+  game.mail = Mail {}
+  game
+}
+
+fn Game.hear(edit self, name: Str) -> Text {
+  texts = @mail.letters.filter(letter => letter.to == name).map(letter => letter.text)
+  @mail.letters.retain(letter => letter.to != name)
+  texts.join("\n")
+}
+
+// Types each line, and returns the answer to the last.
+fn Game.say(edit self, name: Str, lines: Str) -> ignorable Text {
+  for line in lines.lines() {
+    _ = @hear(name)
+    command = commands.parse(line) else panic("a test types commands")
+    @room.run(edit @mail, @setup, name, command, edit @rng)
+  }
+
+  @hear(name)
+}
+
+// Deals until ann goes from cold to warm, and bo from warm to cold.
+fn head_on() -> Game {
+  var game = Game(["ann", "bo"])
+  loop {
+    game.room.run(edit game.mail, game.setup, "ann", :start, edit game.rng)
+    if game.room.race?.players.map(player => player.trip.at) == ["cold", "warm"] { return game }
+    game = Game { ..Game(["ann", "bo"]), rng: game.rng }
+  }
+}
+
+test "a race needs two players, and only one is on at a time" {
+  var game = Game(["ann"])
+  expect game.say("ann", each("cord", "/look")) == messages.no_race
+  expect game.say("ann", "/start") == messages.too_few_players
+  expect game.say("ann", "/look quiz") == "No step leads from quiz."
+
+  game = head_on()
+  expect game.say("bo", "/start") == messages.already_racing
+}
+
+test "each player is told where everyone starts, and their own destination" {
+  var game = head_on()
+  expect game.hear("bo") == """
+    ann starts a race, with ann at cold, bo at warm.
+    Your secret journey: warm to cold.
+    You're at warm, bound for cold, with 10 coins.
+      new, 1 coin: ward
+    """
+}
+
+test "everyone hears of a step, and the mover sees the prices of the next" {
+  var game = head_on()
+  expect game.say("ann", "card") == "Change exactly one letter of cold."
+  expect game.say("ann", "bold") == messages.not_listed
+  game.say("ann", "cord\ncard")
+  expect game.say("bo", "ward\ncard") == """
+    You built ward > card.
+    You're at card, bound for cold, with 8 coins.
+      yours, free: ward
+      ann's, toll 3: cord
+    """
+  expect game.say("bo", "cord").starts_with("You paid ann 3 for card > cord.\n")
+  expect game.hear("ann") == """
+    bo built warm > ward.
+    bo built ward > card.
+    bo paid you 3 for card > cord. You have 11 coins.
+    """
+  expect game.say("ann", "/look ward") == "From ward:\n  bo's, toll 3: card warm"
+  expect game.say("ann", "cord").starts_with("You went card > cord for free.\n")
+}
+
+test "everyone is shown a finisher's cheapest route, and only the finisher their next journey" {
+  var game = head_on()
+  game.say("bo", "ward")
+  news = """
+    * ann got from cold to warm in 4 steps, spent 6 and wins 10.
+    * The cheapest route cost 4: cold > cord > card > ward > warm
+    """
+  expect game.say("ann", "cord\ncard\nward\nwarm").contains("{news}\nYour secret journey: ")
+  expect game.hear("bo").ends_with(news)
+}
+
+test "a latecomer watches, and can't take over a seat by its name" {
+  var game = head_on()
+  game.room.leave(edit game.mail, "ann")
+  game.mail = Mail {}
+  game.room.join(edit game.mail, "ann")
+  expect game.hear("ann").ends_with(messages.only_watching)
+  expect game.say("ann", each("cord", "/look")) == messages.only_watching
+
+  game.say("bo", "ward")
+  expect game.hear("ann") == "bo built warm > ward."
+}
