@@ -7,7 +7,7 @@ const default_room = "main"
 // Who a connection is. No two connections have the same name in the same room.
 pub data Member { name: Text, room: Text }
 
-pub type Command = step(Text) | look(Text?) | start | help | quit
+pub type Command = step(Text) | look(Text?) | scores | start | help | quit
 
 // Reads a connection's first line, which is a name, and may have a room after it.
 pub fn parse_member(line: Str) -> Member? {
@@ -28,6 +28,7 @@ pub fn parse(line: Str) -> Command? {
   match line.lower_ascii().words().list() {
     ["/look"] => :look(none)
     ["/look", word] => :look(try words.normalize(word))
+    ["/scores"] => :scores
     ["/start"] => :start
     ["/help"] => :help
     ["/quit"] => :quit

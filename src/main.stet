@@ -1,4 +1,4 @@
-// tollroads --listen HOST:PORT --words FILE
+// tollroads --listen HOST:PORT --words FILE [--journeys N]
 //
 // Serves Toll Roads Between Words, a word-ladder race, to players with a line-by-line client.
 
@@ -13,15 +13,18 @@ import ./room { Setup }
 import ./talk
 import ./words { WordList }
 
+type Journeys = Int where it >= 1
+
 data Options is cli.Cli {
-  listen: net.Address,  // where players connect
-  words: cli.File,      // the word list, with a word on each line
+  listen: net.Address,     // where players connect
+  words: cli.File,         // the word list, with a word on each line
+  journeys: Journeys = 5,  // a race ends when a player has finished this many
 }
 
 // The exit code is 2 for a bad option, and 1 for any other failure.
 fn main() {
   options = cli.read<Options>("tollroads")
-  setup = Setup { word_list: Frozen.of(load_words(options.words)) }
+  setup = Setup { word_list: Frozen.of(load_words(options.words)), journeys: options.journeys }
   address = options.listen
   with Shared = lobby.new() {
     has_listened = listener.serve(

@@ -1,6 +1,7 @@
 // What the server says to players. Each message is whole lines, without the last line's ending.
+import unicode
 import ./commands { max_name_size }
-import ./race { Move, Player, Race, Trip, prize }
+import ./race { Ending, Move, Player, Race, Trip, prize }
 import ./roads { Passage, Seat, building_cost, toll }
 
 pub const welcome = """
@@ -23,11 +24,14 @@ pub const help = """
     WORD        step to that word
     /look       where you are, and what each step from there costs
     /look WORD  the steps from any word
+    /scores     everyone's coins and journeys
     /start      begin a race, with everyone in the room
     /quit       leave
   """
 
 fn coins(amount: Int) -> Text { amount.with_noun("coin", "coins") }
+
+fn journeys(count: Int) -> Text { count.with_noun("journey", "journeys") }
 
 pub fn joined(name: Str, room: Str, names: [Text]) -> Text {
   "{name} joined room {room}. Here now: {names.join(", ")}."
@@ -35,7 +39,10 @@ pub fn joined(name: Str, room: Str, names: [Text]) -> Text {
 
 pub fn started(name: Str, race: Race) -> Text {
   starts = race.players.map(player => "{player.name} at {player.trip.at}")
-  "{name} starts a race, with {starts.join(", ")}."
+  """
+    {name} starts a race, with {starts.join(", ")}.
+    It ends when someone finishes {journeys(race.goal)}. The richest player wins.
+    """
 }
 
 // This and `position` name a destination, so they're for its player alone.
@@ -89,4 +96,34 @@ pub fn arrived(name: Str, trip: Trip) -> Text {
     * {name} got from {journey} in {steps}, spent {trip.spent} and wins {prize}.{verdict}
     * The cheapest route cost {trip.cheapest.cost}: {trip.cheapest.words.join(" > ")}
     """
+}
+
+pub fn scores(race: Race) -> Text {
+  var rows: List<List<Text>> = [["", "player", "coins", "journeys", "at"]]
+  for player in race.players.sorted_by(player => (player.has_left, -player.coins)) {
+    place = if player.has_left { "(left)" } else { player.trip.at }
+    rows.push(["", player.name, "{player.coins}", "{player.arrivals}", place])
+  }
+
+  unicode.format_table(rows, [:left, :left, :right, :right]).trim_end()
+}
+
+pub fn ended(race: Race, ending: Ending) -> Text {
+  why = match ending {
+    :finished(seat) => "{race.players[seat].name} has finished {journeys(race.goal)}"
+    :deserted => "everyone else has left"
+  }
+
+  var lines: List<Text> = ["The race is over: {why}."]
+  for seat, player in race.players {
+    if ending == :finished(seat) { continue }  // They were never told their next journey.
+    route = player.trip.cheapest.words.join(" > ")
+    lines.push("{player.name} was bound for {player.trip.journey.destination()}: {route}")
+  }
+
+  winners = race.winners()
+  lines.push(scores(race))
+  lines.push(if winners is [winner] { "{winner} wins!" } else { "{winners.join(" and ")} tie!" })
+  lines.push("Type /start for another race.")
+  lines.join("\n")
 }

@@ -27,6 +27,7 @@ pub type Race {
   pub readonly district: District,
   pub readonly players: List<Player>,
   pub readonly roads: Roads,
+  pub readonly goal: Int,  // The race ends when a player has finished this many journeys.
 }
   claim min_players <= @players.size <= max_players
   claim every player in @players { player.trip.journey.can_be_made(@district.word_list) }
@@ -40,7 +41,7 @@ pub type Race {
 
 pub fn Race.visit_tables(edit self, edit visitor: Visitor) { @roads.visit_tables(edit visitor) }
 
-pub fn Race.new(word_list: Frozen<WordList>, names: [Text], edit rng: Rng) -> Race {
+pub fn Race.new(word_list: Frozen<WordList>, names: [Text], goal: Int, edit rng: Rng) -> Race {
   require min_players <= names.size <= max_players
   claim identical(result.district.word_list, word_list)
 
@@ -51,7 +52,7 @@ pub fn Race.new(word_list: Frozen<WordList>, names: [Text], edit rng: Rng) -> Ra
     players.push(Player { name, trip: deal(district, network, players, seat, edit rng) })
   }
 
-  Race { district, players, roads: network }
+  Race { district, players, roads: network, goal }
 }
 
 // A fresh journey begins away from where anyone stands, and where anyone's journey began.
@@ -163,6 +164,18 @@ fn Player.arrive(edit self, take fresh: Trip) -> Trip {
 }
 
 pub fn Race.leave(edit self, seat: Seat) { @players[seat].has_left = true }
+
+pub type Ending = finished(Seat) | deserted
+
+// Says why the race is over, if it is.
+pub fn Race.ending(self) -> Ending? {
+  if @players.find_where(player => player.arrivals >= @goal) is some(seat) {
+    return :finished(seat)
+  }
+
+  if @players.count(player => not player.has_left) < min_players { return :deserted }
+  none
+}
 
 // The richest of those who stayed. Nobody can win by walking out while they're ahead.
 pub fn Race.winners(self) -> List<Text> {

@@ -7,7 +7,7 @@ const bo: Seat = 1
 fn head_on(edit rng: Rng) -> Race {
   word_list = Frozen.of(words.parse("cold\ncord\ncard\nward\nwarm"))
   loop {
-    race = Race(word_list, ["ann", "bo"], edit rng)
+    race = Race(word_list, ["ann", "bo"], 5, edit rng)
     if race.players.map(player => player.trip.at) == ["cold", "warm"] { return race }
   }
 }
@@ -69,7 +69,8 @@ test "no finisher pays less than the cheapest route, and taking it at once costs
   seed: u8,
 ) {
   word_list = Frozen.of(list_of(drawn))
-  var rng = random.new(seed), race = Race(word_list, List.filled_by(count, i => "p{i}"), edit rng)
+  var rng = random.new(seed)
+  var race = Race(word_list, List.filled_by(count, i => "p{i}"), 5, edit rng)
   var last_mover: Int? = none
   for act in acts {
     (:wander(player, _) | :finish(player)) = act

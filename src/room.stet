@@ -7,8 +7,8 @@ import ./race { Race, max_players, min_players }
 import ./roads { Seat }
 import ./words { WordList }
 
-// What the host has chosen for every room.
-pub data Setup { word_list: Frozen<WordList> }
+// What the host has chosen for every room. A race ends when a player has finished `journeys`.
+pub data Setup { word_list: Frozen<WordList>, journeys: Int }
 
 pub data Letter { to: Text, text: Text }
 pub data Mail { letters: List<Letter> = [] }
@@ -48,6 +48,7 @@ pub fn Room.leave(edit self, edit mail: Mail, name: Str) {
   @names.retain(other => other != name)
   mail.tell_all(@names, "{name} left.")
   if edit @race is some(race) and race.seat_of(name) is some(seat) { race.leave(seat) }
+  @end_race_if_over(edit mail)
 }
 
 pub fn Room.run(
@@ -62,6 +63,7 @@ pub fn Room.run(
     :step(word) => @step(edit mail, name, word, edit rng)
     :look(none) => mail.tell(name, @position(name))
     :look(some(word)) => mail.tell(name, @steps_from(setup.word_list, name, word))
+    :scores => mail.tell(name, @race.map(race => messages.scores(race)) else messages.no_race)
     :start => @start(edit mail, setup, name, edit rng)
     :help => mail.tell(name, messages.help)
     :quit => mail.tell(name, "Goodbye.")
@@ -72,7 +74,7 @@ fn Room.start(edit self, edit mail: Mail, setup: Setup, name: Str, edit rng: Rng
   if @race is not none { return mail.tell(name, messages.already_racing) }
   if @names.size < min_players { return mail.tell(name, messages.too_few_players) }
 
-  race = Race(setup.word_list, @names, edit rng)
+  race = Race(setup.word_list, @names, setup.journeys, edit rng)
   mail.tell_all(@names, messages.started(name, race))
   for seat in 0..race.players.size { mail.tell_journey(race, seat) }
 
@@ -100,7 +102,15 @@ fn Room.step(edit self, edit mail: Mail, name: Str, word: Text, edit rng: Rng) {
 
   trip = move.finished else return mail.tell(name, messages.position(race, seat))
   mail.tell_all(@names, messages.arrived(name, trip))
-  mail.tell_journey(race, seat)
+  if race.ending() is none { mail.tell_journey(race, seat) }
+  @end_race_if_over(edit mail)
+}
+
+fn Room.end_race_if_over(edit self, edit mail: Mail) {
+  race = @race else return
+  ending = race.ending() else return
+  mail.tell_all(@names, messages.ended(race, ending))
+  @race = none
 }
 
 fn Room.position(self, name: Str) -> Text {

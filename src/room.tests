@@ -9,7 +9,7 @@ type Game {
 }
 
 fn Game.new(names: [Str]) -> Game {
-  var game = Game { setup: Setup { word_list: Frozen.of(words.parse(ladder)) } }
+  var game = Game { setup: Setup { word_list: Frozen.of(words.parse(ladder)), journeys: 2 } }
   for name in names { game.room.join(edit game.mail, name) }
 
   game.mail = Mail {}
@@ -34,18 +34,19 @@ fn Game.say(edit self, name: Str, lines: Str) -> ignorable Text {
 }
 
 // Deals until ann goes from cold to warm, and bo from warm to cold.
-fn head_on() -> Game {
+fn head_on(journeys: Int = 2) -> Game {
   var game = Game(["ann", "bo"])
+  game.setup.journeys = journeys
   loop {
     game.room.run(edit game.mail, game.setup, "ann", :start, edit game.rng)
     if game.room.race?.players.map(player => player.trip.at) == ["cold", "warm"] { return game }
-    game = Game { ..Game(["ann", "bo"]), rng: game.rng }
+    game = Game { ..Game(["ann", "bo"]), setup: game.setup, rng: game.rng }
   }
 }
 
 test "a race needs two players, and only one is on at a time" {
   var game = Game(["ann"])
-  expect game.say("ann", each("cord", "/look")) == messages.no_race
+  expect game.say("ann", each("cord", "/look", "/scores")) == messages.no_race
   expect game.say("ann", "/start") == messages.too_few_players
   expect game.say("ann", "/look quiz") == "No step leads from quiz."
 
@@ -57,6 +58,7 @@ test "each player is told where everyone starts, and their own destination" {
   var game = head_on()
   expect game.hear("bo") == """
     ann starts a race, with ann at cold, bo at warm.
+    It ends when someone finishes 2 journeys. The richest player wins.
     Your secret journey: warm to cold.
     You're at warm, bound for cold, with 10 coins.
       new, 1 coin: ward
@@ -96,13 +98,55 @@ test "everyone is shown a finisher's cheapest route, and only the finisher their
 }
 
 test "a latecomer watches, and can't take over a seat by its name" {
-  var game = head_on()
+  var game = Game(["ann", "bo", "cy"])
+  game.say("ann", "/start")
   game.room.leave(edit game.mail, "ann")
-  game.mail = Mail {}
   game.room.join(edit game.mail, "ann")
   expect game.hear("ann").ends_with(messages.only_watching)
   expect game.say("ann", each("cord", "/look")) == messages.only_watching
 
+  route = game.route_of(1)
+  game.say("bo", route[1])
+  expect game.hear("ann").starts_with("bo built {route[0]} > {route[1]}.")
+}
+
+fn Game.route_of(self, seat: Seat) -> List<Text> {
+  (@room.race else panic("a race is on")).players[seat].trip.cheapest.words
+}
+
+test "the race ends with the last journey, the richest wins, and the next begins afresh" {
+  var game = head_on(journeys: 1)
   game.say("bo", "ward")
-  expect game.hear("ann") == "bo built warm > ward."
+  game.say("ann", "cord\ncard\nward")
+  expect game.say("bo", "card\n/scores") == """
+      player  coins  journeys  at
+      ann        10         0  ward
+      bo          6         0  card
+    """
+
+  ending = game.say("ann", "warm")
+  expect not ending.contains("secret")
+  expect ending.contains("The race is over: ann has finished 1 journey.\nbo was bound for cold: ")
+  expect ending.ends_with("ann wins!\nType /start for another race.")
+  expect game.say("bo", "cord") == messages.no_race
+
+  expect game.say("bo", "/start").contains("with 10 coins")
+  expect game.say("bo", "/look card") == "From card:\n  new, 1 coin: cord ward"
+}
+
+test "the race ends when one player is left, who wins even if they're poorer" {
+  var game = head_on()
+  game.say("bo", "ward")
+  game.room.leave(edit game.mail, "ann")
+  expect game.hear("bo") == """
+    ann left.
+    The race is over: everyone else has left.
+    ann was bound for warm: cold > cord > card > ward > warm
+    bo was bound for cold: warm > ward > card > cord > cold
+      player  coins  journeys  at
+      bo          9         0  ward
+      ann        10         0  (left)
+    bo wins!
+    Type /start for another race.
+    """
 }
