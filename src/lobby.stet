@@ -1,6 +1,6 @@
 // The state that all connections share: the rooms, and what each member has yet to be sent. A
 // change runs on a draft, so if it fails or panics, the state stays as it was.
-import random { Rng }
+import random
 import shared_state { SharedState, Table, Tx, Visitor }
 import tasks
 import ./commands { Command, Member }
@@ -39,23 +39,38 @@ pub fn Lobby.leave(edit self, edit tx: Tx, member: Member) {
   @outboxes.remove(member)
 
   var mail = Mail {}
-  @rooms.at_to_edit(member.room).leave(edit mail, member.name)
+  @rooms.at_to_edit(member.room).leave(edit mail, member.name, Clock.monotonic())
   @deliver(edit tx, member.room, mail)
   if @rooms.at(member.room).names.is_empty() { @rooms.remove(member.room) }
 }
 
-pub fn Lobby.run(
-  edit self,
-  edit tx: Tx,
-  setup: Setup,
-  member: Member,
-  command: Command,
-  edit rng: Rng,
-) {
-  var mail = Mail {}
-  @rooms.at_to_edit(member.room).run(edit mail, setup, member.name, command, edit rng)
+pub fn Lobby.run(edit self, edit tx: Tx, setup: Setup, member: Member, command: Command) {
+  // A fresh seed, so that the journeys that a player has seen say nothing about later ones.
+  var rng = random.new(Random.bytes(8).load_le64(0)), mail = Mail {}
+  edit current = @rooms.at_to_edit(member.room)
+  current.run(edit mail, setup, member.name, command, Clock.monotonic(), edit rng)
   @deliver(edit tx, member.room, mail)
   if command is :quit { @outboxes.at_to_edit(member).is_last = true }
+}
+
+// Runs in the background, so that a race runs out of time even if nobody types.
+pub fn keep_time() {
+  while tasks.sleep(1s) is :woke {
+    tasks.isolated(() => {
+      shared_state.change(Shared, (lobby, tx) => lobby.end_late_races(edit tx))
+    }) catch why {
+      Log.line("couldn't end the races that are out of time: {why}")
+    }
+  }
+}
+
+fn Lobby.end_late_races(edit self, edit tx: Tx) {
+  now = Clock.monotonic()
+  for title in @rooms.keys_where((_, each) => each.is_race_over(now)) {
+    var mail = Mail {}
+    @rooms.at_to_edit(title).end_race_if_over(edit mail, now)
+    @deliver(edit tx, title, mail)
+  }
 }
 
 fn Lobby.deliver(edit self, edit tx: Tx, room_title: Str, mail: Mail) {

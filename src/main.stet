@@ -1,4 +1,4 @@
-// tollroads --listen HOST:PORT --words FILE [--journeys N]
+// tollroads --listen HOST:PORT --words FILE [--journeys N] [--time DURATION]
 //
 // Serves Toll Roads Between Words, a word-ladder race, to players with a line-by-line client.
 
@@ -14,17 +14,24 @@ import ./talk
 import ./words { WordList }
 
 type Journeys = Int where it >= 1
+type RaceTime = Duration where it > 0s
 
 data Options is cli.Cli {
   listen: net.Address,     // where players connect
   words: cli.File,         // the word list, with a word on each line
   journeys: Journeys = 5,  // a race ends when a player has finished this many
+  time: RaceTime = 10m,    // or after this long
 }
 
 // The exit code is 2 for a bad option, and 1 for any other failure.
 fn main() {
   options = cli.read<Options>("tollroads")
-  setup = Setup { word_list: Frozen.of(load_words(options.words)), journeys: options.journeys }
+  setup = Setup {
+    word_list: Frozen.of(load_words(options.words)),
+    journeys: options.journeys,
+    time: options.time,
+  }
+
   address = options.listen
   with Shared = lobby.new() {
     has_listened = listener.serve(
@@ -34,6 +41,7 @@ fn main() {
       port => Console.line("listening on {address.line_with_port(port)}"),
       connection => talk.handle_connection(edit connection, setup),
       talk.send_goodbye,
+      background: lobby.keep_time,
     )
     if not has_listened { tasks.quit(1) }
   }

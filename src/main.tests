@@ -111,6 +111,17 @@ test "players who take the same new step at once make one road, and the rest pay
   })
 }
 
+test "a race runs out of time though nobody types" {
+  with_server(() => {
+    gather(["ann", "bo"])
+    expect send("ann", "/start\n").contains("5 journeys, or in 10:00.")
+    wait(598s)
+    expect receive("ann") == ""
+    wait(2s)
+    expect receive("ann").starts_with("The race is over: time is up.\n")
+  })
+}
+
 test "a shutdown says goodbye, and doesn't wait for an idle client" {
   with_server(() => {
     gather(["ann"])

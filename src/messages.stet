@@ -24,7 +24,7 @@ pub const help = """
     WORD        step to that word
     /look       where you are, and what each step from there costs
     /look WORD  the steps from any word
-    /scores     everyone's coins and journeys
+    /scores     everyone's coins and journeys, and the time left
     /start      begin a race, with everyone in the room
     /quit       leave
   """
@@ -33,15 +33,20 @@ fn coins(amount: Int) -> Text { amount.with_noun("coin", "coins") }
 
 fn journeys(count: Int) -> Text { count.with_noun("journey", "journeys") }
 
+fn minutes(time: Duration) -> Text {
+  seconds = time.ms().ceil_div(1000)
+  "{seconds / 60}:{(seconds % 60).zero_pad(2)}"
+}
+
 pub fn joined(name: Str, room: Str, names: [Text]) -> Text {
   "{name} joined room {room}. Here now: {names.join(", ")}."
 }
 
-pub fn started(name: Str, race: Race) -> Text {
+pub fn started(name: Str, race: Race, time: Duration) -> Text {
   starts = race.players.map(player => "{player.name} at {player.trip.at}")
   """
     {name} starts a race, with {starts.join(", ")}.
-    It ends when someone finishes {journeys(race.goal)}. The richest player wins.
+    It ends when someone finishes {journeys(race.limits.journeys)}, or in {minutes(time)}. The richest player wins.
     """
 }
 
@@ -98,7 +103,11 @@ pub fn arrived(name: Str, trip: Trip) -> Text {
     """
 }
 
-pub fn scores(race: Race) -> Text {
+pub fn scores(race: Race, now: MonotonicTime) -> Text {
+  "{standings(race)}\nTime left: {minutes(race.limits.deadline - now)}"
+}
+
+fn standings(race: Race) -> Text {
   var rows: List<List<Text>> = [["", "player", "coins", "journeys", "at"]]
   for player in race.players.sorted_by(player => (player.has_left, -player.coins)) {
     place = if player.has_left { "(left)" } else { player.trip.at }
@@ -110,8 +119,9 @@ pub fn scores(race: Race) -> Text {
 
 pub fn ended(race: Race, ending: Ending) -> Text {
   why = match ending {
-    :finished(seat) => "{race.players[seat].name} has finished {journeys(race.goal)}"
+    :finished(seat) => "{race.players[seat].name} has finished {journeys(race.limits.journeys)}"
     :deserted => "everyone else has left"
+    :out_of_time => "time is up"
   }
 
   var lines: List<Text> = ["The race is over: {why}."]
@@ -122,7 +132,7 @@ pub fn ended(race: Race, ending: Ending) -> Text {
   }
 
   winners = race.winners()
-  lines.push(scores(race))
+  lines.push(standings(race))
   lines.push(if winners is [winner] { "{winner} wins!" } else { "{winners.join(" and ")} tie!" })
   lines.push("Type /start for another race.")
   lines.join("\n")

@@ -23,11 +23,14 @@ pub data Player {
   has_left: Bool = false,
 }
 
+// A race ends when a player has finished this many journeys, or else at the deadline.
+pub data Limits { journeys: Int, deadline: MonotonicTime }
+
 pub type Race {
   pub readonly district: District,
   pub readonly players: List<Player>,
   pub readonly roads: Roads,
-  pub readonly goal: Int,  // The race ends when a player has finished this many journeys.
+  pub readonly limits: Limits,
 }
   claim min_players <= @players.size <= max_players
   claim every player in @players { player.trip.journey.can_be_made(@district.word_list) }
@@ -41,7 +44,7 @@ pub type Race {
 
 pub fn Race.visit_tables(edit self, edit visitor: Visitor) { @roads.visit_tables(edit visitor) }
 
-pub fn Race.new(word_list: Frozen<WordList>, names: [Text], goal: Int, edit rng: Rng) -> Race {
+pub fn Race.new(word_list: Frozen<WordList>, names: [Text], limits: Limits, edit rng: Rng) -> Race {
   require min_players <= names.size <= max_players
   claim identical(result.district.word_list, word_list)
 
@@ -52,7 +55,7 @@ pub fn Race.new(word_list: Frozen<WordList>, names: [Text], goal: Int, edit rng:
     players.push(Player { name, trip: deal(district, network, players, seat, edit rng) })
   }
 
-  Race { district, players, roads: network, goal }
+  Race { district, players, roads: network, limits }
 }
 
 // A fresh journey begins away from where anyone stands, and where anyone's journey began.
@@ -165,16 +168,16 @@ fn Player.arrive(edit self, take fresh: Trip) -> Trip {
 
 pub fn Race.leave(edit self, seat: Seat) { @players[seat].has_left = true }
 
-pub type Ending = finished(Seat) | deserted
+pub type Ending = finished(Seat) | deserted | out_of_time
 
 // Says why the race is over, if it is.
-pub fn Race.ending(self) -> Ending? {
-  if @players.find_where(player => player.arrivals >= @goal) is some(seat) {
+pub fn Race.ending(self, now: MonotonicTime) -> Ending? {
+  if @players.find_where(player => player.arrivals >= @limits.journeys) is some(seat) {
     return :finished(seat)
   }
 
   if @players.count(player => not player.has_left) < min_players { return :deserted }
-  none
+  if now >= @limits.deadline { :out_of_time } else { none }
 }
 
 // The richest of those who stayed. Nobody can win by walking out while they're ahead.

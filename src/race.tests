@@ -3,11 +3,13 @@ import ./samples { Drawn, list_of }
 const ann: Seat = 0
 const bo: Seat = 1
 
+fn limits() -> Limits { Limits { journeys: 5, deadline: Clock.monotonic() + 10m } }
+
 // Deals until ann goes from cold to warm, and bo from warm to cold.
 fn head_on(edit rng: Rng) -> Race {
   word_list = Frozen.of(words.parse("cold\ncord\ncard\nward\nwarm"))
   loop {
-    race = Race(word_list, ["ann", "bo"], 5, edit rng)
+    race = Race(word_list, ["ann", "bo"], limits(), edit rng)
     if race.players.map(player => player.trip.at) == ["cold", "warm"] { return race }
   }
 }
@@ -70,7 +72,7 @@ test "no finisher pays less than the cheapest route, and taking it at once costs
 ) {
   word_list = Frozen.of(list_of(drawn))
   var rng = random.new(seed)
-  var race = Race(word_list, List.filled_by(count, i => "p{i}"), 5, edit rng)
+  var race = Race(word_list, List.filled_by(count, i => "p{i}"), limits(), edit rng)
   var last_mover: Int? = none
   for act in acts {
     (:wander(player, _) | :finish(player)) = act

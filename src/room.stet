@@ -3,12 +3,13 @@ import random { Rng }
 import shared_state { Visitor }
 import ./commands { Command }
 import ./messages
-import ./race { Race, max_players, min_players }
+import ./race { Limits, Race, max_players, min_players }
 import ./roads { Seat }
 import ./words { WordList }
 
-// What the host has chosen for every room. A race ends when a player has finished `journeys`.
-pub data Setup { word_list: Frozen<WordList>, journeys: Int }
+// What the host has chosen for every room. A race ends when a player has finished `journeys`,
+// or after `time`.
+pub data Setup { word_list: Frozen<WordList>, journeys: Int, time: Duration }
 
 pub data Letter { to: Text, text: Text }
 pub data Mail { letters: List<Letter> = [] }
@@ -44,11 +45,11 @@ pub fn Room.join(edit self, edit mail: Mail, name: Str) fails JoinRefusal {
   if @race is not none { mail.tell(name, messages.only_watching) }
 }
 
-pub fn Room.leave(edit self, edit mail: Mail, name: Str) {
+pub fn Room.leave(edit self, edit mail: Mail, name: Str, now: MonotonicTime) {
   @names.retain(other => other != name)
   mail.tell_all(@names, "{name} left.")
   if edit @race is some(race) and race.seat_of(name) is some(seat) { race.leave(seat) }
-  @end_race_if_over(edit mail)
+  @end_race_if_over(edit mail, now)
 }
 
 pub fn Room.run(
@@ -57,25 +58,35 @@ pub fn Room.run(
   setup: Setup,
   name: Str,
   command: Command,
+  now: MonotonicTime,
   edit rng: Rng,
 ) {
+  @end_race_if_over(edit mail, now)  // A step after the deadline is too late, even by a moment.
   match command {
-    :step(word) => @step(edit mail, name, word, edit rng)
+    :step(word) => @step(edit mail, name, word, now, edit rng)
     :look(none) => mail.tell(name, @position(name))
     :look(some(word)) => mail.tell(name, @steps_from(setup.word_list, name, word))
-    :scores => mail.tell(name, @race.map(race => messages.scores(race)) else messages.no_race)
-    :start => @start(edit mail, setup, name, edit rng)
+    :scores => mail.tell(name, @scores(now))
+    :start => @start(edit mail, setup, name, now, edit rng)
     :help => mail.tell(name, messages.help)
     :quit => mail.tell(name, "Goodbye.")
   }
 }
 
-fn Room.start(edit self, edit mail: Mail, setup: Setup, name: Str, edit rng: Rng) {
+fn Room.start(
+  edit self,
+  edit mail: Mail,
+  setup: Setup,
+  name: Str,
+  now: MonotonicTime,
+  edit rng: Rng,
+) {
   if @race is not none { return mail.tell(name, messages.already_racing) }
   if @names.size < min_players { return mail.tell(name, messages.too_few_players) }
 
-  race = Race(setup.word_list, @names, setup.journeys, edit rng)
-  mail.tell_all(@names, messages.started(name, race))
+  limits = Limits { journeys: setup.journeys, deadline: now + setup.time }
+  race = Race(setup.word_list, @names, limits, edit rng)
+  mail.tell_all(@names, messages.started(name, race, setup.time))
   for seat in 0..race.players.size { mail.tell_journey(race, seat) }
 
   @race = race
@@ -86,7 +97,7 @@ fn Mail.tell_journey(edit self, race: Race, seat: Seat) {
   @tell(player.name, "{messages.dealt(player.trip)}\n{messages.position(race, seat)}")
 }
 
-fn Room.step(edit self, edit mail: Mail, name: Str, word: Text, edit rng: Rng) {
+fn Room.step(edit self, edit mail: Mail, name: Str, word: Text, now: MonotonicTime, edit rng: Rng) {
   edit race = @race else return mail.tell(name, messages.no_race)
   seat = race.seat_of(name) else return mail.tell(name, messages.only_watching)
   move = race.move(seat, word, edit rng) catch refusal {
@@ -102,15 +113,21 @@ fn Room.step(edit self, edit mail: Mail, name: Str, word: Text, edit rng: Rng) {
 
   trip = move.finished else return mail.tell(name, messages.position(race, seat))
   mail.tell_all(@names, messages.arrived(name, trip))
-  if race.ending() is none { mail.tell_journey(race, seat) }
-  @end_race_if_over(edit mail)
+  if race.ending(now) is none { mail.tell_journey(race, seat) }
+  @end_race_if_over(edit mail, now)
 }
 
-fn Room.end_race_if_over(edit self, edit mail: Mail) {
+pub fn Room.is_race_over(self, now: MonotonicTime) -> Bool { @race?.ending(now) is not none }
+
+pub fn Room.end_race_if_over(edit self, edit mail: Mail, now: MonotonicTime) {
   race = @race else return
-  ending = race.ending() else return
+  ending = race.ending(now) else return
   mail.tell_all(@names, messages.ended(race, ending))
   @race = none
+}
+
+fn Room.scores(self, now: MonotonicTime) -> Text {
+  messages.scores(@race else return messages.no_race, now)
 }
 
 fn Room.position(self, name: Str) -> Text {

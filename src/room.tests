@@ -1,3 +1,5 @@
+import tasks
+
 const ladder = "cold\ncord\ncard\nward\nwarm\nquiz"
 
 // A room, and what each name has been told since they last listened.
@@ -9,7 +11,10 @@ type Game {
 }
 
 fn Game.new(names: [Str]) -> Game {
-  var game = Game { setup: Setup { word_list: Frozen.of(words.parse(ladder)), journeys: 2 } }
+  var game = Game {
+    setup: Setup { word_list: Frozen.of(words.parse(ladder)), journeys: 2, time: 90s },
+  }
+
   for name in names { game.room.join(edit game.mail, name) }
 
   game.mail = Mail {}
@@ -27,7 +32,7 @@ fn Game.say(edit self, name: Str, lines: Str) -> ignorable Text {
   for line in lines.lines() {
     _ = @hear(name)
     command = commands.parse(line) else panic("a test types commands")
-    @room.run(edit @mail, @setup, name, command, edit @rng)
+    @room.run(edit @mail, @setup, name, command, Clock.monotonic(), edit @rng)
   }
 
   @hear(name)
@@ -38,7 +43,7 @@ fn head_on(journeys: Int = 2) -> Game {
   var game = Game(["ann", "bo"])
   game.setup.journeys = journeys
   loop {
-    game.room.run(edit game.mail, game.setup, "ann", :start, edit game.rng)
+    game.room.run(edit game.mail, game.setup, "ann", :start, Clock.monotonic(), edit game.rng)
     if game.room.race?.players.map(player => player.trip.at) == ["cold", "warm"] { return game }
     game = Game { ..Game(["ann", "bo"]), setup: game.setup, rng: game.rng }
   }
@@ -58,7 +63,7 @@ test "each player is told where everyone starts, and their own destination" {
   var game = head_on()
   expect game.hear("bo") == """
     ann starts a race, with ann at cold, bo at warm.
-    It ends when someone finishes 2 journeys. The richest player wins.
+    It ends when someone finishes 2 journeys, or in 1:30. The richest player wins.
     Your secret journey: warm to cold.
     You're at warm, bound for cold, with 10 coins.
       new, 1 coin: ward
@@ -100,7 +105,7 @@ test "everyone is shown a finisher's cheapest route, and only the finisher their
 test "a latecomer watches, and can't take over a seat by its name" {
   var game = Game(["ann", "bo", "cy"])
   game.say("ann", "/start")
-  game.room.leave(edit game.mail, "ann")
+  game.room.leave(edit game.mail, "ann", Clock.monotonic())
   game.room.join(edit game.mail, "ann")
   expect game.hear("ann").ends_with(messages.only_watching)
   expect game.say("ann", each("cord", "/look")) == messages.only_watching
@@ -122,6 +127,7 @@ test "the race ends with the last journey, the richest wins, and the next begins
       player  coins  journeys  at
       ann        10         0  ward
       bo          6         0  card
+    Time left: 1:30
     """
 
   ending = game.say("ann", "warm")
@@ -137,7 +143,7 @@ test "the race ends with the last journey, the richest wins, and the next begins
 test "the race ends when one player is left, who wins even if they're poorer" {
   var game = head_on()
   game.say("bo", "ward")
-  game.room.leave(edit game.mail, "ann")
+  game.room.leave(edit game.mail, "ann", Clock.monotonic())
   expect game.hear("bo") == """
     ann left.
     The race is over: everyone else has left.
@@ -149,4 +155,12 @@ test "the race ends when one player is left, who wins even if they're poorer" {
     bo wins!
     Type /start for another race.
     """
+}
+
+test "a step at the deadline is too late" {
+  var game = head_on()
+  _ = tasks.sleep(90s)
+  reply = game.say("ann", "cord")
+  expect reply.starts_with("The race is over: time is up.")
+  expect reply.contains("ann and bo tie!") and reply.ends_with(messages.no_race)
 }

@@ -1,10 +1,9 @@
 // Handles one connection: it admits a player, passes on their commands, and sends their mail.
 import net
-import random
 import shared_state
 import tasks
 import server/listener
-import ./commands { Command, Member }
+import ./commands { Member }
 import ./lobby { Shared }
 import ./messages
 import ./room { Setup }
@@ -44,19 +43,11 @@ pub fn handle_connection(edit connection: listener.Connection, setup: Setup) {
 
     typed = line.utf8_lossy()
     if commands.parse(typed) is some(command) {
-      run(setup, member, command)
+      shared_state.change(Shared, (state, tx) => state.run(edit tx, setup, member, command))
     } else if not typed.is_blank() {
       connection.send("{messages.bad_command}\n")
     }
   }
-}
-
-fn run(setup: Setup, member: Member, command: Command) {
-  shared_state.change(Shared, (state, tx) => {
-    // A fresh seed, so that the journeys that a player has seen say nothing about later ones.
-    var rng = random.new(Random.bytes(8).load_le64(0))
-    state.run(edit tx, setup, member, command, edit rng)
-  })
 }
 
 // Asks for a name and a room until the client gives a pair that's free.
