@@ -1,4 +1,5 @@
 import tasks
+import ./race { Player }
 
 const ladder = "cold\ncord\ncard\nward\nwarm\nquiz"
 
@@ -110,14 +111,12 @@ test "a latecomer watches, and can't take over a seat by its name" {
   expect game.hear("ann").ends_with(messages.only_watching)
   expect game.say("ann", each("cord", "/look")) == messages.only_watching
 
-  route = game.route_of(1)
+  route = game.players()[1].trip.cheapest.words
   game.say("bo", route[1])
   expect game.hear("ann").starts_with("bo built {route[0]} > {route[1]}.")
 }
 
-fn Game.route_of(self, seat: Seat) -> List<Text> {
-  (@room.race else panic("a race is on")).players[seat].trip.cheapest.words
-}
+fn Game.players(self) -> List<Player> { (@room.race else panic("a race is on")).players }
 
 test "the race ends with the last journey, the richest wins, and the next begins afresh" {
   var game = head_on(journeys: 1)
@@ -163,4 +162,72 @@ test "a step at the deadline is too late" {
   reply = game.say("ann", "cord")
   expect reply.starts_with("The race is over: time is up.")
   expect reply.contains("ann and bo tie!") and reply.ends_with(messages.no_race)
+}
+
+type Actor = Int where 0 <= it <= 3
+type Act = wander(u8) | finish | look | scores | mistype
+
+// Words that can't be mistaken for the server's own.
+fn nonsense() -> WordList {
+  letters: List<Text> = ["b", "d", "f", "g"]
+  words.parse(
+    letters.flat_map(a => letters.flat_map(b => letters.map(c => "{a}{b}{c}\n"))).join("")
+  )
+}
+
+// The listed words in some text, but for its price lists, which have every step from a word.
+fn words_named(word_list: WordList, text: Str) -> List<Text> {
+  lines = text.lines().filter(line => not (line.starts_with("  ") and line.contains(":")))
+  tokens = lines.join(" ").words().map(token => copy token.trim_chars(ascii_set(".,:")))
+  tokens.filter(token => word_list.has(token))
+}
+
+test "nobody is told a word unless it's been reached, or it's their own destination" (
+  acts: List<(Actor, Act)>,
+  seed: u8,
+) {
+  names: List<Text> = ["ann", "bo", "cy", "watcher"]
+  var game = Game(names[..3]), public = Set<Text>()
+  game.setup = Setup { word_list: Frozen.of(nonsense()), journeys: 1000, time: 10m }
+  game.rng = random.new(seed)
+  game.room.run(edit game.mail, game.setup, "ann", :start, Clock.monotonic(), edit game.rng)
+  game.room.join(edit game.mail, "watcher")
+
+  for (actor, act) in acts {
+    trip = game.players()[actor % 3].trip
+    ways = game.setup.word_list.neighbors(trip.at)
+    typed: List<Command> = match act {
+      :wander(way) => [:step(ways[Int(way) % ways.size])]
+      :finish => trip.cheapest.words[1..].map(word => :step(word))
+      :look => [:look(none)]
+      :scores => [:scores]
+      :mistype => [:step("bbbb")]
+    }
+
+    for command in typed {
+      before = game.players()
+      game.room.run(
+        edit game.mail,
+        game.setup,
+        names[actor],
+        command,
+        Clock.monotonic(),
+        edit game.rng,
+      )
+      after = game.players()
+      for seat, player in after {
+        public.extend([before[seat].trip.at, player.trip.at])
+        if player.arrivals > before[seat].arrivals {
+          public.extend(before[seat].trip.cheapest.words)
+        }
+      }
+
+      for seat, name in names {
+        heard = game.hear(name)
+        for word in words_named(game.setup.word_list, heard) {
+          expect public.has(word) or after.get(seat)?.trip.journey.destination() == word
+        }
+      }
+    }
+  }
 }
