@@ -122,6 +122,17 @@ test "a race runs out of time though nobody types" {
   })
 }
 
+test "a flood of commands is slowed, and none is dropped" {
+  with_server(() => {
+    gather(["ann"])
+    var answers = send("ann", "/look cord\n".repeat(150)).lines().size
+    expect 50 <= answers <= 65
+    wait(10s)
+    answers += receive("ann").lines().size
+    expect answers == 150
+  })
+}
+
 test "a shutdown says goodbye, and doesn't wait for an idle client" {
   with_server(() => {
     gather(["ann"])

@@ -1,5 +1,6 @@
 // Handles one connection: it admits a player, passes on their commands, and sends their mail.
 import net
+import rate_limit { Bucket, BucketLimit }
 import shared_state
 import tasks
 import server/listener
@@ -10,6 +11,9 @@ import ./room { Setup }
 import ./words
 
 const max_line_size = words.max_word_size + 56
+
+// Far faster than anyone types. A flood of steps would bury the room's other players in news.
+const pace = BucketLimit { n: 10, per: 1s, burst: 50 }
 
 pub const options: listener.Options = listener.Options {
   shutdown_timeout: 4s,
@@ -29,6 +33,7 @@ pub fn handle_connection(edit connection: listener.Connection, setup: Setup) {
   presence = admit(edit connection)
   member = presence.member
   connection.idle_timeout = forever  // A player may wait for friends, or think for a long time.
+  var allowance = Bucket.full(pace, Clock.monotonic())
   loop {
     outbox = shared_state.change(Shared, (state, _) => state.take_outbox(presence.member))
     connection.send(outbox.text)
@@ -41,12 +46,20 @@ pub fn handle_connection(edit connection: listener.Connection, setup: Setup) {
       () => shared_state.read(Shared, state => state.has_mail(member)),
     ) else continue
 
+    wait_for_turn(edit connection, edit allowance)
     typed = line.utf8_lossy()
     if commands.parse(typed) is some(command) {
       shared_state.change(Shared, (state, tx) => state.run(edit tx, setup, member, command))
     } else if not typed.is_blank() {
       connection.send("{messages.bad_command}\n")
     }
+  }
+}
+
+fn wait_for_turn(edit connection: listener.Connection, edit allowance: Bucket) {
+  while allowance.try_take(pace, Clock.monotonic()) is :wait(delay) {
+    connection.flush()
+    if tasks.sleep(delay) is not :woke { fail listener.EndReason.aborted }
   }
 }
 
