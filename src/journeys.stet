@@ -4,6 +4,10 @@ import random { Rng }
 import ./words { WordList, changes_one_letter }
 
 const district_size = 24
+
+// If a district took all of a word's neighbors, then in a rich list its journeys would be one step.
+const max_branches = 3
+
 const max_steps = 5  // Every journey can be made in this many steps.
 
 // Every word is listed, and each is one letter from the one before it.
@@ -25,19 +29,19 @@ pub spec fn Journey.can_be_made(self, word_list: WordList) -> Bool { is_ladder(w
 pub type District { pub readonly word_list: Frozen<WordList>, words: List<Text> }
   claim every word in @words { @word_list.has(word) }
 
-// Chooses the words that are nearest to a random one. That one is on an island of words that's
-// large enough to fill the district, or else on the largest that the list has.
+// Grows a district outward from a random word.
 pub fn District.choose(word_list: Frozen<WordList>, edit rng: Rng) -> District {
   claim identical(result.word_list, word_list)
 
-  islands = word_list.steps.connected_components().to_lists()
-  largest = islands.map(island => island.size).max() else panic("a list has words")
-  centers = islands.filter(island => island.size >= min(district_size, largest)).join([])
-  center = rng.choice(centers) else panic("the largest island is large enough")
+  var chosen: List<Text> = [word_list.random_word(district_size, edit rng)], done = 0
+  while done < chosen.size < district_size {
+    var fresh = word_list.neighbors(chosen[done]).filter(word => not chosen.has(word))
+    rng.shuffle(edit fresh)
+    chosen.extend(fresh.first_items(max_branches))
+    done += 1
+  }
 
-  // allow(slow-guard): it checks a list of one.
-  nearest = word_list.steps.reachable([center]).first_items(district_size)
-  District { word_list, words: nearest.map(number => word_list.spellings[number]) }
+  District { word_list, words: chosen.first_items(district_size) }
 }
 
 // Deals a journey whose ends have as few letters in common as can be, so that all are about as

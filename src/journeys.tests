@@ -25,3 +25,13 @@ test "two words are enough, even when both are taken" {
   district = District.choose(Frozen.of(words.parse("at\nit\nquiz")), edit rng)
   expect district.deal(["at", "it"], edit rng).ladder.sorted() == ["at", "it"]
 }
+
+test "journeys aren't trivial in a list where every word has dozens of neighbors" {
+  letters = "abcdefghijklmnop".char_list()
+  all = letters.flat_map(a => letters.flat_map(b => letters.map(c => "{a}{b}{c}\n")))
+  word_list = Frozen.of(words.parse(all.join("")))
+  for seed in 0..50 {
+    var rng = random.new(seed)
+    expect District.choose(word_list, edit rng).deal([], edit rng).difficulty() == 3
+  }
+}

@@ -1,5 +1,6 @@
 // The host's word list, and the steps that lead from one of its words to another.
 import graph { Graph }
+import random { Rng }
 import unicode
 
 // A longer word is left out of the list, since it might not fit on a player's line.
@@ -51,6 +52,7 @@ pub type WordList {
   pub readonly spellings: List<Text>,
   numbers: Map<Text, Size>,
   pub readonly steps: Graph,
+  island_sizes: List<Size>,  // For each word, how many can be reached from it, counting itself.
 }
   claim every word in @spellings { @numbers.has(word) }
 
@@ -68,7 +70,9 @@ pub fn parse(text: Str) -> WordList fails NoSteps {
   var numbers = Map<Text, Size>()
   for number, word in spellings { numbers[word] = number }
 
-  WordList { spellings, numbers, steps }
+  islands = steps.connected_components()
+  island_sizes: List<Size> = islands.labels.map(label => islands.members(label).size)
+  WordList { spellings, numbers, steps, island_sizes }
 }
 
 // Two words are one letter apart when they share a pattern, as cold and cord share co_d.
@@ -100,4 +104,15 @@ pub fn WordList.number(self, word: Str) -> Size {
 // Returns the words that are one step from a listed word, in alphabetical order.
 pub fn WordList.neighbors(self, word: Str) -> List<Text> {
   @steps.successors(@number(word)).sorted().map(number => @spellings[number])
+}
+
+// Chooses a word on an island of at least `size` words, or if there's none, on the largest.
+pub fn WordList.random_word(self, size: Size, edit rng: Rng) -> Text {
+  enough = min(size, @island_sizes.max() else panic("a list has words"))
+  var candidates = List<Size>()
+  for number, island_size in @island_sizes {
+    if island_size >= enough { candidates.push(number) }
+  }
+
+  @spellings[rng.choice(candidates) else panic("the largest island is large enough")]
 }
