@@ -47,6 +47,8 @@ pub fn Race.visit_tables(edit self, edit visitor: Visitor) { @roads.visit_tables
 pub fn Race.new(word_list: Frozen<WordList>, names: [Text], limits: Limits, edit rng: Rng) -> Race {
   require min_players <= names.size <= max_players
   claim identical(result.district.word_list, word_list)
+  claim every from: Text, to: Text { result.roads.owner(from, to) is none }
+  claim every player in result.players { player.trip.at == player.trip.journey.start() }
 
   district = District.choose(word_list, edit rng)
   network = Roads()
