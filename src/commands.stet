@@ -12,6 +12,7 @@ pub type Command = step(Text) | look(Text?) | scores | start | help | quit
 // Reads a connection's first line, which is a name, and may have a room after it.
 pub fn parse_member(line: Str) -> Member? {
   match line.words().list() {
+    [name, ..] if name.equals_no_case_ascii("you") => none  // As in "bo paid you 3".
     [name] => Member { name: try parse_name(name), room: default_room }
     [name, room] => Member { name: try parse_name(name), room: try parse_name(room) }
     else => none
@@ -39,7 +40,9 @@ pub fn parse(line: Str) -> Command? {
 
 expect parse_member(" Ann ") == Member { name: "ann", room: "main" }
 expect parse_member("bo Attic2") == Member { name: "bo", room: "attic2" }
-expect parse_member(each("", "a b c", "ann:", "ann a/b", "a\u{1b}", "seventeenletterss")) is none
+
+expect parse_member(each("", "You", "a b c", "ann:", "ann a/b", "a\u{1b}", "seventeenletterss"))
+  is none
 
 expect parse("/LOOK Cold") == :look("cold") and parse(" Look ") == :step("look")
 expect parse(each("/look c0ld", "/look a b", "/dance", "/quit now", "cold cord")) is none

@@ -9,7 +9,9 @@ pub const welcome = """
   Type your name. To play in a room of your own, add its name, as in: ann attic
   """
 
-pub const bad_name = "A name or a room is 1 to {max_name_size} letters (a-z) or digits. Try again."
+pub const bad_name =
+  "Try another name. Use up to {max_name_size} letters (a-z) or digits, and not 'you'."
+
 pub const bad_command = "That isn't a word or a command. Type /help for the list."
 pub const not_listed = "That isn't in the word list."
 
