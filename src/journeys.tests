@@ -35,3 +35,16 @@ test "journeys aren't trivial in a list where every word has dozens of neighbors
     expect District.choose(word_list, edit rng).deal([], edit rng).difficulty() == 3
   }
 }
+
+const sample_list: [u8] = embed "../words.txt"
+
+test "the list that comes with the game deals journeys that change at least three letters, mostly" {
+  word_list = Frozen.of(words.parse(sample_list.utf8_lossy()))
+  var rng = random.new(1), long_journeys = 0
+  for _ in 0..200 {
+    journey = District.choose(word_list, edit rng).deal([], edit rng)
+    if journey.difficulty() >= 3 { long_journeys += 1 }
+  }
+
+  expect long_journeys >= 190
+}
