@@ -14,3 +14,15 @@
 5. Nobody else is told my destination until I reach it or the race is over.
 6. The route that I'm shown when I finish is one that I could have taken, and there was none cheaper.
 7. A race has two to six players.
+
+## Other rules that a player would notice
+- Words may be of any length and alphabet. Case doesn't matter, and accents do. A line of the list is skipped if it has anything but letters, or is over 200 bytes. A list with no step in it is refused at startup.
+- All of a race's journeys begin and end in one random district of up to 24 connected words, so that players meet. Steps may go anywhere in the list.
+- A journey can be made in one to five steps, and usually takes three or more. A fresh journey moves the player to a new starting word, which nobody stands on if the district has room.
+- A toll is charged each time the road is used.
+- Everyone in the room sees every step, and each finisher's cheapest route. Of equally cheap routes, a shortest is shown. When the race ends, the unfinished journeys are shown too.
+- Each race begins with fresh coins and no roads. Players who are equally rich share the win.
+- A player who leaves or is disconnected is out of that race, and can't win it. Their roads still collect tolls. The race ends if only one player is left.
+- Someone who joins during a race watches it, even under the name of a player who left. They count toward the room's six.
+- A name or a room is up to 16 ASCII letters or digits, and is shown in lower case. Nobody can be named "you". Anyone who knows a room's name can join it.
+- A client is disconnected if it's silent for a minute before giving a name, sends a line of over 256 bytes, or stops reading. After a burst of 50, a player's commands are slowed to 10 a second.
