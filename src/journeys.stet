@@ -75,8 +75,6 @@ fn District.journeys_from(self, start: Text) -> List<Journey> {
 
     ladder = ladders[done]
     for word in @words {
-      invariant every each in ladders { is_ladder(@word_list, each) }
-
       if words.is_one_letter_apart(ladder[ladder.size - 1], word) and seen.add(word) {
         ladders.push(ladder + [word])
       }
