@@ -48,3 +48,6 @@ test "the list that comes with the game deals journeys that change at least thre
 
   expect long_journeys >= 190
 }
+
+// Every journey that could be dealt from `start`, however easy.
+pub fn all_from(district: District, start: Text) -> List<Journey> { district.journeys_from(start) }

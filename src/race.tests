@@ -96,3 +96,26 @@ test "no finisher pays less than the cheapest route, and taking it at once costs
     last_mover = seat
   }
 }
+
+// The same race, but for what only the player in `seat` knows. `choice` picks their destination.
+pub fn with_other_secret(race: Race, seat: Seat, choice: Int) -> Race {
+  trip = race.players[seat].trip
+  others = journeys.all_from(race.district, trip.journey.start())
+    .filter(other => other.destination() != trip.journey.destination())
+  journey = others[choice % others.size]
+  cheapest = routes.cheapest(
+    race.district.word_list,
+    race.roads,
+    seat,
+    journey.start(),
+    journey.destination(),
+  ) else panic("a journey can be made")
+  with_secret_of(race, seat, Trip { ..trip, journey, cheapest })
+}
+
+pub fn with_secret_of(race: Race, seat: Seat, trip: Trip) -> Race {
+  var twin = copy race
+  twin.players[seat].trip.journey = trip.journey
+  twin.players[seat].trip.cheapest = trip.cheapest
+  twin
+}

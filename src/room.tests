@@ -1,5 +1,5 @@
 import tasks
-import ./race { Player }
+import ./race { Player, with_other_secret, with_secret_of }
 
 const ladder = "cold\ncord\ncard\nward\nwarm\nquiz"
 
@@ -164,70 +164,156 @@ test "a step at the deadline is too late" {
   expect reply.contains("ann and bo tie!") and reply.ends_with(messages.no_race)
 }
 
-type Actor = Int where 0 <= it <= 3
-type Act = wander(u8) | finish | look | scores | mistype
+// Four begin with seats, so that the race goes on when one or two of them leave.
+const cast: List<Text> = ["ann", "bo", "cy", "di", "latecomer"]
+
+type Actor = Int where 0 <= it <= 4
+type Act = wander(u8) | finish | look | look_at(u8) | scores | start | help | mistype | leave | wait
+type Script = List<(Actor, Act)>
+type Event = joins(Text) | leaves(Text) | types(Text, Command) | tick
 
 // Words that can't be mistaken for the server's own.
 fn nonsense() -> WordList {
-  letters: List<Text> = ["b", "d", "f", "g"]
+  letters: List<Text> = ["b", "d", "f"]
   words.parse(
     letters.flat_map(a => letters.flat_map(b => letters.map(c => "{a}{b}{c}\n"))).join("")
   )
 }
 
+// Someone who isn't in the room joins it before they act.
+fn Game.events_for(self, name: Text, act: Act) -> List<Event> {
+  all = @setup.word_list.spellings
+  trip = @room.race?.players.first_where(player => player.name == name)?.trip
+  ways = @setup.word_list.neighbors(trip?.at else all[0])
+  events: List<Event> = match act {
+    :wander(way) => [:types(name, :step(ways[Int(way) % ways.size]))]
+    :finish => (trip?.cheapest.words else all[..2])[1..].map(word => :types(name, :step(word)))
+    :look => [:types(name, :look(none))]
+    :look_at(word) => [:types(name, :look(all[Int(word) % all.size]))]
+    :scores => [:types(name, :scores)]
+    :start => [:types(name, :start)]
+    :help => [:types(name, :help)]
+    :mistype => [:types(name, :step("bbbb")), :types(name, :step("bbz"))]
+    :leave => [:types(name, :quit), :leaves(name)]
+    :wait => [:tick]
+  }
+
+  if @room.names.has(name) { events } else { [Event.joins(name)] + events }
+}
+
+// Returns the game after an event, with just that event's mail.
+fn Game.after(self, event: Event) -> Game {
+  var game = Game { ..self, mail: Mail {} }
+  now = Clock.monotonic()
+  match event {
+    :joins(name) => game.room.join(edit game.mail, name)
+    :leaves(name) => game.room.leave(edit game.mail, name, now)
+    :types(name, command) => {
+      game.room.run(edit game.mail, game.setup, name, command, now, edit game.rng)
+    }
+    :tick => game.room.end_race_if_over(edit game.mail, now)
+  }
+
+  game
+}
+
+// Starts a race and plays a script. `check` is given each event, and the game just before it.
+fn play(script: [(Actor, Act)], seed: u8, check: fn(Game, Event)) {
+  var game = Game(cast[..4])
+  game.setup = Setup { word_list: Frozen.of(nonsense()), journeys: 3, time: 10m }
+  game.rng = random.new(seed)
+  for (actor, act) in [(Actor(0), Act.start)] + script {
+    if act is :wait { _ = tasks.sleep(3m) }
+    for event in game.events_for(cast[actor], act) {
+      check(game, event)
+      game = game.after(event)
+    }
+  }
+}
+
 // The listed words in some text, but for its price lists, which have every step from a word.
 fn words_named(word_list: WordList, text: Str) -> List<Text> {
   lines = text.lines().filter(line => not (line.starts_with("  ") and line.contains(":")))
-  tokens = lines.join(" ").words().map(token => copy token.trim_chars(ascii_set(".,:")))
+  tokens = lines.join(" ").words().map(token => copy token.trim_chars(ascii_set(".,:!")))
   tokens.filter(token => word_list.has(token))
 }
 
-test "nobody is told a word unless it's been reached, or it's their own destination" (
-  acts: List<(Actor, Act)>,
-  seed: u8,
-) {
-  names: List<Text> = ["ann", "bo", "cy", "watcher"]
-  var game = Game(names[..3]), public = Set<Text>()
-  game.setup = Setup { word_list: Frozen.of(nonsense()), journeys: 1000, time: 10m }
-  game.rng = random.new(seed)
-  game.room.run(edit game.mail, game.setup, "ann", :start, Clock.monotonic(), edit game.rng)
-  game.room.join(edit game.mail, "watcher")
+// This sees a destination that's named as it's dealt, which `expect_no_hint` can't.
+fn expect_no_destination_named(before: Game, event: Event) {
+  if before.room.is_race_over(Clock.monotonic()) { return }
+  var after = before.after(event), public = Set<Text>()
+  race = after.room.race else return
+  public.extend(race.players.map(player => player.trip.at))
+  if event is :types(_, :look(some(word))) { public.add(word) }
+  for seat, player in before.room.race?.players else [] {
+    public.add(player.trip.at)
+    if race.players[seat].arrivals > player.arrivals { public.extend(player.trip.cheapest.words) }
+  }
 
-  for (actor, act) in acts {
-    trip = game.players()[actor % 3].trip
-    ways = game.setup.word_list.neighbors(trip.at)
-    typed: List<Command> = match act {
-      :wander(way) => [:step(ways[Int(way) % ways.size])]
-      :finish => trip.cheapest.words[1..].map(word => :step(word))
-      :look => [:look(none)]
-      :scores => [:scores]
-      :mistype => [:step("bbbb")]
-    }
-
-    for command in typed {
-      before = game.players()
-      game.room.run(
-        edit game.mail,
-        game.setup,
-        names[actor],
-        command,
-        Clock.monotonic(),
-        edit game.rng,
-      )
-      after = game.players()
-      for seat, player in after {
-        public.extend([before[seat].trip.at, player.trip.at])
-        if player.arrivals > before[seat].arrivals {
-          public.extend(before[seat].trip.cheapest.words)
-        }
-      }
-
-      for seat, name in names {
-        heard = game.hear(name)
-        for word in words_named(game.setup.word_list, heard) {
-          expect public.has(word) or after.get(seat)?.trip.journey.destination() == word
-        }
-      }
+  for name in cast {
+    own = race.seat_of(name).map(seat => copy race.players[seat].trip.journey.destination())
+    for word in words_named(before.setup.word_list, after.hear(name)) {
+      expect public.has(word) or own == word
     }
   }
+}
+
+// Has the event happen again in a twin of the game, where one player is bound for somewhere else.
+// Everyone else has to be told exactly the same, unless that player arrives or the race ends.
+fn expect_no_hint(before: Game, event: Event, choice: Int) {
+  race = before.room.race else return
+  if before.room.is_race_over(Clock.monotonic()) { return }
+  after = before.after(event)
+  for seat, player in race.players {
+    var twin = copy before
+    twin.room.race = with_other_secret(race, seat, choice)
+    twin = twin.after(event)
+    (some(real_race), some(twin_race)) = (after.room.race, twin.room.race) else continue
+    if [real_race, twin_race].any(each => each.players[seat].arrivals > player.arrivals) {
+      continue
+    }
+
+    // Whoever takes the name of a player who has left isn't that player.
+    outsiders = cast.filter(name => player.has_left or name != player.name)
+    expect after.mail.letters.filter(letter => outsiders.has(letter.to))
+      == twin.mail.letters.filter(letter => outsiders.has(letter.to))
+    expect with_secret_of(twin_race, seat, player.trip).players == real_race.players
+  }
+}
+
+test "nobody is told a word unless it's been reached, or it's their own destination" (
+  script: Script,
+  seed: u8,
+) {
+  play(script, seed, (game, event) => expect_no_destination_named(game, event))
+}
+
+test "what a player is told doesn't depend on anyone else's destination" (
+  script: Script,
+  seed: u8,
+  choice: u8,
+) {
+  play(script, seed, (game, event) => expect_no_hint(game, event, choice))
+}
+
+test "no command gives a hint, once players have finished journeys, left and come back" {
+  var script: List<(Actor, Act)> = [
+    (0, :finish),
+    (1, :finish),
+    (1, :finish),
+    (2, :wander(0)),
+    (3, :leave),
+    (3, :look),
+  ]
+  asker: Actor = each(0, 3, 4)  // a player, one who has left, and one who was never in the race
+  for word in 0..27 { script.push((asker, :look_at(u8(word)))) }
+
+  for act in [Act.look, :scores, :start, :help, :mistype, :wait, :wander(1), :leave] {
+    script.push((asker, act))
+  }
+
+  play(script, 1, (game, event) => {
+    expect_no_destination_named(game, event)
+    expect_no_hint(game, event, 0)
+  })
 }
