@@ -48,6 +48,7 @@ pub fn Room.join(edit self, edit mail: Mail, name: Str) fails JoinRefusal {
 pub fn Room.leave(edit self, edit mail: Mail, name: Str, now: MonotonicTime) {
   @names.retain(other => other != name)
   mail.tell_all(@names, "{name} left.")
+  @end_race_if_over(edit mail, now)  // Leaving after the deadline is too late to change who won.
   if edit @race is some(race) and race.seat_of(name) is some(seat) { race.leave(seat) }
   @end_race_if_over(edit mail, now)
 }

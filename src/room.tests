@@ -164,6 +164,16 @@ test "a step at the deadline is too late" {
   expect reply.contains("ann and bo tie!") and reply.ends_with(messages.no_race)
 }
 
+test "a player who leaves just after the deadline has already won" {
+  var game = head_on()
+  game.say("bo", "ward")
+  _ = tasks.sleep(90s)
+  game.room.leave(edit game.mail, "ann", Clock.monotonic())
+  heard = game.hear("bo")
+  expect heard.starts_with("ann left.\nThe race is over: time is up.")
+  expect heard.contains("ann wins!")
+}
+
 // Four begin with seats, so that the race goes on when one or two of them leave.
 const cast: List<Text> = ["ann", "bo", "cy", "di", "latecomer"]
 
