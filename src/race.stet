@@ -35,12 +35,32 @@ pub type Race {
   claim min_players <= @players.size <= max_players
   claim every player in @players { player.trip.journey.can_be_made(@district.word_list) }
 
-  // A road never changes hands, and is never lost.
-  claim every method except [visit_tables] {
-    every from: Text, to: Text {
-      if (old self).roads.owner(from, to) is some(owner) { @roads.owner(from, to) == owner }
+  claim every method { @keeps_roads_of(old self) }
+  claim every method except [move] { @keeps_players_of(old self) }
+
+// No road has changed hands, or been lost.
+pub spec fn Race.keeps_roads_of(self, before: Race) -> Bool {
+  every from: Text, to: Text {
+    if before.roads.owner(from, to) is some(owner) { @roads.owner(from, to) == owner }
+  }
+}
+
+// Everyone has the same coins, place and journey. All that they may have done is leave.
+pub spec fn Race.keeps_players_of(self, before: Race) -> Bool {
+  @players.size == before.players.size and every seat, player in @players {
+    identical(player, Player { ..before.players[seat], has_left: player.has_left })
+  }
+}
+
+// Nobody but `actor` has lost a coin, moved, been given another journey or been put out.
+pub spec fn Race.spares_all_but(self, before: Race, actor: Str) -> Bool {
+  @players.size == before.players.size and every seat, was in before.players {
+    if was.name != actor or was.has_left {
+      @players[seat].coins >= was.coins
+        and identical(@players[seat], Player { ..was, coins: @players[seat].coins })
     }
   }
+}
 
 pub fn Race.visit_tables(edit self, edit visitor: Visitor) { @roads.visit_tables(edit visitor) }
 
@@ -124,8 +144,10 @@ pub fn Race.move(edit self, seat: Seat, to: Text, edit rng: Rng) -> Move fails B
   // Someone else's move never costs me a coin, moves me or changes my journey.
   claim every other in 0..@players.size {
     if other != seat {
-      @players[other].coins >= before.players[other].coins
-        and identical(@players[other].trip, before.players[other].trip)
+      @players[other].coins >= before.players[other].coins and identical(@players[other], Player {
+        ..before.players[other],
+        coins: @players[other].coins,
+      })
     }
   }
 

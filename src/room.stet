@@ -25,6 +25,15 @@ fn Mail.tell_all(edit self, names: [Text], text: Str) {
 pub type Room { pub readonly title: Text, pub readonly names: List<Text> = [], race: Race? = none }
   claim @names.size <= max_players
 
+  // Only a command can change anyone's coins, place or journey, or begin a race.
+  claim every pub method except [run] {
+    if @race is some(after) {
+      (old @race) is some(before)
+        and after.keeps_players_of(before)
+        and after.keeps_roads_of(before)
+    }
+  }
+
 pub fn Room.new(title: Str) -> Room { Room { title } }
 
 pub fn Room.visit_tables(edit self, edit visitor: Visitor) {
@@ -46,6 +55,10 @@ pub fn Room.join(edit self, edit mail: Mail, name: Str) fails JoinRefusal {
 }
 
 pub fn Room.leave(edit self, edit mail: Mail, name: Str, now: MonotonicTime) {
+  claim if (old @race) is some(before) and @race is some(after) {
+    after.spares_all_but(before, name)
+  }
+
   @names.retain(other => other != name)
   mail.tell_all(@names, "{name} left.")
   @end_race_if_over(edit mail, now)  // Leaving after the deadline is too late to change who won.
@@ -62,6 +75,13 @@ pub fn Room.run(
   now: MonotonicTime,
   edit rng: Rng,
 ) {
+  // In a race that goes on, a command harms nobody else, and only a step changes anything.
+  claim if (old @race) is some(before) and before.ending(now) is none and @race is some(after) {
+    after.spares_all_but(before, name)
+      and after.keeps_roads_of(before)
+      and (command is :step(_) or identical(after, before))
+  }
+
   @end_race_if_over(edit mail, now)  // A step after the deadline is too late, even by a moment.
   match command {
     :step(word) => @step(edit mail, name, word, now, edit rng)
