@@ -2,12 +2,15 @@
 import graph { Graph }
 import random { Rng }
 import unicode
+import ./links
 
 // A longer word is left out of the list, since it might not fit on a player's line.
 pub const max_word_size = 200
 
 // Returns the one spelling under which a word is listed, or none if the text isn't a word.
 pub fn normalize(text: Str) -> Text? {
+  claim if result is some(word) { links.has_no_gap(word) }
+
   word = unicode.nfc(unicode.lower(unicode.trim(text)))
   is_word = 1 <= word.size <= max_word_size and word.char_list().all(c => unicode.is_letter(c))
   if is_word { word } else { none }
@@ -41,7 +44,7 @@ pub spec fn changes_one_letter(from: Str, to: Str) -> Bool {
 }
 
 // Among the first `size` letters, one differs and all of the others are the same.
-spec fn differ_in_one_place(before: [Char], after: [Char], size: Int) -> Bool {
+pub spec fn differ_in_one_place(before: [Char], after: [Char], size: Int) -> Bool {
   any changed in 0..size {
     every at in 0..size { (before.get(at) != after.get(at)) == (at == changed) }
   }
@@ -54,7 +57,9 @@ pub type WordList {
   pub readonly steps: Graph,
   island_sizes: List<Size>,  // For each word, how many can be reached from it, counting itself.
 }
-  claim every word in @spellings { @numbers.has(word) }
+  claim every number, word in @spellings { @numbers.get(word) == number }
+  claim every word, number in @numbers { number < @spellings.size and @spellings[number] == word }
+  claim links.has_just_the_steps(@steps, @spellings)
 
 // No two words of the list are one letter apart, so there's no journey to deal.
 pub data NoSteps {}
@@ -64,7 +69,7 @@ pub fn parse(text: Str) -> WordList fails NoSteps {
   var spellings = text.trim_prefix("\u{feff}").lines().filter_map(line => normalize(line))
   spellings.sort()
   spellings.dedup()
-  steps = link(spellings)
+  steps = links.link(spellings)
   if steps.targets.is_empty() { fail NoSteps {} }
 
   var numbers = Map<Text, Size>()
@@ -75,26 +80,6 @@ pub fn parse(text: Str) -> WordList fails NoSteps {
   WordList { spellings, numbers, steps, island_sizes }
 }
 
-// Two words are one letter apart when they share a pattern, as cold and cord share co_d.
-fn link(spellings: [Text]) -> Graph {
-  var matches = Map<Text, List<Int>>()
-  for number, word in spellings {
-    for pattern in patterns(word) { matches.get_or_insert(pattern, []).push(number) }
-  }
-
-  Graph.filled_by(spellings.size, (steps, number) => {
-    for pattern in patterns(spellings[number]) {
-      for other in matches[pattern] {
-        if other != number { steps.add(other) }
-      }
-    }
-  })
-}
-
-fn patterns(word: Str) -> List<Text> {
-  unicode.char_indices(word).map(((at, letter)) => "{word[..at]}_{word[at + letter.utf8_size()..]}")
-}
-
 pub fn WordList.has(self, word: Str) -> Bool { @numbers.has(word) }
 
 pub fn WordList.number(self, word: Str) -> Size {
@@ -103,11 +88,18 @@ pub fn WordList.number(self, word: Str) -> Size {
 
 // Returns the words that are one step from a listed word, in alphabetical order.
 pub fn WordList.neighbors(self, word: Str) -> List<Text> {
+  claim every other in result { @has(other) and changes_one_letter(word, other) }
+  claim every other in @spellings {
+    if changes_one_letter(word, other) { result.has(other) }
+  }
+
   @steps.successors(@number(word)).sorted().map(number => @spellings[number])
 }
 
 // Chooses a word on an island of at least `size` words, or if there's none, on the largest.
 pub fn WordList.random_word(self, size: Size, edit rng: Rng) -> Text {
+  claim @has(result)
+
   enough = min(size, @island_sizes.max() else panic("a list has words"))
   var candidates = List<Size>()
   for number, island_size in @island_sizes {
