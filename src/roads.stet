@@ -19,11 +19,21 @@ pub fn Passage.price(self) -> u32 {
 }
 
 // A road has one row, under its two words in order, so its directions can't have different owners.
-pub type Roads { owners: Table<(Text, Text), Seat> = Table() }
+// `junctions` has the words at the ends of those roads.
+pub type Roads {
+  owners: Table<(Text, Text), Seat> = Table(),
+  junctions: Table<Text, Bool> = Table(),
+}
+  claim every road: (Text, Text) {
+    if @owners.has(road) { @junctions.has(road.0) and @junctions.has(road.1) }
+  }
 
 pub fn Roads.new() -> Roads { Roads {} }
 
-pub fn Roads.visit_tables(edit self, edit visitor: Visitor) { @owners.visit(edit visitor) }
+pub fn Roads.visit_tables(edit self, edit visitor: Visitor) {
+  @owners.visit(edit visitor)
+  @junctions.visit(edit visitor)
+}
 
 fn ends(from: Str, to: Str) -> (Text, Text) {
   if from < to { (from, to) } else { (to, from) }
@@ -47,11 +57,23 @@ pub fn Roads.build(edit self, builder: Seat, from: Str, to: Str) {
     (a == from and b == to) or (a == to and b == from) or @owner(a, b) == (old self).owner(a, b)
   }
 
-  if @owner(from, to) is none { @owners.put(ends(from, to), builder) }
+  if @owner(from, to) is not none { return }
+  @junctions.put(from, true)
+  @junctions.put(to, true)
+  @owners.put(ends(from, to), builder)
 }
 
-// Calls `visit` with the two ends of each road that has an owner, in no particular order.
-pub fn Roads.each(self, visit: fn(Str, Str)) { @owners.each((road, _) => visit(road.0, road.1)) }
+pub fn Roads.has_road_at(self, word: Str) -> Bool {
+  claim result or every to: Text { @owner(word, to) is none }
+
+  @junctions.has(word)
+}
+
+// What the rules say that a step costs.
+pub spec fn Roads.price(self, traveler: Seat, from: Str, to: Str) -> Int {
+  owner = @owner(from, to) else return building_cost
+  if owner == traveler { 0 } else { toll }
+}
 
 test "the first to build a road keeps it, and it's a toll road both ways for everyone else" {
   var roads = Roads()

@@ -1,49 +1,205 @@
 // Finds the cheapest way from one word to another.
-import graph
-import ./roads { Passage, Roads, Seat }
-import ./words { WordList }
+part routes_proof
+
+import ./frontier { Frontier, Way, Weight }
+import ./journeys { is_ladder }
+import ./roads { Passage, Roads, Seat, toll }
+import ./words { WordList, changes_one_letter }
 
 // `words` includes both ends.
 pub data Route { words: List<Text>, cost: Int }
 
-// Returns the route that costs `traveler` least at today's prices, and of those, the shortest. It's
-// none if no steps connect the two words, which have to be listed.
-pub fn cheapest(word_list: WordList, roads: Roads, traveler: Seat, from: Str, to: Str) -> Route? {
-  prices = road_prices(word_list, roads, traveler)
-  goal = word_list.number(to)
+// Any list of words, however long.
+pub spec data Walk { words: List<Spelling> }
 
-  // A coin outweighs the steps of any route, since a route has no word twice.
-  coin = u32(word_list.spellings.size)
-  var search = graph.Search(word_list.steps.node_count)
+// Any text that the code could hold.
+pub type Spelling = Text where it.size <= Size.max_items()
 
-  // allow(slow-guard): it checks a list of one.
-  search.start([graph.Step { to: word_list.number(from), cost: 0 }])
-  while search.next() is some((at, weight)) {
-    if at == goal {
-      path = search.paths.path(goal) else panic("the search has reached the goal")
-      return Route { words: path.nodes.map(node => word_list.spellings[node]), cost: weight / coin }
-    }
-
-    prices_here = prices.get(at)
-    for next in word_list.steps.successors(at) {
-      price = prices_here?.get(Size(next)) else Passage.unclaimed.price()
-      _ = search.relax(graph.Step { to: next, cost: price * coin + 1 })
-    }
-  }
-
-  none
+pub spec fn joins(word_list: WordList, ladder: [Text], from: Str, to: Str) -> Bool {
+  ladder.size >= 1
+    and ladder[0] == from
+    and ladder[ladder.size - 1] == to
+    and is_ladder(word_list, ladder)
 }
 
-// The price of each road that has an owner, by the numbers of its ends, in both directions. The
-// search may cross the whole list, so it mustn't look up each step by its spelling.
-fn road_prices(word_list: WordList, roads: Roads, traveler: Seat) -> Map<Size, Map<Size, u32>> {
-  var prices = Map<Size, Map<Size, u32>>()
-  roads.each((from, to) => {
-    price = roads.passage(traveler, from, to).price()
-    (a, b) = (word_list.number(from), word_list.number(to))
-    prices.get_or_insert(a, Map()).put(b, price)
-    prices.get_or_insert(b, Map()).put(a, price)
-  })
+pub spec fn cost_of(roads: Roads, traveler: Seat, ladder: [Text]) -> Int {
+  claim result >= 0
 
-  prices
+  if ladder.size < 2 { return 0 }
+  roads.price(traveler, ladder[0], ladder[1]) + cost_of(roads, traveler, ladder[1..])
+}
+
+// It's made of legal steps from one end to the other, has no word twice, and costs what it says.
+pub spec fn Route.is_real(
+  self,
+  word_list: WordList,
+  roads: Roads,
+  traveler: Seat,
+  from: Str,
+  to: Str,
+) -> Bool {
+  joins(word_list, @words, from, to)
+    and (every a in 0..@words.size {
+      every b in 0..a { @words[b] != @words[a] }
+    })
+    and @cost == cost_of(roads, traveler, @words)
+}
+
+// No other way costs less, and none that costs the same is shorter.
+pub spec fn Route.is_unbeaten(
+  self,
+  word_list: WordList,
+  roads: Roads,
+  traveler: Seat,
+  from: Str,
+  to: Str,
+) -> Bool {
+  every other: Walk {
+    if joins(word_list, other.words, from, to) {
+      (@cost, @words.size) <= (cost_of(roads, traveler, other.words), other.words.size)
+    }
+  }
+}
+
+// Returns the route that costs `traveler` least at today's prices, and of those, the shortest. It's
+// none if no steps connect the two words. This is Dijkstra's algorithm.
+pub fn cheapest(word_list: WordList, roads: Roads, traveler: Seat, from: Str, to: Str) -> Route? {
+  require word_list.has(from) and word_list.has(to)
+  claim never panics
+  claim terminates
+  claim if result is some(route) { route.is_real(word_list, roads, traveler, from, to) }
+  claim if result is some(route) { route.is_unbeaten(word_list, roads, traveler, from, to) }
+  claim if result is none {
+    every other: Walk { not joins(word_list, other.words, from, to) }
+  }
+
+  atlas = Atlas { word_list, roads, traveler }
+  (start, goal) = (u32(word_list.number(from)), u32(word_list.number(to)))
+  var search = Frontier(u32(word_list.spellings.size))
+  search.offer(start, (0, 0), start)
+  spec var reach: Weight = (0, 0)
+  loop {
+    invariant is_tree(atlas, search.ways, start)
+    invariant is_settled_up_to(search.ways, reach)
+    invariant is_short(search.ways, settled_count(search.ways))
+    invariant every word in 0..search.ways.size {
+      if is_settled(search.ways[word]) { is_explored(atlas, search.ways, word) }
+    }
+
+    invariant not is_settled(search.ways[goal])
+    decreases search.ways.size - settled_count(search.ways)
+
+    spec before = search.ways
+    at = search.settle_next() else {
+      prove every other: Walk { not joins(word_list, other.words, from, to) } by {
+        no_way_is_lighter(atlas, search.ways, start, goal, other.words)
+      }
+
+      return none
+    }
+
+    spec reach = weight_of(search.ways[at])
+    prove settled_count(search.ways) == settled_count(before) + 1
+    prove is_tree(atlas, search.ways, start)
+    prove is_settled_up_to(search.ways, reach)
+    prove every word in 0..search.ways.size {
+      if word != at and is_settled(search.ways[word]) { is_explored(atlas, search.ways, word) }
+    }
+
+    if at == goal {
+      route = trace_back(atlas, search.ways, start, goal)
+      prove every other: Walk {
+        if joins(word_list, other.words, from, to) {
+          (route.cost, route.words.size)
+            <= (cost_of(roads, traveler, other.words), other.words.size)
+        }
+      } by {
+        no_way_is_lighter(atlas, search.ways, start, goal, other.words)
+      }
+
+      return route
+    }
+
+    explore(edit search, atlas, start, at)
+  }
+}
+
+// The steps that there are, and their prices for one traveler.
+type Atlas { word_list: read WordList, roads: read Roads, traveler: Seat }
+
+fn Atlas.word(self, number: Int) -> Str { @word_list.spellings[number] }
+
+// Offers each step from a word that has just been settled.
+fn explore(edit search: Frontier, atlas: Atlas, start: u32, at: u32) {
+  spec before = old search.ways
+  proved require is_tree(atlas, search.ways, start)
+  proved require at < search.ways.size and is_settled(search.ways[at])
+  proved require is_settled_up_to(search.ways, weight_of(search.ways[at]))
+  proved require is_short(search.ways, settled_count(search.ways) - 1)
+  claim never panics
+  claim is_tree(atlas, search.ways, start)
+  claim improves_on(search.ways, before)
+  claim is_settled_up_to(search.ways, weight_of(before[at]))
+  claim settled_count(search.ways) == settled_count(before)
+  claim is_short(search.ways, settled_count(before))
+  claim is_explored(atlas, search.ways, at)
+
+  (cost, steps) = (search.ways[at] else panic("a settled word has a way")).weight
+  word = atlas.word(at)
+
+  // The search may cross the whole list, so it mustn't look up each step by its spelling.
+  has_roads = atlas.roads.has_road_at(word)
+  nexts = atlas.word_list.steps.successors(at)
+  for done, next in nexts {
+    invariant is_tree(atlas, search.ways, start)
+    invariant improves_on(search.ways, before)
+    invariant is_settled_up_to(search.ways, (cost, steps))
+    invariant settled_count(search.ways) == settled_count(before)
+    invariant is_short(search.ways, settled_count(before))
+    invariant every other in nexts[..done] { is_offered(atlas, search.ways, at, other) }
+
+    // Most steps wouldn't help even if they were free, so they needn't be priced.
+    if search.ways[next] is some(known) and known.weight <= (cost, steps + 1) { continue }
+
+    passage = if has_roads {
+      atlas.roads.passage(atlas.traveler, word, atlas.word(next))
+    } else {
+      Passage.unclaimed
+    }
+
+    prove passage.price() == atlas.price(at, next)
+    search.offer(next, (cost + passage.price(), steps + 1), at)
+  }
+}
+
+fn trace_back(atlas: Atlas, ways: [Way?], start: u32, goal: u32) -> Route {
+  proved require is_tree(atlas, ways, start)
+  proved require goal < ways.size and ways[goal] is not none
+  claim never panics
+  claim terminates
+  spec from = atlas.word(start)
+  spec to = atlas.word(goal)
+  claim result.is_real(atlas.word_list, atlas.roads, atlas.traveler, from, to)
+  claim (result.cost, result.words.size - 1) == weight_of(ways[goal])
+
+  (cost, steps) = (ways[goal] else panic("the search has reached the goal")).weight
+  var ladder: List<Text> = [atlas.word(goal)], at = goal
+  while at != start {
+    invariant at < ways.size and ways[at] is not none
+    invariant joins(atlas.word_list, ladder, atlas.word(at), atlas.word(goal))
+    invariant weight_of(ways[at]).0 + cost_of(atlas.roads, atlas.traveler, ladder) == cost
+    invariant weight_of(ways[at]).1 + ladder.size - 1 == steps
+    invariant every i, word in ladder {
+      weight_of(ways[atlas.word_list.number(word)]).1 == weight_of(ways[at]).1 + i
+    }
+
+    decreases weight_of(ways[at]).1
+
+    at = (ways[at] else panic("a way leads back to the start")).previous
+    spec rest = ladder
+    ladder.insert(0, atlas.word(at))
+    prove ladder[1..] == rest
+  }
+
+  Route { words: ladder, cost }
 }
