@@ -1,7 +1,7 @@
 // Deals journeys. Across a whole word list two players would seldom meet, and nobody would pay a
 // toll, so all of a race's journeys begin and end in one small district.
 import random { Rng }
-import ./words { WordList, changes_one_letter }
+import ./words { WordList, changes_one_letter, have_same_length }
 
 const district_size = 24
 
@@ -18,6 +18,9 @@ pub spec fn is_ladder(word_list: WordList, ladder: [Text]) -> Bool {
 
 // `ladder` is one way to make the journey. Players may take any other.
 pub type Journey { ladder: List<Text> } where ladder.size >= 2
+  claim @ladder[0] != @ladder[@ladder.size - 1]
+  claim have_same_length(@ladder[0], @ladder[@ladder.size - 1])
+  claim @ladder.size - 1 <= max_steps
 
 pub fn Journey.start(self) -> Str { @ladder[0] }
 
@@ -28,25 +31,66 @@ pub spec fn Journey.can_be_made(self, word_list: WordList) -> Bool { is_ladder(w
 // Two or more words that are connected by steps among themselves.
 pub type District { pub readonly word_list: Frozen<WordList>, words: List<Text> }
   claim every word in @words { @word_list.has(word) }
+  claim not @words.is_empty()
+  claim every word in @words {
+    any other in @words { changes_one_letter(word, other) }
+  }
 
 // Grows a district outward from a random word.
 pub fn District.choose(word_list: Frozen<WordList>, edit rng: Rng) -> District {
+  claim never panics
+  claim terminates
   claim identical(result.word_list, word_list)
 
   var chosen: List<Text> = [word_list.random_word(district_size, edit rng)], done = 0
   while done < chosen.size < district_size {
-    var fresh = word_list.neighbors(chosen[done]).filter(word => not chosen.has(word))
-    rng.shuffle(edit fresh)
-    chosen.extend(fresh.first_items(max_branches))
+    invariant 0 <= done <= chosen.size and chosen.size >= 1
+    invariant every word in chosen { word_list.has(word) }
+    invariant every at in 1..chosen.size {
+      any from in 0..at { changes_one_letter(chosen[at], chosen[from]) }
+    }
+
+    invariant if chosen.size == 1 {
+      done == 0 and any other in word_list.spellings { changes_one_letter(chosen[0], other) }
+    } else {
+      changes_one_letter(chosen[0], chosen[1])
+    }
+
+    decreases district_size - done
+
+    chosen.extend(branches(word_list, chosen, chosen[done], edit rng))
     done += 1
   }
 
   District { word_list, words: chosen.first_items(district_size) }
 }
 
+// Chooses a few of the words next to `word` that aren't in `chosen`.
+fn branches(word_list: WordList, chosen: [Text], word: Str, edit rng: Rng) -> List<Text> {
+  require word_list.has(word)
+  claim never panics
+  claim every branch in result {
+    word_list.has(branch) and changes_one_letter(word, branch) and changes_one_letter(branch, word)
+  }
+
+  claim if result.is_empty() {
+    every other in word_list.spellings { chosen.has(other) or not changes_one_letter(word, other) }
+  }
+
+  var fresh = word_list.neighbors(word).filter(other => not chosen.has(other))
+  rng.shuffle(edit fresh)
+  prove every branch in fresh { changes_one_letter(branch, word) } by {
+    words.steps_go_both_ways(word, branch)
+  }
+
+  fresh.first_items(max_branches)
+}
+
 // Deals a journey whose ends have as few letters in common as can be, so that all are about as
 // hard. It avoids the starts in `taken` if there's any other.
 pub fn District.deal(self, taken: [Text], edit rng: Rng) -> Journey {
+  claim never panics
+  claim terminates
   claim result.can_be_made(@word_list)
 
   free = @words.filter(word => not taken.has(word))
@@ -66,15 +110,29 @@ fn Journey.difficulty(self) -> Int {
 
 // Returns a journey to each other word that's within `max_steps`, by a breadth-first search.
 fn District.journeys_from(self, start: Text) -> List<Journey> {
-  proved require @word_list.has(start)
+  proved require @words.has(start)
+  claim never panics
+  claim terminates
+  claim not result.is_empty()
   claim every journey in result { journey.can_be_made(@word_list) }
 
   var ladders: List<List<Text>> = [[start]], seen = Set.of([start]), done = 0
   while done < ladders.size and ladders[done].size <= max_steps {
-    invariant every ladder in ladders { is_ladder(@word_list, ladder) }
+    invariant are_ladders_from(start, ladders, @word_list) and seen.has(start)
+    invariant 0 <= done <= ladders.size
+    invariant ladders.size >= 2 or (done == 0 and every word in seen { word == start })
+    invariant ladders.size + @words.count(word => not seen.has(word)) <= 1 + @words.size
+    decreases 1 + @words.size - done
 
     ladder = ladders[done]
-    for word in @words {
+    for at, word in @words {
+      invariant are_ladders_from(start, ladders, @word_list) and seen.has(start)
+      invariant done < ladders.size
+      invariant ladders.size + @words.count(word => not seen.has(word)) <= 1 + @words.size
+      invariant ladders.size >= 2
+        or ((every each in seen { each == start })
+          and every other in @words[..at] { not changes_one_letter(start, other) })
+
       if words.is_one_letter_apart(ladder[ladder.size - 1], word) and seen.add(word) {
         ladders.push(ladder + [word])
       }
@@ -84,4 +142,16 @@ fn District.journeys_from(self, start: Text) -> List<Journey> {
   }
 
   ladders[1..].map(ladder => Journey { ladder })
+}
+
+// The first is just `start`, and each of the others could be a journey from there.
+spec fn are_ladders_from(start: Str, ladders: [List<Text>], word_list: WordList) -> Bool {
+  ladders.size >= 1 and every at, ladder in ladders {
+    1 <= ladder.size <= max_steps + 1
+      and is_ladder(word_list, ladder)
+      and ladder[0] == start
+      and have_same_length(start, ladder[ladder.size - 1])
+      and (ladder[ladder.size - 1] == start) == (at == 0)
+      and (ladder.size == 1) == (at == 0)
+  }
 }

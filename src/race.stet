@@ -66,6 +66,8 @@ pub fn Race.visit_tables(edit self, edit visitor: Visitor) { @roads.visit_tables
 
 pub fn Race.new(word_list: Frozen<WordList>, names: [Text], limits: Limits, edit rng: Rng) -> Race {
   require min_players <= names.size <= max_players
+  claim never panics
+  claim terminates
   claim identical(result.district.word_list, word_list)
   claim every from: Text, to: Text { result.roads.owner(from, to) is none }
   claim every player in result.players { player.trip.at == player.trip.journey.start() }
@@ -82,6 +84,8 @@ pub fn Race.new(word_list: Frozen<WordList>, names: [Text], limits: Limits, edit
 
 // A fresh journey begins away from where anyone stands, and where anyone's journey began.
 fn deal(district: District, network: Roads, players: [Player], seat: Seat, edit rng: Rng) -> Trip {
+  claim never panics
+  claim terminates
   claim result.journey.can_be_made(district.word_list) and result.at == result.journey.start()
 
   var taken = List<Text>()

@@ -70,7 +70,7 @@ pub fn cheapest(word_list: WordList, roads: Roads, traveler: Seat, from: Str, to
   claim if result is some(route) { route.is_real(word_list, roads, traveler, from, to) }
   claim if result is some(route) { route.is_unbeaten(word_list, roads, traveler, from, to) }
   claim if result is none {
-    every other: Walk { not joins(word_list, other.words, from, to) }
+    every ladder: List<Text> { not joins(word_list, ladder, from, to) }
   }
 
   atlas = Atlas { word_list, roads, traveler }
@@ -91,8 +91,8 @@ pub fn cheapest(word_list: WordList, roads: Roads, traveler: Seat, from: Str, to
 
     spec before = search.ways
     at = search.settle_next() else {
-      prove every other: Walk { not joins(word_list, other.words, from, to) } by {
-        no_way_is_lighter(atlas, search.ways, start, goal, other.words)
+      prove every ladder: List<Text> { not joins(word_list, ladder, from, to) } by {
+        no_way_is_lighter(atlas, search.ways, start, goal, ladder)
       }
 
       return none

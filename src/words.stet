@@ -18,6 +18,9 @@ pub fn normalize(text: Str) -> Text? {
 
 // Counts the places at which two words have different letters. It's none if their lengths differ.
 pub fn count_changes(from: Str, to: Str) -> Int? {
+  claim (result is not none) == have_same_length(from, to)
+  claim (result == 1) == changes_one_letter(from, to)
+
   (before, after) = (from.char_list(), to.char_list())
   if before.size != after.size { return none }
   var changes = 0
@@ -38,9 +41,15 @@ pub fn is_one_letter_apart(from: Str, to: Str) -> Bool {
   count_changes(from, to) == 1
 }
 
+pub spec fn have_same_length(a: Str, b: Str) -> Bool { a.char_list().size == b.char_list().size }
+
 pub spec fn changes_one_letter(from: Str, to: Str) -> Bool {
   (before, after) = (from.char_list(), to.char_list())
   before.size == after.size and differ_in_one_place(before, after, before.size)
+}
+
+pub proof fn steps_go_both_ways(a: Str, b: Str) {
+  claim changes_one_letter(a, b) == changes_one_letter(b, a)
 }
 
 // Among the first `size` letters, one differs and all of the others are the same.
@@ -50,16 +59,23 @@ pub spec fn differ_in_one_place(before: [Char], after: [Char], size: Int) -> Boo
   }
 }
 
+// A word that has a step, and how many words can be reached from it, counting itself.
+data Linked { number: u32, island_size: u32 }
+
 // A word's number is its position in `spellings`, and its node in `steps`.
 pub type WordList {
   pub readonly spellings: List<Text>,
   numbers: Map<Text, Size>,
   pub readonly steps: Graph,
-  island_sizes: List<Size>,  // For each word, how many can be reached from it, counting itself.
+  linked: List<Linked>,
 }
   claim every number, word in @spellings { @numbers.get(word) == number }
   claim every word, number in @numbers { number < @spellings.size and @spellings[number] == word }
   claim links.has_just_the_steps(@steps, @spellings)
+  claim not @linked.is_empty()
+  claim every word in @linked {
+    word.number < @steps.node_count and not @steps.successors(word.number).is_empty()
+  }
 
 // No two words of the list are one letter apart, so there's no journey to deal.
 pub data NoSteps {}
@@ -70,14 +86,17 @@ pub fn parse(text: Str) -> WordList fails NoSteps {
   spellings.sort()
   spellings.dedup()
   steps = links.link(spellings)
-  if steps.targets.is_empty() { fail NoSteps {} }
-
-  var numbers = Map<Text, Size>()
-  for number, word in spellings { numbers[word] = number }
-
   islands = steps.connected_components()
-  island_sizes: List<Size> = islands.labels.map(label => islands.members(label).size)
-  WordList { spellings, numbers, steps, island_sizes }
+  var numbers = Map<Text, Size>(), linked = List<Linked>()
+  for number, word in spellings {
+    numbers[word] = number
+    if steps.successors(number).is_empty() { continue }
+    island_size = u32(islands.members(islands.labels[number]).size)
+    linked.push(Linked { number: u32(number), island_size })
+  }
+
+  if linked.is_empty() { fail NoSteps {} }
+  WordList { spellings, numbers, steps, linked }
 }
 
 pub fn WordList.has(self, word: Str) -> Bool { @numbers.has(word) }
@@ -88,6 +107,8 @@ pub fn WordList.number(self, word: Str) -> Size {
 
 // Returns the words that are one step from a listed word, in alphabetical order.
 pub fn WordList.neighbors(self, word: Str) -> List<Text> {
+  require @has(word)
+  claim never panics
   claim every other in result { @has(other) and changes_one_letter(word, other) }
   claim every other in @spellings {
     if changes_one_letter(word, other) { result.has(other) }
@@ -96,15 +117,14 @@ pub fn WordList.neighbors(self, word: Str) -> List<Text> {
   @steps.successors(@number(word)).sorted().map(number => @spellings[number])
 }
 
-// Chooses a word on an island of at least `size` words, or if there's none, on the largest.
+// Chooses a word that has a step, on an island of at least `size` words, or if there's none, on the
+// largest.
 pub fn WordList.random_word(self, size: Size, edit rng: Rng) -> Text {
-  claim @has(result)
+  claim never panics
+  claim @has(result) and any other in @spellings { changes_one_letter(result, other) }
 
-  enough = min(size, @island_sizes.max() else panic("a list has words"))
-  var candidates = List<Size>()
-  for number, island_size in @island_sizes {
-    if island_size >= enough { candidates.push(number) }
-  }
-
-  @spellings[rng.choice(candidates) else panic("the largest island is large enough")]
+  largest = @linked.max_by(word => word.island_size) else panic("a list has a step")
+  enough = min(size, largest.island_size)
+  candidates = @linked.filter(word => word.island_size >= enough)
+  @spellings[(rng.choice(candidates) else panic("the largest island is large enough")).number]
 }
