@@ -34,6 +34,10 @@ pub type Race {
 }
   claim min_players <= @players.size <= max_players
   claim every player in @players { player.trip.journey.can_be_made(@district.word_list) }
+  claim every player in @players { @district.word_list.has(player.trip.at) }
+  claim every from: Text, to: Text {
+    if @roads.owner(from, to) is some(owner) { owner < @players.size }
+  }
 
   claim every method { @keeps_roads_of(old self) }
   claim every method except [move] { @keeps_players_of(old self) }
@@ -119,6 +123,9 @@ pub fn Race.move(edit self, seat: Seat, to: Text, edit rng: Rng) -> Move fails B
   spec price = if owner is none { building_cost } else if owner == seat { 0 } else { toll }
   spec winnings = if has_arrived { prize } else { 0 }
 
+  // The table also keeps a count of its rows.
+  claim never panics except [plus, shared_state.Table.put]
+  claim terminates
   claim succeeds == (changes_one_letter(from, to) and before.district.word_list.has(to))
   claim if fails { identical(self, before) }
   claim identical(@district, before.district) and @players.size == before.players.size
@@ -168,7 +175,7 @@ pub fn Race.move(edit self, seat: Seat, to: Text, edit rng: Rng) -> Move fails B
   match passage {
     :unclaimed => @roads.build(seat, at, to)
     :own_road => {}
-    :toll_road(payee) => @players[payee].coins += toll
+    :toll_road(payee) => @players[payee].earn(toll)
   }
 
   @players[seat].travel(to, passage.price())
@@ -180,19 +187,24 @@ pub fn Race.move(edit self, seat: Seat, to: Text, edit rng: Rng) -> Move fails B
   Move { from: at, to, passage, finished: @players[seat].arrive(fresh) }
 }
 
-fn Player.travel(edit self, to: Str, price: Int) {
-  @coins -= price
+fn Player.travel(edit self, to: Str, price: u32) {
+  @coins = plus(@coins, -Int(price))
   @trip.at = to
-  @trip.steps += 1
-  @trip.spent += price
+  @trip.steps = plus(@trip.steps, 1)
+  @trip.spent = plus(@trip.spent, price)
 }
+
+fn Player.earn(edit self, amount: u32) { @coins = plus(@coins, amount) }
 
 // Returns the trip that has ended.
 fn Player.arrive(edit self, take fresh: Trip) -> Trip {
-  @coins += prize
-  @arrivals += 1
+  @earn(prize)
+  @arrivals = plus(@arrivals, 1)
   replace(edit @trip, fresh)
 }
+
+// This panics if a count goes past 64 bits, which would take more than a billion years of play.
+pub fn plus(count: Int, amount: Int) -> Int { count + amount }
 
 pub fn Race.leave(edit self, seat: Seat) { @players[seat].has_left = true }
 
