@@ -14,6 +14,28 @@ pub const prize = 10
 // A journey that's under way. `cheapest` is at the prices of the moment it was dealt.
 pub data Trip { journey: Journey, cheapest: Route, at: Text, steps: Int = 0, spent: Int = 0 }
 
+// Nothing has been spent, and `cheapest` is a real route that no other beats at these prices.
+pub spec fn Trip.is_fresh(self, word_list: WordList, roads: Roads, seat: Seat) -> Bool {
+  (from, to) = (@journey.start(), @journey.destination())
+  @at == from
+    and @steps == 0
+    and @spent == 0
+    and @cheapest.is_real(word_list, roads, seat, from, to)
+    and @cheapest.is_unbeaten(word_list, roads, seat, from, to)
+}
+
+// However the player goes on from here, they won't have paid less than the cheapest route costs.
+spec fn Trip.cant_beat_cheapest(self, word_list: WordList, roads: Roads, seat: Seat) -> Bool {
+  routes.costs_at_least(
+    word_list,
+    roads,
+    seat,
+    @at,
+    @journey.destination(),
+    @cheapest.cost - @spent,
+  )
+}
+
 // A player who leaves keeps their seat, so that their roads still have an owner to pay.
 pub data Player {
   name: Text,
@@ -35,6 +57,10 @@ pub type Race {
   claim min_players <= @players.size <= max_players
   claim every player in @players { player.trip.journey.can_be_made(@district.word_list) }
   claim every player in @players { @district.word_list.has(player.trip.at) }
+  claim every player in @players { player.trip.at != player.trip.journey.destination() }
+  claim every seat, player in @players {
+    player.trip.cant_beat_cheapest(@district.word_list, @roads, seat)
+  }
   claim every from: Text, to: Text {
     if @roads.owner(from, to) is some(owner) { owner < @players.size }
   }
@@ -75,11 +101,18 @@ pub fn Race.new(word_list: Frozen<WordList>, names: [Text], limits: Limits, edit
   claim identical(result.district.word_list, word_list)
   claim every from: Text, to: Text { result.roads.owner(from, to) is none }
   claim every player in result.players { player.trip.at == player.trip.journey.start() }
+  claim every seat, player in result.players { player.trip.is_fresh(word_list, result.roads, seat) }
 
   district = District.choose(word_list, edit rng)
   network = Roads()
   var players = List<Player>()
   for seat, name in names {
+    invariant players.size == seat
+    invariant every each, player in players {
+      player.trip.is_fresh(word_list, network, each)
+        and player.trip.cant_beat_cheapest(word_list, network, each)
+    }
+
     players.push(Player { name, trip: deal(district, network, players, seat, edit rng) })
   }
 
@@ -91,6 +124,8 @@ fn deal(district: District, network: Roads, players: [Player], seat: Seat, edit 
   claim never panics
   claim terminates
   claim result.journey.can_be_made(district.word_list) and result.at == result.journey.start()
+  claim result.is_fresh(district.word_list, network, seat)
+  claim result.cant_beat_cheapest(district.word_list, network, seat)
 
   var taken = List<Text>()
   for player in players {
@@ -117,9 +152,10 @@ pub data Move { from: Text, to: Text, passage: Passage, finished: Trip? }
 pub fn Race.move(edit self, seat: Seat, to: Text, edit rng: Rng) -> Move fails BadStep {
   require seat < @players.size
   spec before = old self
-  spec from = before.players[seat].trip.at
+  spec trip = before.players[seat].trip
+  spec from = trip.at
   spec owner = before.roads.owner(from, to)
-  spec has_arrived = to == before.players[seat].trip.journey.destination()
+  spec has_arrived = to == trip.journey.destination()
   spec price = if owner is none { building_cost } else if owner == seat { 0 } else { toll }
   spec winnings = if has_arrived { prize } else { 0 }
 
@@ -132,6 +168,22 @@ pub fn Race.move(edit self, seat: Seat, to: Text, edit rng: Rng) -> Move fails B
   claim if succeeds {
     @players[seat].trip.at == if has_arrived { @players[seat].trip.journey.start() } else { to }
   }
+
+  // A trip keeps its journey and its cheapest route to the end, and counts what each step cost.
+  claim if succeeds {
+    after = result.finished else @players[seat].trip
+    (result.finished is not none) == has_arrived
+      and identical((after.journey, after.cheapest), (trip.journey, trip.cheapest))
+      and after.steps == trip.steps + 1
+      and after.spent == trip.spent + price
+  }
+
+  claim if succeeds and has_arrived {
+    @players[seat].trip.is_fresh(@district.word_list, @roads, seat)
+  }
+
+  // A finisher is never shown a "cheapest" route that costs more than they paid.
+  claim if succeeds and result.finished is some(done) { done.cheapest.cost <= done.spent }
 
   // The step is the mover's if it was nobody's, and no other road is affected.
   claim if succeeds { @roads.owner(from, to) == (owner else seat) }
@@ -179,10 +231,45 @@ pub fn Race.move(edit self, seat: Seat, to: Text, edit rng: Rng) -> Move fails B
   }
 
   @players[seat].travel(to, passage.price())
+  prove every each, player in @players {
+    player.trip.cant_beat_cheapest(@district.word_list, @roads, each)
+  } by {
+    was = before.players[each].trip
+    if each == seat {
+      routes.own_step_saves_its_price(
+        @district.word_list,
+        before.roads,
+        @roads,
+        seat,
+        from,
+        to,
+        was.journey.destination(),
+        was.cheapest.cost - was.spent,
+      )
+    } else {
+      routes.waiting_saves_nothing(
+        @district.word_list,
+        before.roads,
+        @roads,
+        each,
+        was.at,
+        was.journey.destination(),
+        was.cheapest.cost - was.spent,
+      )
+    }
+  }
+
   if to != @players[seat].trip.journey.destination() {
     return Move { from: at, to, passage, finished: none }
   }
 
+  proof routes.nothing_is_left_at_the_end(
+    @district.word_list,
+    @roads,
+    seat,
+    to,
+    trip.cheapest.cost - trip.spent - price,
+  )
   fresh = deal(@district, @roads, @players, seat, edit rng)
   Move { from: at, to, passage, finished: @players[seat].arrive(fresh) }
 }

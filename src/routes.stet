@@ -1,5 +1,5 @@
 // Finds the cheapest way from one word to another.
-part routes_proof
+part routes_proof, spending_proof
 
 import ./frontier { Frontier, Way, Weight }
 import ./journeys { is_ladder }
@@ -61,6 +61,20 @@ pub spec fn Route.is_unbeaten(
   }
 }
 
+pub spec fn costs_at_least(
+  word_list: WordList,
+  roads: Roads,
+  traveler: Seat,
+  from: Str,
+  to: Str,
+  least: Int,
+) -> Bool {
+  opaque
+  every way: Walk {
+    if joins(word_list, way.words, from, to) { cost_of(roads, traveler, way.words) >= least }
+  }
+}
+
 // Returns the route that costs `traveler` least at today's prices, and of those, the shortest. It's
 // none if no steps connect the two words. This is Dijkstra's algorithm.
 pub fn cheapest(word_list: WordList, roads: Roads, traveler: Seat, from: Str, to: Str) -> Route? {
@@ -69,6 +83,10 @@ pub fn cheapest(word_list: WordList, roads: Roads, traveler: Seat, from: Str, to
   claim terminates
   claim if result is some(route) { route.is_real(word_list, roads, traveler, from, to) }
   claim if result is some(route) { route.is_unbeaten(word_list, roads, traveler, from, to) }
+  claim if result is some(route) {
+    costs_at_least(word_list, roads, traveler, from, to, route.cost)
+  }
+
   claim if result is none {
     every ladder: List<Text> { not joins(word_list, ladder, from, to) }
   }
