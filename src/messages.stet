@@ -1,7 +1,7 @@
 // What the server says to players. Each message is whole lines, without the last line's ending.
 import unicode
 import ./commands { max_name_size }
-import ./race { Ending, Move, Player, Race, Trip, prize }
+import ./race { Board, Ending, Move, Race, Trip, prize }
 import ./roads { Passage, Seat, building_cost, toll }
 
 pub const welcome = """
@@ -44,11 +44,11 @@ pub fn joined(name: Str, room: Str, names: [Text]) -> Text {
   "{name} joined room {room}. Here now: {names.join(", ")}."
 }
 
-pub fn started(name: Str, race: Race, time: Duration) -> Text {
-  starts = race.players.map(player => "{player.name} at {player.trip.at}")
+pub fn started(name: Str, board: Board, time: Duration) -> Text {
+  starts = board.players.map(player => "{player.name} at {player.at}")
   """
     {name} starts a race, with {starts.join(", ")}.
-    It ends when someone finishes {journeys(race.limits.journeys)}, or in {minutes(time)}. The richest player wins.
+    It ends when someone finishes {journeys(board.limits.journeys)}, or in {minutes(time)}. The richest player wins.
     """
 }
 
@@ -57,22 +57,22 @@ pub fn dealt(trip: Trip) -> Text {
   "Your secret journey: {trip.journey.start()} to {trip.journey.destination()}."
 }
 
-pub fn position(race: Race, seat: Seat) -> Text {
-  Player { trip, coins: balance, .. } = race.players[seat]
-  heading = "You're at {trip.at}, bound for {trip.journey.destination()}, with {coins(balance)}."
-  "{heading}{priced_steps(race, seat, trip.at)}"
+pub fn position(board: Board, seat: Seat, destination: Str) -> Text {
+  player = board.players[seat]
+  heading = "You're at {player.at}, bound for {destination}, with {coins(player.coins)}."
+  "{heading}{priced_steps(board, seat, player.at)}"
 }
 
 // Begins a line for each price, with the steps from `word` that cost it.
-pub fn priced_steps(race: Race, viewer: Seat?, word: Str) -> Text {
-  by_owner = race.district.word_list.neighbors(word).group_by(to => race.roads.owner(word, to))
+pub fn priced_steps(board: Board, viewer: Seat?, word: Str) -> Text {
+  by_owner = board.word_list.neighbors(word).group_by(to => board.roads.owner(word, to))
   var text = ""
   for owner in by_owner.keys()
       .sorted_by(owner => (owner is not none, owner != viewer, owner else 0)) {
     label = match owner {
       none => "new, {coins(building_cost)}"
       some(seat) if seat == viewer => "yours, free"
-      some(seat) => "{race.players[seat].name}'s, toll {toll}"
+      some(seat) => "{board.players[seat].name}'s, toll {toll}"
     }
 
     text.add("\n  {label}: {by_owner[owner].join(" ")}")
@@ -82,16 +82,16 @@ pub fn priced_steps(race: Race, viewer: Seat?, word: Str) -> Text {
 }
 
 // A step, as it's told to the player in seat `viewer`, or to someone who's watching.
-pub fn moved(race: Race, mover: Seat, move: Move, viewer: Seat?) -> Text {
-  who = if mover == viewer { "You" } else { race.players[mover].name }
+pub fn moved(board: Board, mover: Seat, move: Move, viewer: Seat?) -> Text {
+  who = if mover == viewer { "You" } else { board.players[mover].name }
   step = "{move.from} > {move.to}"
   match move.passage {
     :unclaimed => "{who} built {step}."
     :own_road => "{who} went {step} for free."
     :toll_road(owner) if owner == viewer => {
-      "{who} paid you {toll} for {step}. You have {coins(race.players[owner].coins)}."
+      "{who} paid you {toll} for {step}. You have {coins(board.players[owner].coins)}."
     }
-    :toll_road(owner) => "{who} paid {race.players[owner].name} {toll} for {step}."
+    :toll_road(owner) => "{who} paid {board.players[owner].name} {toll} for {step}."
   }
 }
 
@@ -105,20 +105,21 @@ pub fn arrived(name: Str, trip: Trip) -> Text {
     """
 }
 
-pub fn scores(race: Race, now: MonotonicTime) -> Text {
-  "{standings(race)}\nTime left: {minutes(race.limits.deadline - now)}"
+pub fn scores(board: Board, now: MonotonicTime) -> Text {
+  "{standings(board)}\nTime left: {minutes(board.limits.deadline - now)}"
 }
 
-fn standings(race: Race) -> Text {
+fn standings(board: Board) -> Text {
   var rows: List<List<Text>> = [["", "player", "coins", "journeys", "at"]]
-  for player in race.players.sorted_by(player => (player.has_left, -player.coins)) {
-    place = if player.has_left { "(left)" } else { player.trip.at }
+  for player in board.players.sorted_by(player => (player.has_left, -player.coins)) {
+    place = if player.has_left { "(left)" } else { player.at }
     rows.push(["", player.name, "{player.coins}", "{player.arrivals}", place])
   }
 
   unicode.format_table(rows, [:left, :left, :right, :right]).trim_end()
 }
 
+// This names every destination, so it's only for a race that's over.
 pub fn ended(race: Race, ending: Ending) -> Text {
   why = match ending {
     :finished(seat) => "{race.players[seat].name} has finished {journeys(race.limits.journeys)}"
@@ -134,7 +135,7 @@ pub fn ended(race: Race, ending: Ending) -> Text {
   }
 
   winners = race.winners()
-  lines.push(standings(race))
+  lines.push(standings(race.board()))
   lines.push(if winners is [winner] { "{winner} wins!" } else { "{winners.join(" and ")} tie!" })
   lines.push("Type /start for another race.")
   lines.join("\n")

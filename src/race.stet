@@ -139,6 +139,25 @@ fn deal(district: District, network: Roads, players: [Player], seat: Seat, edit 
   Trip { journey, cheapest, at: start }
 }
 
+// What everyone may know of a race. A message that's made from this can't give a destination away.
+pub data Board {
+  word_list: read WordList,
+  roads: read Roads,
+  players: List<Standing>,
+  limits: Limits,
+}
+
+pub data Standing { name: Text, at: Text, coins: Int, arrivals: Int, has_left: Bool }
+
+pub fn Race.board(self) -> Board {
+  players = @players.map(player => player.standing())
+  Board { word_list: @district.word_list, roads: @roads, players, limits: @limits }
+}
+
+fn Player.standing(self) -> Standing {
+  Standing { name: @name, at: @trip.at, coins: @coins, arrivals: @arrivals, has_left: @has_left }
+}
+
 pub fn Race.seat_of(self, name: Str) -> Seat? {
   @players.find_where(player => player.name == name and not player.has_left)
 }

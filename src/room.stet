@@ -107,7 +107,7 @@ fn Room.start(
 
   limits = Limits { journeys: setup.journeys, deadline: now + setup.time }
   race = Race(setup.word_list, @names, limits, edit rng)
-  mail.tell_all(@names, messages.started(name, race, setup.time))
+  mail.tell_all(@names, messages.started(name, race.board(), setup.time))
   for seat in 0..race.players.size { mail.tell_journey(race, seat) }
 
   @race = race
@@ -115,7 +115,11 @@ fn Room.start(
 
 fn Mail.tell_journey(edit self, race: Race, seat: Seat) {
   player = race.players[seat]
-  @tell(player.name, "{messages.dealt(player.trip)}\n{messages.position(race, seat)}")
+  @tell(player.name, "{messages.dealt(player.trip)}\n{position_of(race, seat)}")
+}
+
+fn position_of(race: Race, seat: Seat) -> Text {
+  messages.position(race.board(), seat, race.players[seat].trip.journey.destination())
 }
 
 fn Room.step(edit self, edit mail: Mail, name: Str, word: Text, now: MonotonicTime, edit rng: Rng) {
@@ -128,11 +132,12 @@ fn Room.step(edit self, edit mail: Mail, name: Str, word: Text, now: MonotonicTi
     })
   }
 
+  board = race.board()
   for other in @names {
-    mail.tell(other, messages.moved(race, seat, move, race.seat_of(other)))
+    mail.tell(other, messages.moved(board, seat, move, race.seat_of(other)))
   }
 
-  trip = move.finished else return mail.tell(name, messages.position(race, seat))
+  trip = move.finished else return mail.tell(name, position_of(race, seat))
   mail.tell_all(@names, messages.arrived(name, trip))
   if race.ending(now) is none { mail.tell_journey(race, seat) }
   @end_race_if_over(edit mail, now)
@@ -148,12 +153,12 @@ pub fn Room.end_race_if_over(edit self, edit mail: Mail, now: MonotonicTime) {
 }
 
 fn Room.scores(self, now: MonotonicTime) -> Text {
-  messages.scores(@race else return messages.no_race, now)
+  messages.scores(@race?.board() else return messages.no_race, now)
 }
 
 fn Room.position(self, name: Str) -> Text {
   race = @race else return messages.no_race
-  messages.position(race, race.seat_of(name) else return messages.only_watching)
+  position_of(race, race.seat_of(name) else return messages.only_watching)
 }
 
 fn Room.steps_from(self, word_list: WordList, name: Str, word: Str) -> Text {
@@ -161,5 +166,5 @@ fn Room.steps_from(self, word_list: WordList, name: Str, word: Str) -> Text {
   neighbors = word_list.neighbors(word)
   if neighbors.is_empty() { return "No step leads from {word}." }
   race = @race else return "From {word}: {neighbors.join(" ")}"
-  "From {word}:{messages.priced_steps(race, race.seat_of(name), word)}"
+  "From {word}:{messages.priced_steps(race.board(), race.seat_of(name), word)}"
 }
