@@ -100,6 +100,11 @@ pub fn Race.new(word_list: Frozen<WordList>, names: [Text], limits: Limits, edit
   claim terminates
   claim identical(result.district.word_list, word_list)
   claim every from: Text, to: Text { result.roads.owner(from, to) is none }
+  claim result.players.map(player => player.name) == names
+  claim every player in result.players {
+    player.coins == starting_coins and player.arrivals == 0 and not player.has_left
+  }
+
   claim every player in result.players { player.trip.at == player.trip.journey.start() }
   claim every seat, player in result.players { player.trip.is_fresh(word_list, result.roads, seat) }
 

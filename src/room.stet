@@ -1,9 +1,11 @@
 // A room of players. It uses no ports, and puts what it has to say in a Mail.
+part secrecy
+
 import random { Rng }
 import shared_state { Visitor }
 import ./commands { Command }
 import ./messages
-import ./race { Limits, Race, max_players, min_players }
+import ./race { Limits, Player, Race, Trip, max_players, min_players }
 import ./roads { Seat }
 import ./words { WordList }
 
@@ -17,7 +19,7 @@ pub data Mail { letters: List<Letter> = [] }
 pub fn Mail.tell(edit self, name: Str, text: Str) { @letters.push(Letter { to: name, text }) }
 
 fn Mail.tell_all(edit self, names: [Text], text: Str) {
-  for name in names { @tell(name, text) }
+  @letters.append(names.map(name => Letter { to: name, text }))
 }
 
 // `names` has those who are connected, in the order that they joined. Those who have no seat in the
@@ -108,14 +110,13 @@ fn Room.start(
   limits = Limits { journeys: setup.journeys, deadline: now + setup.time }
   race = Race(setup.word_list, @names, limits, edit rng)
   mail.tell_all(@names, messages.started(name, race.board(), setup.time))
-  for seat in 0..race.players.size { mail.tell_journey(race, seat) }
-
+  mail.letters.append(List.filled_by(race.players.size, seat => journey_letter(race, seat)))
   @race = race
 }
 
-fn Mail.tell_journey(edit self, race: Race, seat: Seat) {
+fn journey_letter(race: Race, seat: Seat) -> Letter {
   player = race.players[seat]
-  @tell(player.name, "{messages.dealt(player.trip)}\n{position_of(race, seat)}")
+  Letter { to: player.name, text: "{messages.dealt(player.trip)}\n{position_of(race, seat)}" }
 }
 
 fn position_of(race: Race, seat: Seat) -> Text {
@@ -139,7 +140,7 @@ fn Room.step(edit self, edit mail: Mail, name: Str, word: Text, now: MonotonicTi
 
   trip = move.finished else return mail.tell(name, position_of(race, seat))
   mail.tell_all(@names, messages.arrived(name, trip))
-  if race.ending(now) is none { mail.tell_journey(race, seat) }
+  if race.ending(now) is none { mail.letters.push(journey_letter(race, seat)) }
   @end_race_if_over(edit mail, now)
 }
 

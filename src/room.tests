@@ -1,5 +1,5 @@
 import tasks
-import ./race { Player, with_other_secret, with_secret_of }
+import ./race { with_other_secret, with_secret_of }
 
 const ladder = "cold\ncord\ncard\nward\nwarm\nquiz"
 
