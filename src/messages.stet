@@ -1,7 +1,7 @@
 // What the server says to players. Each message is whole lines, without the last line's ending.
 import unicode
 import ./commands { max_name_size }
-import ./race { Board, Ending, Move, Race, Trip, prize }
+import ./race { BadStep, Board, Ending, Move, Race, Trip, prize }
 import ./roads { Passage, Seat, building_cost, toll }
 
 pub const welcome = """
@@ -79,6 +79,13 @@ pub fn priced_steps(board: Board, viewer: Seat?, word: Str) -> Text {
   }
 
   text
+}
+
+pub fn refused(why: BadStep, at: Str) -> Text {
+  match why {
+    :not_one_letter => "Change exactly one letter of {at}."
+    :not_listed => not_listed
+  }
 }
 
 // A step, as it's told to the player in seat `viewer`, or to someone who's watching.

@@ -118,30 +118,43 @@ pub fn Race.new(word_list: Frozen<WordList>, names: [Text], limits: Limits, edit
         and player.trip.cant_beat_cheapest(word_list, network, each)
     }
 
-    players.push(Player { name, trip: deal(district, network, players, seat, edit rng) })
+    players.push(Player {
+      name,
+      trip: deal(district, network, taken_words(players), seat, edit rng),
+    })
   }
 
   Race { district, players, roads: network, limits }
 }
 
 // A fresh journey begins away from where anyone stands, and where anyone's journey began.
-fn deal(district: District, network: Roads, players: [Player], seat: Seat, edit rng: Rng) -> Trip {
+fn taken_words(players: [Player]) -> List<Text> {
+  players.map(player => player.trip.at) + players.map(player => copy player.trip.journey.start())
+}
+
+fn deal(district: District, network: Roads, taken: [Text], seat: Seat, edit rng: Rng) -> Trip {
   claim never panics
   claim terminates
   claim result.journey.can_be_made(district.word_list) and result.at == result.journey.start()
   claim result.is_fresh(district.word_list, network, seat)
   claim result.cant_beat_cheapest(district.word_list, network, seat)
 
-  var taken = List<Text>()
-  for player in players {
-    taken.extend([player.trip.at, copy player.trip.journey.start()])
-  }
-
   journey = district.deal(taken, edit rng)
   (start, destination) = (journey.start(), journey.destination())
   cheapest = routes.cheapest(district.word_list, network, seat, start, destination)
     else panic("a journey can be made")
   Trip { journey, cheapest, at: start }
+}
+
+// The same deal, in a form that a claim can name.
+fn dealt(district: District, network: Roads, taken: [Text], seat: Seat, rng: Rng) -> Trip {
+  var luck = copy rng
+  deal(district, network, taken, seat, edit luck)
+}
+
+pub spec fn Race.taken_after(self, seat: Seat, to: Text) -> List<Text> {
+  @players.map(player => player.trip.at).with_item_at(seat, to)
+    + @players.map(player => copy player.trip.journey.start())
 }
 
 // What everyone may know of a race. A message that's made from this can't give a destination away.
@@ -163,7 +176,9 @@ fn Player.standing(self) -> Standing {
   Standing { name: @name, at: @trip.at, coins: @coins, arrivals: @arrivals, has_left: @has_left }
 }
 
-pub fn Race.seat_of(self, name: Str) -> Seat? {
+pub fn Race.seat_of(self, name: Str) -> Seat? { @board().seat_of(name) }
+
+pub fn Board.seat_of(self, name: Str) -> Seat? {
   @players.find_where(player => player.name == name and not player.has_left)
 }
 
@@ -189,6 +204,7 @@ pub fn Race.move(edit self, seat: Seat, to: Text, edit rng: Rng) -> Move fails B
   claim succeeds == (changes_one_letter(from, to) and before.district.word_list.has(to))
   claim if fails { identical(self, before) }
   claim identical(@district, before.district) and @players.size == before.players.size
+  claim @limits == before.limits
   claim if succeeds {
     @players[seat].trip.at == if has_arrived { @players[seat].trip.journey.start() } else { to }
   }
@@ -206,11 +222,31 @@ pub fn Race.move(edit self, seat: Seat, to: Text, edit rng: Rng) -> Move fails B
     @players[seat].trip.is_fresh(@district.word_list, @roads, seat)
   }
 
+  // Of the other journeys, only their starts have any bearing on a fresh one.
+  claim if succeeds and has_arrived {
+    identical(
+      @players[seat].trip,
+      dealt(@district, @roads, before.taken_after(seat, to), seat, old rng),
+    )
+  }
+
+  claim if succeeds {
+    was = before.players[seat]
+    @players[seat].name == was.name
+      and @players[seat].has_left == was.has_left
+      and @players[seat].arrivals == was.arrivals + Int(has_arrived)
+  }
+
   // A finisher is never shown a "cheapest" route that costs more than they paid.
   claim if succeeds and result.finished is some(done) { done.cheapest.cost <= done.spent }
 
   // The step is the mover's if it was nobody's, and no other road is affected.
   claim if succeeds { @roads.owner(from, to) == (owner else seat) }
+  claim if owner is not none { identical(@roads, before.roads) }
+  claim if succeeds and owner is none and before.roads.with_road(seat, from, to) returns built {
+    identical(@roads, built)
+  }
+
   claim every a: Text, b: Text {
     (a == from and b == to)
       or (a == to and b == from)
@@ -294,7 +330,8 @@ pub fn Race.move(edit self, seat: Seat, to: Text, edit rng: Rng) -> Move fails B
     to,
     trip.cheapest.cost - trip.spent - price,
   )
-  fresh = deal(@district, @roads, @players, seat, edit rng)
+  prove taken_words(@players) == before.taken_after(seat, to)
+  fresh = deal(@district, @roads, taken_words(@players), seat, edit rng)
   Move { from: at, to, passage, finished: @players[seat].arrive(fresh) }
 }
 

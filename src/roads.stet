@@ -63,6 +63,13 @@ pub fn Roads.build(edit self, builder: Seat, from: Str, to: Str) {
   @owners.put(ends(from, to), builder)
 }
 
+// The same change, in a form that a claim can name.
+pub fn Roads.with_road(self, builder: Seat, from: Str, to: Str) -> Roads {
+  var roads = copy self
+  roads.build(builder, from, to)
+  roads
+}
+
 pub fn Roads.has_road_at(self, word: Str) -> Bool {
   claim result or every to: Text { @owner(word, to) is none }
 

@@ -1,13 +1,13 @@
 // A room of players. It uses no ports, and puts what it has to say in a Mail.
-part secrecy
+part secrecy, secrecy_steps
 
 import random { Rng }
 import shared_state { Visitor }
 import ./commands { Command }
 import ./messages
-import ./race { Limits, Player, Race, Trip, max_players, min_players }
+import ./race { BadStep, Board, Limits, Move, Player, Race, Trip, max_players, min_players }
 import ./roads { Seat }
-import ./words { WordList }
+import ./words { WordList, changes_one_letter }
 
 // What the host has chosen for every room. A race ends when a player has finished `journeys`,
 // or after `time`.
@@ -19,8 +19,10 @@ pub data Mail { letters: List<Letter> = [] }
 pub fn Mail.tell(edit self, name: Str, text: Str) { @letters.push(Letter { to: name, text }) }
 
 fn Mail.tell_all(edit self, names: [Text], text: Str) {
-  @letters.append(names.map(name => Letter { to: name, text }))
+  @letters.append(letters_to_all(names, text))
 }
+
+fn letters_to_all(names: [Text], text: Str) -> List<Letter> { names.map(to => Letter { to, text }) }
 
 // `names` has those who are connected, in the order that they joined. Those who have no seat in the
 // race are watching it.
@@ -124,29 +126,64 @@ fn position_of(race: Race, seat: Seat) -> Text {
 }
 
 fn Room.step(edit self, edit mail: Mail, name: Str, word: Text, now: MonotonicTime, edit rng: Rng) {
+  // A step tells players nothing but its report. secrecy.stet relies on this.
+  claim if (old @race) is some(before)
+      and before.seat_of(name) is some(seat)
+      and attempt(before, seat, word, old rng) returns step
+      and report(step.race, @names, seat, step.outcome, now) returns letters {
+    has_stepped(old self, self, step.race, old mail.letters, mail, letters, now)
+  }
+
   edit race = @race else return mail.tell(name, messages.no_race)
   seat = race.seat_of(name) else return mail.tell(name, messages.only_watching)
-  move = race.move(seat, word, edit rng) catch refusal {
-    return mail.tell(name, match refusal {
-      :not_one_letter => "Change exactly one letter of {race.players[seat].trip.at}."
-      :not_listed => messages.not_listed
-    })
-  }
-
-  board = race.board()
-  for other in @names {
-    mail.tell(other, messages.moved(board, seat, move, race.seat_of(other)))
-  }
-
-  trip = move.finished else return mail.tell(name, position_of(race, seat))
-  mail.tell_all(@names, messages.arrived(name, trip))
-  if race.ending(now) is none { mail.letters.push(journey_letter(race, seat)) }
+  outcome = try_step(edit race, seat, word, edit rng)
+  mail.letters.append(report(race, @names, seat, outcome, now))
   @end_race_if_over(edit mail, now)
+}
+
+type Outcome = moved(Move) | refused(BadStep)
+
+fn try_step(edit race: Race, seat: Seat, word: Text, edit rng: Rng) -> Outcome {
+  :moved(race.move(seat, word, edit rng) catch why { return :refused(why) })
+}
+
+// Everyone in `names` hears of a step, and the mover is told what they need for their next.
+fn report(
+  race: Race,
+  names: [Text],
+  seat: Seat,
+  outcome: Outcome,
+  now: MonotonicTime,
+) -> List<Letter> {
+  Player { name: mover, trip, .. } = race.players[seat]
+  move = match outcome {
+    :moved(made) => made
+    :refused(why) => return [Letter { to: mover, text: messages.refused(why, trip.at) }]
+  }
+
+  news = news_of(race.board(), names, seat, move)
+  finished = move.finished else return news + [Letter { to: mover, text: position_of(race, seat) }]
+  arrival = letters_to_all(names, messages.arrived(mover, finished))
+  if race.ending(now) is none {
+    news + arrival + [journey_letter(race, seat)]
+  } else {
+    news + arrival
+  }
+}
+
+fn news_of(board: Board, names: [Text], seat: Seat, move: Move) -> List<Letter> {
+  names.map(to => Letter { to, text: messages.moved(board, seat, move, board.seat_of(to)) })
 }
 
 pub fn Room.is_race_over(self, now: MonotonicTime) -> Bool { @race?.ending(now) is not none }
 
 pub fn Room.end_race_if_over(edit self, edit mail: Mail, now: MonotonicTime) {
+  claim if (old self).is_race_over(now) {
+    identical(self, Room { ..old self, race: none })
+  } else {
+    identical(self, old self) and mail == old mail
+  }
+
   race = @race else return
   ending = race.ending(now) else return
   mail.tell_all(@names, messages.ended(race, ending))

@@ -31,16 +31,10 @@ spec fn look_alike(a: Room, b: Room, viewer: Str) -> Bool {
   }
 }
 
-spec fn read_alike(a: Mail, b: Mail, viewer: Str) -> Bool {
-  a.letters.size == b.letters.size and every at in 0..a.letters.size {
-    a.letters[at].to == b.letters[at].to
-      and (a.letters[at].to != viewer or a.letters[at].text == b.letters[at].text)
+spec fn read_alike(a: [Letter], b: [Letter], viewer: Str) -> Bool {
+  a.size == b.size and every at in 0..a.size {
+    a[at].to == b[at].to and (a[at].to != viewer or a[at].text == b[at].text)
   }
-}
-
-proof fn boards_are_the_same(a: Room, b: Room, viewer: Str) {
-  require look_alike(a, b, viewer)
-  claim if a.race is some(in_a) and b.race is some(in_b) { identical(in_a.board(), in_b.board()) }
 }
 
 pub fn joining_gives_no_hint(edit a: Room, edit b: Room, viewer: Str, name: Str) -> ProofOnly<Bool>
@@ -55,7 +49,9 @@ pub fn joining_gives_no_hint(edit a: Room, edit b: Room, viewer: Str, name: Str)
   a.join(edit mail_a, name) catch refusal { refusal_a = refusal }
   b.join(edit mail_b, name) catch refusal { refusal_b = refusal }
   proof_only(
-    refusal_a == refusal_b and read_alike(mail_a, mail_b, viewer) and look_alike(a, b, viewer)
+    refusal_a == refusal_b
+      and read_alike(mail_a.letters, mail_b.letters, viewer)
+      and look_alike(a, b, viewer)
   )
 }
 
@@ -70,13 +66,13 @@ pub fn leaving_gives_no_hint(
   claim result
 
   if a.race is some(x) and b.race is some(y) {
-    proof endings_are_the_same(x, y, viewer, name, now)
+    proof boards_are_the_same(x, y, viewer, name, now)
     if x.seat_of(name) is some(seat) {
       var left_x = copy x, left_y = copy y
       left_x.leave(seat)
       left_y.leave(seat)
       prove races_look_alike(left_x, left_y, viewer)
-      proof endings_are_the_same(left_x, left_y, viewer, name, now)
+      proof boards_are_the_same(left_x, left_y, viewer, name, now)
     }
   }
 
@@ -87,10 +83,13 @@ pub fn leaving_gives_no_hint(
   is_over = was_racing and a.race is none
   prove (a.race is none) == (b.race is none)
   prove look_alike(a, b, viewer)
-  prove is_over or read_alike(mail_a, mail_b, viewer)
-  proof_only(look_alike(a, b, viewer) and (is_over or read_alike(mail_a, mail_b, viewer)))
+  prove is_over or read_alike(mail_a.letters, mail_b.letters, viewer)
+  proof_only(
+    look_alike(a, b, viewer) and (is_over or read_alike(mail_a.letters, mail_b.letters, viewer))
+  )
 }
 
+// This has every command but a step, and a /start that could begin a race.
 pub fn asking_gives_no_hint(
   edit a: Room,
   edit b: Room,
@@ -102,21 +101,22 @@ pub fn asking_gives_no_hint(
   rng: Rng,
 ) -> ProofOnly<Bool> fails nothing {
   proved require look_alike(a, b, viewer)
-  proved require not a.is_race_over(now) and command is not (:step(_) | :start)
+  proved require not a.is_race_over(now)
+  proved require command is not :step(_) and (command is not :start or a.race is not none)
   claim result
 
-  proof boards_are_the_same(a, b, viewer)
+  if a.race is some(x) and b.race is some(y) {
+    proof boards_are_the_same(x, y, viewer, name, now)
+  }
+
   var mail_a = Mail {}, mail_b = Mail {}, rng_a = copy rng, rng_b = copy rng
   a.run(edit mail_a, setup, name, command, now, edit rng_a)
   b.run(edit mail_b, setup, name, command, now, edit rng_b)
-  proof_only(look_alike(a, b, viewer) and read_alike(mail_a, mail_b, viewer))
+  prove read_alike(mail_a.letters, mail_b.letters, viewer) by { cases command }
+  proof_only(look_alike(a, b, viewer) and read_alike(mail_a.letters, mail_b.letters, viewer))
 }
 
-proof fn endings_are_the_same(a: Race, b: Race, viewer: Str, name: Str, now: MonotonicTime) {
-  require races_look_alike(a, b, viewer)
-  claim a.ending(now) == b.ending(now) and a.seat_of(name) == b.seat_of(name)
-}
-
+// Two deals may give the others different destinations, and still look alike.
 pub fn starting_gives_no_hint(
   room: Room,
   viewer: Str,
@@ -143,5 +143,82 @@ pub fn starting_gives_no_hint(
 
   prove mail_a.letters.size == mail_b.letters.size
   prove every at in 0..mail_a.letters.size { mail_a.letters[at].to == mail_b.letters[at].to }
-  proof_only(not look_alike(a, b, viewer) or read_alike(mail_a, mail_b, viewer))
+  proof_only(not look_alike(a, b, viewer) or read_alike(mail_a.letters, mail_b.letters, viewer))
+}
+
+// A step that reaches a destination makes that journey public, so it has to be the same in both.
+spec fn arrive_alike(a: Race, b: Race, name: Str, word: Str) -> Bool {
+  seat = a.seat_of(name) else return true
+  seat < b.players.size
+    and (identical(a.players[seat], b.players[seat])
+      or not changes_one_letter(a.players[seat].trip.at, word)
+      or (word != a.players[seat].trip.journey.destination()
+        and word != b.players[seat].trip.journey.destination()))
+}
+
+pub fn stepping_without_a_seat_gives_no_hint(
+  edit a: Room,
+  edit b: Room,
+  viewer: Str,
+  setup: Setup,
+  name: Str,
+  word: Text,
+  now: MonotonicTime,
+  rng: Rng,
+) -> ProofOnly<Bool> fails nothing {
+  proved require look_alike(a, b, viewer) and not a.is_race_over(now)
+  proved require a.race?.seat_of(name) is none
+  claim result
+
+  if a.race is some(x) and b.race is some(y) {
+    proof boards_are_the_same(x, y, viewer, name, now)
+  }
+
+  var mail_a = Mail {}, mail_b = Mail {}, rng_a = copy rng, rng_b = copy rng
+  a.run(edit mail_a, setup, name, :step(word), now, edit rng_a)
+  b.run(edit mail_b, setup, name, :step(word), now, edit rng_b)
+  proof_only(look_alike(a, b, viewer) and mail_a == mail_b)
+}
+
+// With the same luck, a finisher's fresh journey looks alike in both rooms. With different luck it
+// may not, but if only its destination differs, the viewer still can't tell.
+pub fn stepping_gives_no_hint(
+  edit a: Room,
+  edit b: Room,
+  viewer: Str,
+  setup: Setup,
+  name: Str,
+  word: Text,
+  now: MonotonicTime,
+  edit rng_a: Rng,
+  edit rng_b: Rng,
+) -> ProofOnly<Bool> fails nothing {
+  proved require look_alike(a, b, viewer) and not a.is_race_over(now)
+  proved require a.race?.seat_of(name) is not none
+  proved require a.race is some(x) and b.race is some(y) and arrive_alike(x, y, name, word)
+  claim result
+
+  spec is_same_luck = identical(rng_a, rng_b)
+  x = copy a.race else return proof_only(false)
+  y = copy b.race else return proof_only(false)
+  seat = x.seat_of(name) else return proof_only(false)
+  proof boards_are_the_same(x, y, viewer, name, now)
+  (step_x, step_y) = try_in_both(x, y, viewer, name, seat, word, now, rng_a, rng_b)
+  (letters_x, letters_y) =
+    report_in_both(step_x.race, step_y.race, viewer, a.names, seat, step_x.outcome, now)
+
+  var mail_a = Mail {}, mail_b = Mail {}
+  a.run(edit mail_a, setup, name, :step(word), now, edit rng_a)
+  prove has_stepped(old a, a, step_x.race, [], mail_a, letters_x, now)
+  b.run(edit mail_b, setup, name, :step(word), now, edit rng_b)
+  prove has_stepped(old b, b, step_y.race, [], mail_b, letters_y, now)
+  prove (a.race is none) == (b.race is none)
+  prove if is_same_luck { look_alike(a, b, viewer) }
+  proof_only(
+    if look_alike(a, b, viewer) {
+      a.race is none or read_alike(mail_a.letters, mail_b.letters, viewer)
+    } else {
+      not is_same_luck
+    }
+  )
 }
