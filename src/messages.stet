@@ -58,6 +58,9 @@ pub fn dealt(trip: Trip) -> Text {
 }
 
 pub fn position(board: Board, seat: Seat, destination: Str) -> Text {
+  require seat < board.players.size and board.word_list.has(board.players[seat].at)
+  proved require board.seats_every_owner()
+
   player = board.players[seat]
   heading = "You're at {player.at}, bound for {destination}, with {coins(player.coins)}."
   "{heading}{priced_steps(board, seat, player.at)}"
@@ -65,6 +68,10 @@ pub fn position(board: Board, seat: Seat, destination: Str) -> Text {
 
 // Begins a line for each price, with the steps from `word` that cost it.
 pub fn priced_steps(board: Board, viewer: Seat?, word: Str) -> Text {
+  require board.word_list.has(word)
+  proved require board.seats_every_owner()
+  claim never panics
+
   by_owner = board.word_list.neighbors(word).group_by(to => board.roads.owner(word, to))
   var text = ""
   for owner in by_owner.keys()
@@ -90,6 +97,8 @@ pub fn refused(why: BadStep, at: Str) -> Text {
 
 // A step, as it's told to the player in seat `viewer`, or to someone who's watching.
 pub fn moved(board: Board, mover: Seat, move: Move, viewer: Seat?) -> Text {
+  require board.has_seats_of(mover, move)
+
   who = if mover == viewer { "You" } else { board.players[mover].name }
   step = "{move.from} > {move.to}"
   match move.passage {
@@ -118,7 +127,7 @@ pub fn scores(board: Board, now: MonotonicTime) -> Text {
 
 fn standings(board: Board) -> Text {
   var rows: List<List<Text>> = [["", "player", "coins", "journeys", "at"]]
-  for player in board.players.sorted_by(player => (player.has_left, -player.coins)) {
+  for player in board.players.sorted_by(player => (player.has_left, -i128(player.coins))) {
     place = if player.has_left { "(left)" } else { player.at }
     rows.push(["", player.name, "{player.coins}", "{player.arrivals}", place])
   }
@@ -128,6 +137,8 @@ fn standings(board: Board) -> Text {
 
 // This names every destination, so it's only for a race that's over.
 pub fn ended(race: Race, ending: Ending) -> Text {
+  require ending is not :finished(seat) or seat < race.players.size
+
   why = match ending {
     :finished(seat) => "{race.players[seat].name} has finished {journeys(race.limits.journeys)}"
     :deserted => "everyone else has left"

@@ -182,6 +182,16 @@ pub fn Board.seat_of(self, name: Str) -> Seat? {
   @players.find_where(player => player.name == name and not player.has_left)
 }
 
+pub spec fn Board.seats_every_owner(self) -> Bool {
+  every from: Text, to: Text {
+    if @roads.owner(from, to) is some(owner) { owner < @players.size }
+  }
+}
+
+pub fn Board.has_seats_of(self, mover: Seat, move: Move) -> Bool {
+  mover < @players.size and (move.passage is not :toll_road(owner) or owner < @players.size)
+}
+
 pub type BadStep = not_one_letter | not_listed
 
 // `finished` is the trip that this step completed, if it did.
@@ -239,6 +249,12 @@ pub fn Race.move(edit self, seat: Seat, to: Text, edit rng: Rng) -> Move fails B
 
   // A finisher is never shown a "cheapest" route that costs more than they paid.
   claim if succeeds and result.finished is some(done) { done.cheapest.cost <= done.spent }
+
+  claim if succeeds {
+    result.from == from
+      and result.to == to
+      and result.passage == before.roads.passage(seat, from, to)
+  }
 
   // The step is the mover's if it was nobody's, and no other road is affected.
   claim if succeeds { @roads.owner(from, to) == (owner else seat) }

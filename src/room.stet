@@ -5,7 +5,7 @@ import random { Rng }
 import shared_state { Visitor }
 import ./commands { Command }
 import ./messages
-import ./race { BadStep, Board, Limits, Move, Player, Race, Trip, max_players, min_players }
+import ./race { BadStep, Board, Limits, Move, Player, Race, Trip, max_players, min_players, plus }
 import ./roads { Seat }
 import ./words { WordList, changes_one_letter }
 
@@ -59,6 +59,7 @@ pub fn Room.join(edit self, edit mail: Mail, name: Str) fails JoinRefusal {
 }
 
 pub fn Room.leave(edit self, edit mail: Mail, name: Str, now: MonotonicTime) {
+  claim never panics
   claim if (old @race) is some(before) and @race is some(after) {
     after.spares_all_but(before, name)
   }
@@ -79,6 +80,9 @@ pub fn Room.run(
   now: MonotonicTime,
   edit rng: Rng,
 ) {
+  claim never panics except [plus, shared_state.Table.put]
+  claim terminates
+
   // In a race that goes on, a command harms nobody else, and only a step changes anything.
   claim if (old @race) is some(before) and before.ending(now) is none and @race is some(after) {
     after.spares_all_but(before, name)
@@ -90,7 +94,7 @@ pub fn Room.run(
   match command {
     :step(word) => @step(edit mail, name, word, now, edit rng)
     :look(none) => mail.tell(name, @position(name))
-    :look(some(word)) => mail.tell(name, @steps_from(setup.word_list, name, word))
+    :look(some(word)) => mail.tell(name, @steps_from(setup, name, word))
     :scores => mail.tell(name, @scores(now))
     :start => @start(edit mail, setup, name, now, edit rng)
     :help => mail.tell(name, messages.help)
@@ -117,11 +121,15 @@ fn Room.start(
 }
 
 fn journey_letter(race: Race, seat: Seat) -> Letter {
+  require seat < race.players.size
+
   player = race.players[seat]
   Letter { to: player.name, text: "{messages.dealt(player.trip)}\n{position_of(race, seat)}" }
 }
 
 fn position_of(race: Race, seat: Seat) -> Text {
+  require seat < race.players.size
+
   messages.position(race.board(), seat, race.players[seat].trip.journey.destination())
 }
 
@@ -144,6 +152,8 @@ fn Room.step(edit self, edit mail: Mail, name: Str, word: Text, now: MonotonicTi
 type Outcome = moved(Move) | refused(BadStep)
 
 fn try_step(edit race: Race, seat: Seat, word: Text, edit rng: Rng) -> Outcome {
+  require seat < race.players.size
+
   :moved(race.move(seat, word, edit rng) catch why { return :refused(why) })
 }
 
@@ -155,6 +165,9 @@ fn report(
   outcome: Outcome,
   now: MonotonicTime,
 ) -> List<Letter> {
+  require seat < race.players.size
+  require if outcome is :moved(move) { race.board().has_seats_of(seat, move) }
+
   Player { name: mover, trip, .. } = race.players[seat]
   move = match outcome {
     :moved(made) => made
@@ -172,6 +185,8 @@ fn report(
 }
 
 fn news_of(board: Board, names: [Text], seat: Seat, move: Move) -> List<Letter> {
+  require board.has_seats_of(seat, move)
+
   names.map(to => Letter { to, text: messages.moved(board, seat, move, board.seat_of(to)) })
 }
 
@@ -199,7 +214,8 @@ fn Room.position(self, name: Str) -> Text {
   position_of(race, race.seat_of(name) else return messages.only_watching)
 }
 
-fn Room.steps_from(self, word_list: WordList, name: Str, word: Str) -> Text {
+fn Room.steps_from(self, setup: Setup, name: Str, word: Str) -> Text {
+  word_list = if @race is some(racing) { racing.district.word_list } else { setup.word_list }
   if not word_list.has(word) { return messages.not_listed }
   neighbors = word_list.neighbors(word)
   if neighbors.is_empty() { return "No step leads from {word}." }
