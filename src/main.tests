@@ -111,6 +111,31 @@ test "players who take the same new step at once make one road, and the rest pay
   })
 }
 
+test "a journey is sent to its own connection, and not to a namesake or a successor" {
+  with_server(() => {
+    gather(["ann", "bo", "cy"])
+    _ = send("namesake", "ann attic\n")
+    start = send("ann", "/start\n")
+    for name in ["ann", "bo", "cy"] {
+      heard = if name == "ann" { start } else { receive(name) }
+      at = heard.cut_text("{name} at ").1?.first_bytes(4) else panic("everyone's start is told")
+      expect heard.count("Your secret journey") == 1 and heard.count("bound for") == 1
+      expect heard.contains("Your secret journey: {at} to ")
+    }
+
+    expect send("namesake", "/look\n") == "{messages.no_race}\n"
+
+    // She hangs up with her position still to be read, and someone else takes her name.
+    _ = write_bytes("ann", "/look\n", 0s)
+    close("ann")
+    wait(1s)
+    taken_over = send("successor", "ann\n/look\n")
+    expect taken_over.ends_with("{messages.only_watching}\n{messages.only_watching}\n")
+    expect not taken_over.contains("bound for")
+    expect receive("bo") == "ann left.\nann joined room main. Here now: bo, cy, ann.\n"
+  })
+}
+
 test "a race runs out of time though nobody types" {
   with_server(() => {
     gather(["ann", "bo"])

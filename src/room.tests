@@ -237,6 +237,9 @@ fn play(script: [(Actor, Act)], seed: u8, check: fn(Game, Event)) {
     for event in game.events_for(cast[actor], act) {
       check(game, event)
       game = game.after(event)
+
+      // The lobby has an outbox for just these, and would panic at a letter to anyone else.
+      expect game.mail.letters.all(letter => game.room.names.has(letter.to))
     }
   }
 }
