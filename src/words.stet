@@ -114,7 +114,12 @@ pub fn WordList.neighbors(self, word: Str) -> List<Text> {
     if changes_one_letter(word, other) { result.has(other) }
   }
 
-  @steps.successors(@number(word)).sorted().map(number => @spellings[number])
+  ways = @steps.successors(@number(word))
+
+  // Without these steps, the proof is only found by luck.
+  prove links.are_ways_from(word, ways, @spellings)
+  prove every to in ways { ways.sorted().has(to) }
+  ways.sorted().map(number => @spellings[number])
 }
 
 // Chooses a word that has a step, on an island of at least `size` words, or if there's none, on the
