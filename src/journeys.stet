@@ -44,7 +44,6 @@ pub fn District.choose(word_list: Frozen<WordList>, edit rng: Rng) -> District {
 
   var chosen: List<Text> = [word_list.random_word(district_size, edit rng)], done = 0
   while done < chosen.size < district_size {
-    invariant 0 <= done <= chosen.size and chosen.size >= 1
     invariant every word in chosen { word_list.has(word) }
     invariant every at in 1..chosen.size {
       any from in 0..at { changes_one_letter(chosen[at], chosen[from]) }
@@ -79,10 +78,6 @@ fn branches(word_list: WordList, chosen: [Text], word: Str, edit rng: Rng) -> Li
 
   var fresh = word_list.neighbors(word).filter(other => not chosen.has(other))
   rng.shuffle(edit fresh)
-  prove every branch in fresh { changes_one_letter(branch, word) } by {
-    words.steps_go_both_ways(word, branch)
-  }
-
   fresh.first_items(max_branches)
 }
 
@@ -119,7 +114,6 @@ fn District.journeys_from(self, start: Text) -> List<Journey> {
   var ladders: List<List<Text>> = [[start]], seen = Set.of([start]), done = 0
   while done < ladders.size and ladders[done].size <= max_steps {
     invariant are_ladders_from(start, ladders, @word_list) and seen.has(start)
-    invariant 0 <= done <= ladders.size
     invariant ladders.size >= 2 or (done == 0 and every word in seen { word == start })
     invariant ladders.size + @words.count(word => not seen.has(word)) <= 1 + @words.size
     decreases 1 + @words.size - done
@@ -127,7 +121,6 @@ fn District.journeys_from(self, start: Text) -> List<Journey> {
     ladder = ladders[done]
     for at, word in @words {
       invariant are_ladders_from(start, ladders, @word_list) and seen.has(start)
-      invariant done < ladders.size
       invariant ladders.size + @words.count(word => not seen.has(word)) <= 1 + @words.size
       invariant ladders.size >= 2
         or ((every each in seen { each == start })

@@ -38,7 +38,8 @@ pub fn link(spellings: [Text]) -> Graph {
   var steps = Graph()
   for number in 0..spellings.size {
     invariant steps.node_count == number and steps.first_edge(number) == steps.targets.size
-    invariant every from in 0..=number { steps.first_edge(from) <= steps.targets.size }
+
+    // Adding a node leaves the earlier ones as they were.
     invariant every from in 0..number {
       are_ways_from(spellings[from], steps.successors(from), spellings)
     }
@@ -57,11 +58,7 @@ fn add_node(edit steps: Graph, ways: [u32]) {
   claim steps.first_edge(steps.node_count) == steps.targets.size
   claim every from in 0..=before.node_count { steps.first_edge(from) == before.first_edge(from) }
 
-  for at, way in ways {
-    invariant steps.targets == before.targets + ways[..at]
-
-    steps.add(way)
-  }
+  for way in ways { steps.add(way) }
 
   steps.end_node()
 }
@@ -136,10 +133,6 @@ fn ways_from(number: Size, spellings: [Text], matches: Matches) -> List<u32> {
   all = patterns(word)
   var ways = List<u32>()
   for at, pattern in all {
-    invariant every to in ways {
-      to < spellings.size and changes_one_letter(word, spellings[to])
-    }
-
     invariant every to in 0..spellings.size {
       if to != number and any done in all[..at] { fits(spellings[to], done) } {
         any way in ways { way == to }
@@ -191,6 +184,7 @@ fn patterns(word: Str) -> List<Text> {
 proof fn letters_make_the_word(a: Str, b: Str) {
   claim if a.char_list() == b.char_list() { a == b }
 
+  // Each is the encoding of its own letters.
   unicode.utf8_round_trips_text(a)
   unicode.utf8_round_trips_text(b)
 }

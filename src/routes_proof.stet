@@ -108,8 +108,9 @@ proof fn no_way_is_lighter(atlas: Atlas, ways: [Way?], from: Int, goal: Int, lad
       and joins(atlas.word_list, ladder, atlas.word(from), atlas.word(goal))
       and is_explored(atlas, ways, from) {
     next = atlas.word_list.number(ladder[1])
+
+    // The first step was offered, and the rest is a shorter ladder from a word that was reached.
     prove is_offered(atlas, ways, from, next)
-    prove joins(atlas.word_list, ladder[1..], atlas.word(next), atlas.word(goal))
     no_way_is_lighter(atlas, ways, next, goal, ladder[1..])
   }
 }

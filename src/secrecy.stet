@@ -71,7 +71,6 @@ pub fn leaving_gives_no_hint(
       var left_x = copy x, left_y = copy y
       left_x.leave(seat)
       left_y.leave(seat)
-      prove races_look_alike(left_x, left_y, viewer)
       proof boards_are_the_same(left_x, left_y, viewer, name, now)
     }
   }
@@ -83,7 +82,6 @@ pub fn leaving_gives_no_hint(
   is_over = was_racing and a.race is none
   prove (a.race is none) == (b.race is none)
   prove look_alike(a, b, viewer)
-  prove is_over or read_alike(mail_a.letters, mail_b.letters, viewer)
   proof_only(
     look_alike(a, b, viewer) and (is_over or read_alike(mail_a.letters, mail_b.letters, viewer))
   )
@@ -142,7 +140,6 @@ pub fn starting_gives_no_hint(
   }
 
   prove mail_a.letters.size == mail_b.letters.size
-  prove every at in 0..mail_a.letters.size { mail_a.letters[at].to == mail_b.letters[at].to }
   proof_only(not look_alike(a, b, viewer) or read_alike(mail_a.letters, mail_b.letters, viewer))
 }
 
@@ -212,8 +209,6 @@ pub fn stepping_gives_no_hint(
   prove has_stepped(old a, a, step_x.race, [], mail_a, letters_x, now)
   b.run(edit mail_b, setup, name, :step(word), now, edit rng_b)
   prove has_stepped(old b, b, step_y.race, [], mail_b, letters_y, now)
-  prove (a.race is none) == (b.race is none)
-  prove if is_same_luck { look_alike(a, b, viewer) }
   proof_only(
     if look_alike(a, b, viewer) {
       a.race is none or read_alike(mail_a.letters, mail_b.letters, viewer)

@@ -67,6 +67,12 @@ fn try_in_both(
     other == seat or players_look_alike(x.race.players[other], y.race.players[other], viewer)
   }
 
+  // How a race ends depends only on these.
+  prove every each in 0..a.players.size {
+    x.race.players[each].arrivals == y.race.players[each].arrivals
+      and x.race.players[each].has_left == y.race.players[each].has_left
+  }
+
   (x, y)
 }
 

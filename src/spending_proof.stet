@@ -17,18 +17,6 @@ pub proof fn waiting_saves_nothing(
 
   prove every way: Walk {
     cost_of(after, traveler, way.words) >= cost_of(before, traveler, way.words)
-  } by {
-    dearer_steps_cost_more(before, after, traveler, way)
-  }
-}
-
-proof fn dearer_steps_cost_more(before: Roads, after: Roads, traveler: Seat, way: Walk) {
-  require every a: Text, b: Text { after.price(traveler, a, b) >= before.price(traveler, a, b) }
-  claim cost_of(after, traveler, way.words) >= cost_of(before, traveler, way.words)
-  decreases way.words.size
-
-  if way.words.size >= 2 {
-    dearer_steps_cost_more(before, after, traveler, Walk { words: way.words[1..] })
   }
 }
 

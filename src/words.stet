@@ -48,10 +48,6 @@ pub spec fn changes_one_letter(from: Str, to: Str) -> Bool {
   before.size == after.size and differ_in_one_place(before, after, before.size)
 }
 
-pub proof fn steps_go_both_ways(a: Str, b: Str) {
-  claim changes_one_letter(a, b) == changes_one_letter(b, a)
-}
-
 // Among the first `size` letters, one differs and all of the others are the same.
 pub spec fn differ_in_one_place(before: [Char], after: [Char], size: Int) -> Bool {
   any changed in 0..size {
@@ -116,8 +112,10 @@ pub fn WordList.neighbors(self, word: Str) -> List<Text> {
 
   ways = @steps.successors(@number(word))
 
-  // Without these steps, the proof is only found by luck.
+  // The graph has just the steps from this word.
   prove links.are_ways_from(word, ways, @spellings)
+
+  // Sorting loses none of them.
   prove every to in ways { ways.sorted().has(to) }
   ways.sorted().map(number => @spellings[number])
 }
