@@ -5,6 +5,7 @@
 - **What if a player can't afford a toll?** They go into debt, so the owner is still paid in full and no destination is cut off. This lets a player throw the race to a friend, by pacing up and down the friend's road.
 - **Cheapest as of when?** Roads change hands from nobody to somebody during a journey. The route shown is the cheapest at the moment of the deal. Waiting never lowers a price, so the finisher could not have paid less.
 - **How does a race end, and who wins?** It ends when someone has finished a set number of journeys, or time runs out. The richest player wins.
+- **Should a destination be hard to guess?** Nobody is told it, but the deal favors the words that are least like the start. On a small list, or once the district is known, that can leave few to choose from.
 
 ## Rules that must always hold
 1. I can always get from my starting word to my destination.
@@ -22,7 +23,7 @@
 - A toll is charged each time the road is used.
 - Everyone in the room sees every step, and each finisher's cheapest route. Of equally cheap routes, a shortest is shown. When the race ends, the unfinished journeys are shown too.
 - Each race begins with fresh coins and no roads. Players who are equally rich share the win.
-- A player who leaves or is disconnected is out of that race, and can't win it. Their roads still collect tolls. The race ends if only one player is left.
+- A player who leaves or is disconnected is out of that race, and can't win it, unless its time had already run out. Their roads still collect tolls. The race ends if only one player is left.
 - Someone who joins during a race watches it, even under the name of a player who left. They count toward the room's six.
 - A name or a room is up to 16 ASCII letters or digits, and is shown in lower case. Nobody can be named "you". Anyone who knows a room's name can join it.
 - A client is disconnected if it's silent for a minute before giving a name, sends a line of over 256 bytes, or stops reading. After a burst of 50, a player's commands are slowed to 10 a second.

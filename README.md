@@ -28,17 +28,27 @@ There are no turns. Type a word to step to it. You begin with 10 coins, and each
 `/look` shows where you are, and `/look WORD` prices the steps from any word, so you can plan a detour. There are also `/scores`, `/help` and `/quit`. NOTES.md has the finer rules.
 
 ## How it's checked
-**Proved,** for calls that return (src/race.stet, src/roads.stet, src/journeys.stet and src/words.stet):
-- Every player's destination can be reached from their starting word, by one-letter changes through listed words.
-- A step is accepted exactly when it changes one letter and lands on a listed word. A refused step changes nothing.
-- A race begins with no roads. A new step becomes the mover's, has the same owner in both directions, and never changes hands.
-- A step costs the mover its price once, and a toll goes to the owner in full. It never takes coins from another player, moves them or changes their journey.
-- A race has two to six seats, and a room has at most six people.
+**Proved,** under the numbers of the rules in NOTES.md:
+1. Dealing always finds a journey. Its two ends differ, and at most five legal steps join them (src/journeys.stet).
+2. A step is accepted exactly when it changes one letter and lands on a listed word. A refused step changes nothing (src/race.stet).
+3. A race begins with no roads. A new step becomes the mover's, has the same owner in both directions, and never changes hands (src/roads.stet, src/race.stet).
+4. A step costs the mover its price once, and a toll goes to the owner in full. During a race, only a step changes anyone's coins. Nobody's command, joining or leaving takes a coin from another player, moves them or changes their journey (src/race.stet, src/room.stet).
+5. While a race goes on, nothing that a room tells someone depends on a destination that another player has yet to reach. That covers joining, leaving, each command, each refusal and the deal itself, and those who only watch (src/secrecy.stet).
+6. The route that's kept for a finisher is made of legal steps, joins their journey's two ends, has no word twice and costs what it says. At the prices of the deal, no route in the whole list was cheaper, and none as cheap was shorter. The finisher never paid less (src/links.stet, src/routes.stet, src/race.stet).
+7. A race has two to six seats, and a room has at most six people.
+
+A room also finishes every command without a panic, including a step that ends in a fresh deal. The exceptions are running out of memory, overflowing a player's 64-bit counts, and a panic inside the library's `Table.put`, which stores a road.
+
+**Where the proofs stop:**
+- They cover one room, from the parsed word list and a parsed command to the letters that it addresses by name. They assume the claims of Stet's libraries.
+- They say nothing of what a message's words mean, such as that the line about the cheapest route prints the route that was kept.
+- The proof of secrecy leaves out how long a reply takes, and the letters of an event that ends the race or comes just after its deadline. It doesn't say that a destination is hard to guess. Each is a word of the district that has few letters in common with its start, and a small list may have only one.
 
 **Only tested:**
-- That the route shown is a real one and the cheapest, against a slow model.
-- That destinations stay secret, over generated games.
-- That dealing always finds a journey, on generated lists. If it didn't, that player's connection would end, and the race would stay as it was before their command.
-- Reading the word list and players' lines, matching a connection to its seat, the steps that `/look` lists, the wording of messages, and how a race ends and who wins.
+- Reading the word list and players' lines, the wording of messages, the prices that `/look` lists, and how a race ends and who wins.
+- That a connection acts under its own name, and gets just the letters for that name in its room.
+- That journeys are usually three steps or more, and avoid the starts that are taken.
 - Players who join or step at the same moment, on a simulated network.
-- A six-player race on real sockets, with all 456,976 strings of four letters as the list (test/run.stet). On that list, starting a race holds up the server for most of a second.
+- A six-player race on real sockets, with all 456,976 strings of four letters as the list (test/run.stet). On that list, starting a race holds up the server for about a second.
+
+Tests also compare routes with a slow model, and play generated games beside twins that have other destinations.
