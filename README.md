@@ -42,11 +42,11 @@ A room also finishes every command without a panic, including a step that ends i
 **Where the proofs stop:**
 - They cover one room, from the parsed word list and a parsed command to the letters that it addresses by name. They assume the claims of Stet's libraries.
 - They say nothing of what a message's words mean, such as that the line about the cheapest route prints the route that was kept.
-- The proof of secrecy leaves out how long a reply takes, and the letters of an event that ends the race or comes just after its deadline. It doesn't say that a destination is hard to guess. Each is a word of the district that has few letters in common with its start, and a small list may have only one.
+- The proof of secrecy leaves out how long a reply takes, and the letters of an event that ends the race or comes just after its deadline. It treats the district and everyone's starting words as public, and doesn't say that a destination is hard to guess. Each is a word of the district that has few letters in common with its start, and a small list may have only one.
 
 **Only tested:**
 - Reading the word list and players' lines, the wording of messages, the prices that `/look` lists, and how a race ends and who wins.
-- That a connection acts under its own name, and gets just the letters for that name in its room.
+- That a connection acts under its own name and from its own seat, and gets just the letters for that name in its room.
 - That journeys are usually three steps or more, and avoid the starts that are taken.
 - Players who join or step at the same moment, on a simulated network.
 - A six-player race on real sockets, with all 456,976 strings of four letters as the list (test/run.stet). On that list, starting a race holds up the server for about a second.
