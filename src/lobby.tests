@@ -21,3 +21,15 @@ test "a member who doesn't read is cut off, and their outbox stops growing" {
   expect outbox.is_last and outbox.text.ends_with("You fell too far behind.\n")
   expect outbox.text.size < max_outbox_size + 100
 }
+
+test "a stranger who keeps coming and going can't throw out a member whose network stalls" {
+  var lobby = Lobby {}, tx = Tx.for_test()
+  lobby.join(edit tx, ann)
+  for _ in 0..3000 {
+    _ = tasks.sleep(1ms)
+    lobby.join(edit tx, bo) catch _ { continue }
+    lobby.leave(edit tx, bo)
+  }
+
+  expect not lobby.take_outbox(ann).is_last
+}

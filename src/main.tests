@@ -167,3 +167,22 @@ test "a shutdown says goodbye, and doesn't wait for an idle client" {
     expect since.exit_codes() == [0]
   })
 }
+
+// Has `count` strangers connect, one each millisecond, give a name, type `lines` and quit.
+fn crowd(count: Size, lines: Str) {
+  _ = tasks.map_index(count, i => {
+    _ = tasks.sleep(1ms * i)
+    send("s{i}", "stranger{i.zero_pad(8)}\n{lines}/quit\n")
+  })
+}
+
+test "a player who's being slowed isn't cut off by the news of others" {
+  with_server("at\nit", () => {
+    gather(["ann"])
+    (heard, _) = tasks.all(
+      () => send("ann", "/help\n".repeat(55)),
+      () => crowd(15, "/start\nat\nit\nat\nit\nat\nit\n".repeat(7)),
+    )
+    expect (heard + receive("ann")).count("You fell too far behind.") == 0
+  })
+}
