@@ -33,3 +33,28 @@ test "a stranger who keeps coming and going can't throw out a member whose netwo
 
   expect not lobby.take_outbox(ann).is_last
 }
+
+data Visits { pause_ms: u16, tries: u8, visitor: u8 }
+
+test "in any span, a room lets in no more than twenty and one a second, but always that one" (
+  script: List<Visits>,
+) {
+  var lobby = Lobby {}, tx = Tx.for_test(), arrivals = List<MonotonicTime>()
+  lobby.join(edit tx, ann)
+  arrivals.push(Clock.monotonic())
+  for visits in script {
+    _ = tasks.sleep(1ms * Int(visits.pause_ms))
+    visitor = Member { name: "v{visits.visitor}", room: "main" }
+    for _ in 0..Int(visits.tries) % 40 {
+      now = Clock.monotonic()
+      lobby.join(edit tx, visitor) catch _ {
+        expect arrivals.size >= 20 and now - arrivals[arrivals.size - 1] < 1s
+        continue
+      }
+
+      lobby.leave(edit tx, visitor)
+      arrivals.push(now)
+      for at, earlier in arrivals { expect arrivals.size - at <= 20 + (now - earlier).seconds() }
+    }
+  }
+}

@@ -1,6 +1,6 @@
 // These tests run the real main on a simulated network and clock.
 import tasks
-import server/scenarios { checkpoint, close, send_sigterm, wait, write_bytes }
+import server/scenarios { checkpoint, close, send_sigterm, wait, write_bytes, write_bytes_until }
 import ./messages
 
 with scenarios
@@ -184,5 +184,21 @@ test "a player who's being slowed isn't cut off by the news of others" {
       () => crowd(15, "/start\nat\nit\nat\nit\nat\nit\n".repeat(7)),
     )
     expect (heard + receive("ann")).count("You fell too far behind.") == 0
+  })
+}
+
+test "news reaches a player at once, however many commands they have waiting" {
+  pasted = each(0, 49, 50, 51, 80)
+  delay = each(5ms, 95ms, 150ms)
+  with_server(() => {
+    gather(["ann", "bo"])
+    (heard, _) = tasks.all(
+      () => write_bytes_until("ann", "/scores\n".repeat(pasted), delay + 2ms, _ => false),
+      () => {
+        _ = tasks.sleep(delay)
+        close("bo")
+      },
+    )
+    expect heard.bytes().utf8_lossy().count("bo left.") == 1
   })
 }
