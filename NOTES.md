@@ -25,5 +25,5 @@
 - Each race begins with fresh coins and no roads. Players who are equally rich share the win.
 - A player who leaves or is disconnected is out of that race, and can't win it, unless its time had already run out. Their roads still collect tolls. The race ends if only one player is left.
 - Someone who joins during a race watches it, even under the name of a player who left. They count toward the room's six.
-- A name or a room is up to 16 ASCII letters or digits, and is shown in lower case. Nobody can be named "you". Anyone who knows a room's name can join it.
-- A client is disconnected if it's silent for a minute before giving a name, sends a line of over 256 bytes, or stops reading. After a burst of 50, a player's commands are slowed to 10 a second.
+- A name or a room is up to 16 ASCII letters or digits, and is shown in lower case. Nobody can be named "you". Anyone who knows a room's name can join it. After a burst of 20, a room lets in one person a second, and asks the rest to try again.
+- A client is disconnected if it's silent for a minute before giving a name, sends a line of over 256 bytes, or stops reading. After a burst of 50, a player's commands are slowed to 10 a second, but their news isn't.

@@ -1,6 +1,7 @@
 // The state that all connections share: the rooms, and what each member has yet to be sent. A
 // change runs on a draft, so if it fails or panics, the state stays as it was.
 import random
+import rate_limit { Bucket, BucketLimit }
 import shared_state { SharedState, Table, Tx, Visitor }
 import tasks
 import ./commands { Command, Member }
@@ -9,14 +10,23 @@ import ./room { JoinRefusal, Mail, Room, Setup }
 const max_outbox_size = 64 << 10  // A member who falls further behind than this is disconnected.
 const mail_arrived = tasks.Notify.new()
 
+// Everyone in a room hears of each arrival, and a new connection has a fresh burst of commands.
+const join_pace = BucketLimit { n: 1, per: 1s, burst: 20 }
+
 // If `is_last` is set, the member's connection ends once the text has been sent.
 pub data Outbox { text: Text = "", is_last: Bool = false }
 
 pub shared port Shared = SharedState<Lobby>
-pub type Lobby { rooms: Table<Text, Room> = Table(), outboxes: Table<Member, Outbox> = Table() }
+
+pub type Lobby {
+  rooms: Table<Text, Room> = Table(),
+  joins_allowed: Table<Text, Bucket> = Table(),  // for each room
+  outboxes: Table<Member, Outbox> = Table(),
+}
 
 fn Lobby.visit_tables(edit self, edit visitor: Visitor) {
   @rooms.visit_with_rows(edit visitor, Room.visit_tables)
+  @joins_allowed.visit(edit visitor)
   @outboxes.visit(edit visitor)
 }
 
@@ -27,6 +37,10 @@ pub fn mail_notice(member: Member) -> tasks.Notify {
 }
 
 pub fn Lobby.join(edit self, edit tx: Tx, member: Member) fails JoinRefusal {
+  now = Clock.monotonic()
+  edit allowance = @joins_allowed.get_or_insert(member.room, Bucket.full(join_pace, now))
+  if allowance.try_take(join_pace, now) is not :allowed { fail :too_busy }
+
   var mail = Mail {}
   @rooms.get_or_insert(member.room, Room(member.room)).join(edit mail, member.name)
   @outboxes.put(member, Outbox {})
@@ -41,7 +55,10 @@ pub fn Lobby.leave(edit self, edit tx: Tx, member: Member) {
   var mail = Mail {}
   @rooms.at_to_edit(member.room).leave(edit mail, member.name, Clock.monotonic())
   @deliver(edit tx, member.room, mail)
-  if @rooms.at(member.room).names.is_empty() { @rooms.remove(member.room) }
+  if @rooms.at(member.room).names.is_empty() {
+    @rooms.remove(member.room)
+    @joins_allowed.remove(member.room)
+  }
 }
 
 pub fn Lobby.run(edit self, edit tx: Tx, setup: Setup, member: Member, command: Command) {

@@ -6,13 +6,14 @@ test "nothing is kept of a room once its last member has left" {
   lobby.join(edit tx, ann)
   lobby.leave(edit tx, ann)
   lobby.leave(edit tx, ann)
-  expect lobby.rooms.is_empty() and lobby.outboxes.is_empty()
+  expect lobby.rooms.is_empty() and lobby.joins_allowed.is_empty() and lobby.outboxes.is_empty()
 }
 
 test "a member who doesn't read is cut off, and their outbox stops growing" {
   var lobby = Lobby {}, tx = Tx.for_test()
   lobby.join(edit tx, ann)
   for _ in 0..3000 {
+    _ = tasks.sleep(1s)
     lobby.join(edit tx, bo)
     lobby.leave(edit tx, bo)
   }

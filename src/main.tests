@@ -202,3 +202,13 @@ test "news reaches a player at once, however many commands they have waiting" {
     expect heard.bytes().utf8_lossy().count("bo left.") == 1
   })
 }
+
+test "those who are turned away from a full room don't use up its arrivals" {
+  with_server(() => {
+    gather(["ann", "bo", "cy", "di", "ed", "flo"])
+    expect send("new", "gus\n".repeat(30)).count("That room is full.") == 30
+    close("flo")
+    _ = receive("ann")
+    expect send("new", "gus\n").starts_with("gus joined room main.")
+  })
+}

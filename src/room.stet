@@ -47,6 +47,7 @@ pub fn Room.visit_tables(edit self, edit visitor: Visitor) {
 pub table JoinRefusal | message: Str {
   name_taken          | "That name is taken in this room. Try another."
   room_full           | "That room is full. Type your name and another room."
+  too_busy            | "Too many have just joined that room. Try again in a second."
 }
 
 pub fn Room.join(edit self, edit mail: Mail, name: Str) fails JoinRefusal {

@@ -28,10 +28,13 @@ fn leave(member: Member) {
   shared_state.change(Shared, (state, tx) => state.leave(edit tx, member))
 }
 
+fn has_mail(member: Member) -> Bool { shared_state.read(Shared, state => state.has_mail(member)) }
+
 pub fn handle_connection(edit connection: listener.Connection, setup: Setup) {
   connection.send("{messages.welcome}\n")
   presence = admit(edit connection)
   member = presence.member
+  notice = lobby.mail_notice(member)
   connection.idle_timeout = forever  // A player may wait for friends, or think for a long time.
   var allowance = Bucket.full(pace, Clock.monotonic())
   loop {
@@ -39,27 +42,27 @@ pub fn handle_connection(edit connection: listener.Connection, setup: Setup) {
     connection.send(outbox.text)
     if outbox.is_last { return }
 
-    connection.mark_idle()
-    line = connection.read_line_or(
-      max_line_size,
-      lobby.mail_notice(member),
-      () => shared_state.read(Shared, state => state.has_mail(member)),
-    ) else continue
+    // A player who has to wait for their turn is still sent their mail.
+    now = Clock.monotonic()
+    if allowance.remaining(pace, now) == 0 {
+      connection.flush()
+      _ = connection.wait_for(
+        notice,
+        allowance.time_until_refill(pace, now),
+        () => has_mail(member),
+      )
+      continue
+    }
 
-    wait_for_turn(edit connection, edit allowance)
+    connection.mark_idle()
+    line = connection.read_line_or(max_line_size, notice, () => has_mail(member)) else continue
+    _ = allowance.try_take(pace, Clock.monotonic())
     typed = line.utf8_lossy()
     if commands.parse(typed) is some(command) {
       shared_state.change(Shared, (state, tx) => state.run(edit tx, setup, member, command))
     } else if not typed.is_blank() {
       connection.send("{messages.bad_command}\n")
     }
-  }
-}
-
-fn wait_for_turn(edit connection: listener.Connection, edit allowance: Bucket) {
-  while allowance.try_take(pace, Clock.monotonic()) is :wait(delay) {
-    connection.flush()
-    if tasks.sleep(delay) is not :woke { fail listener.EndReason.aborted }
   }
 }
 
