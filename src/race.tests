@@ -119,3 +119,16 @@ pub fn with_secret_of(race: Race, seat: Seat, trip: Trip) -> Race {
   twin.players[seat].trip.cheapest = trip.cheapest
   twin
 }
+
+test "a fresh journey doesn't begin where someone stands, though every free word was a start" {
+  var rng = random.new(each(0..10))
+  word_list = Frozen.of(words.parse("bat\ncat\nhat\nmat"))
+  var race = Race(word_list, ["ann", "bo"], limits(), edit rng)
+  while race.players.map(player => player.trip.cheapest.words) != [["bat", "cat"], ["hat", "bat"]] {
+    race = Race(word_list, ["ann", "bo"], limits(), edit rng)
+  }
+
+  race.walk(bo, ["mat"], edit rng)
+  race.walk(ann, ["cat"], edit rng)
+  expect race.players[ann].trip.at is "bat" | "hat"
+}
