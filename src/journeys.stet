@@ -29,7 +29,7 @@ pub fn Journey.destination(self) -> Str { @ladder[@ladder.size - 1] }
 pub spec fn Journey.can_be_made(self, word_list: WordList) -> Bool { is_ladder(word_list, @ladder) }
 
 // Two or more words that are connected by steps among themselves.
-pub type District { pub readonly word_list: Frozen<WordList>, words: List<Text> }
+pub type District { pub readonly word_list: Frozen<WordList>, pub readonly words: List<Text> }
   claim every word in @words { @word_list.has(word) }
   claim not @words.is_empty()
   claim every word in @words {

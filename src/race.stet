@@ -157,6 +157,13 @@ pub spec fn Race.taken_after(self, seat: Seat, to: Text) -> List<Text> {
     + @players.map(player => copy player.trip.journey.start())
 }
 
+// Once the player in `seat` has stepped to `to`, nobody who's still in the race stands on `word`.
+spec fn Race.is_empty_after(self, seat: Seat, to: Str, word: Str) -> Bool {
+  every each, player in @players {
+    player.has_left or word != if each == seat { to } else { player.trip.at }
+  }
+}
+
 // What everyone may know of a race. A message that's made from this can't give a destination away.
 pub data Board {
   word_list: read WordList,
@@ -230,6 +237,13 @@ pub fn Race.move(edit self, seat: Seat, to: Text, edit rng: Rng) -> Move fails B
 
   claim if succeeds and has_arrived {
     @players[seat].trip.is_fresh(@district.word_list, @roads, seat)
+  }
+
+  // A fresh journey begins on a word that nobody stands on, if the district has one.
+  claim every word in @district.words {
+    if succeeds and has_arrived and before.is_empty_after(seat, to, word) {
+      before.is_empty_after(seat, to, @players[seat].trip.at)
+    }
   }
 
   // Of the other journeys, only their starts have any bearing on a fresh one.
