@@ -82,14 +82,15 @@ fn branches(word_list: WordList, chosen: [Text], word: Str, edit rng: Rng) -> Li
 }
 
 // Deals a journey whose ends have as few letters in common as can be, so that all are about as
-// hard. It avoids the starts in `taken` if there's any other.
-pub fn District.deal(self, taken: [Text], edit rng: Rng) -> Journey {
+// hard. If it can, it starts on a word that isn't `occupied`, and of those, on one that isn't
+// `used`.
+pub fn District.deal(self, occupied: [Text], used: [Text], edit rng: Rng) -> Journey {
   claim never panics
   claim terminates
   claim result.can_be_made(@word_list)
+  claim if any word in @words { not occupied.has(word) } { not occupied.has(result.start()) }
 
-  free = @words.filter(word => not taken.has(word))
-  var starts = if free.is_empty() { @words } else { free }
+  var starts = avoiding(avoiding(@words, occupied), used)
   rng.shuffle(edit starts)
 
   var journeys = List<Journey>()
@@ -97,6 +98,12 @@ pub fn District.deal(self, taken: [Text], edit rng: Rng) -> Journey {
 
   rng.shuffle(edit journeys)
   journeys.max_by(journey => journey.difficulty()) else panic("a district's words are connected")
+}
+
+// Leaves out the words in `taken`, unless that would leave none.
+fn avoiding(choices: [Text], taken: [Text]) -> List<Text> {
+  free = choices.filter(word => not taken.has(word))
+  if free.is_empty() { choices } else { free }
 }
 
 fn Journey.difficulty(self) -> Int {
@@ -109,7 +116,7 @@ fn District.journeys_from(self, start: Text) -> List<Journey> {
   claim never panics
   claim terminates
   claim not result.is_empty()
-  claim every journey in result { journey.can_be_made(@word_list) }
+  claim every journey in result { journey.can_be_made(@word_list) and journey.start() == start }
 
   var ladders: List<List<Text>> = [[start]], seen = Set.of([start]), done = 0
   while done < ladders.size and ladders[done].size <= max_steps {

@@ -7,7 +7,7 @@ test "any list with a step in it gives journeys between two different words" (
 ) {
   word_list = Frozen.of(list_of(drawn))
   var rng = random.new(seed)
-  journey = District.choose(word_list, edit rng).deal(taken.map(word => word.spell()), edit rng)
+  journey = District.choose(word_list, edit rng).deal(taken.map(word => word.spell()), [], edit rng)
   expect journey.start() != journey.destination()
   expect journey.ladder.size - 1 <= max_steps
   expect journey.ladder.all(word => word_list.has(word))
@@ -16,14 +16,14 @@ test "any list with a step in it gives journeys between two different words" (
 test "journeys are on the largest island of a small list, and avoid the starts that are taken" {
   word_list = Frozen.of(words.parse("at\nit\nquiz\ncold\ncord\ncard\nward\nwarm"))
   var rng = random.new(each(0..20))
-  journey = District.choose(word_list, edit rng).deal(["cord", "card", "ward", "warm"], edit rng)
+  journey = District.choose(word_list, edit rng).deal(["cord", "card"], ["ward", "warm"], edit rng)
   expect journey.start() == "cold" and journey.destination() == "warm"
 }
 
 test "two words are enough, even when both are taken" {
   var rng = random.new(each(0..5))
   district = District.choose(Frozen.of(words.parse("at\nit\nquiz")), edit rng)
-  expect district.deal(["at", "it"], edit rng).ladder.sorted() == ["at", "it"]
+  expect district.deal(["at", "it"], ["at", "it"], edit rng).ladder.sorted() == ["at", "it"]
 }
 
 test "journeys aren't trivial in a list where every word has dozens of neighbors" {
@@ -32,7 +32,7 @@ test "journeys aren't trivial in a list where every word has dozens of neighbors
   word_list = Frozen.of(words.parse(all.join("")))
   for seed in 0..50 {
     var rng = random.new(seed)
-    expect District.choose(word_list, edit rng).deal([], edit rng).difficulty() == 3
+    expect District.choose(word_list, edit rng).deal([], [], edit rng).difficulty() == 3
   }
 }
 
@@ -42,7 +42,7 @@ test "the list that comes with the game deals journeys that change at least thre
   word_list = Frozen.of(words.parse(sample_list.utf8_lossy()))
   var rng = random.new(1), long_journeys = 0
   for _ in 0..200 {
-    journey = District.choose(word_list, edit rng).deal([], edit rng)
+    journey = District.choose(word_list, edit rng).deal([], [], edit rng)
     if journey.difficulty() >= 3 { long_journeys += 1 }
   }
 

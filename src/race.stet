@@ -118,28 +118,34 @@ pub fn Race.new(word_list: Frozen<WordList>, names: [Text], limits: Limits, edit
         and player.trip.cant_beat_cheapest(word_list, network, each)
     }
 
-    players.push(Player {
-      name,
-      trip: deal(district, network, taken_words(players), seat, edit rng),
-    })
+    players.push(Player { name, trip: deal(district, network, places_of(players), seat, edit rng) })
   }
 
   Race { district, players, roads: network, limits }
 }
 
-// A fresh journey begins away from where anyone stands, and where anyone's journey began.
-fn taken_words(players: [Player]) -> List<Text> {
-  players.map(player => player.trip.at) + players.map(player => copy player.trip.journey.start())
+// All that a deal knows of a player. It's nothing secret.
+pub data Place { at: Text, start: Text, has_left: Bool }
+
+fn places_of(players: [Player]) -> List<Place> { players.map(player => player.place()) }
+
+fn Player.place(self) -> Place {
+  Place { at: @trip.at, start: @trip.journey.start(), has_left: @has_left }
 }
 
-fn deal(district: District, network: Roads, taken: [Text], seat: Seat, edit rng: Rng) -> Trip {
+// A fresh journey begins away from where anyone stands, and if it can, from where anyone's began.
+fn deal(district: District, network: Roads, places: [Place], seat: Seat, edit rng: Rng) -> Trip {
   claim never panics
   claim terminates
   claim result.journey.can_be_made(district.word_list) and result.at == result.journey.start()
   claim result.is_fresh(district.word_list, network, seat)
   claim result.cant_beat_cheapest(district.word_list, network, seat)
+  claim every word in district.words {
+    if is_empty(places, word) { is_empty(places, result.at) }
+  }
 
-  journey = district.deal(taken, edit rng)
+  occupied = places.filter(place => not place.has_left).map(place => place.at)
+  journey = district.deal(occupied, places.map(place => place.start), edit rng)
   (start, destination) = (journey.start(), journey.destination())
   cheapest = routes.cheapest(district.word_list, network, seat, start, destination)
     else panic("a journey can be made")
@@ -147,14 +153,19 @@ fn deal(district: District, network: Roads, taken: [Text], seat: Seat, edit rng:
 }
 
 // The same deal, in a form that a claim can name.
-fn dealt(district: District, network: Roads, taken: [Text], seat: Seat, rng: Rng) -> Trip {
+fn dealt(district: District, network: Roads, places: [Place], seat: Seat, rng: Rng) -> Trip {
   var luck = copy rng
-  deal(district, network, taken, seat, edit luck)
+  deal(district, network, places, seat, edit luck)
 }
 
-pub spec fn Race.taken_after(self, seat: Seat, to: Text) -> List<Text> {
-  @players.map(player => player.trip.at).with_item_at(seat, to)
-    + @players.map(player => copy player.trip.journey.start())
+spec fn is_empty(places: [Place], word: Str) -> Bool {
+  every place in places { place.has_left or place.at != word }
+}
+
+pub spec fn Race.places_after(self, seat: Seat, to: Text) -> List<Place> {
+  @players
+    .map(player => player.place())
+    .with_item_at(seat, Place { ..@players[seat].place(), at: to })
 }
 
 // Once the player in `seat` has stepped to `to`, nobody who's still in the race stands on `word`.
@@ -250,7 +261,7 @@ pub fn Race.move(edit self, seat: Seat, to: Text, edit rng: Rng) -> Move fails B
   claim if succeeds and has_arrived {
     identical(
       @players[seat].trip,
-      dealt(@district, @roads, before.taken_after(seat, to), seat, old rng),
+      dealt(@district, @roads, before.places_after(seat, to), seat, old rng),
     )
   }
 
@@ -360,8 +371,8 @@ pub fn Race.move(edit self, seat: Seat, to: Text, edit rng: Rng) -> Move fails B
     to,
     trip.cheapest.cost - trip.spent - price,
   )
-  prove taken_words(@players) == before.taken_after(seat, to)
-  fresh = deal(@district, @roads, taken_words(@players), seat, edit rng)
+  prove places_of(@players) == before.places_after(seat, to)
+  fresh = deal(@district, @roads, places_of(@players), seat, edit rng)
   Move { from: at, to, passage, finished: @players[seat].arrive(fresh) }
 }
 

@@ -54,7 +54,7 @@ fn try_in_both(
   claim seat < result.0.race.players.size and not result.0.race.players[seat].has_left
   claim if identical(rng_a, rng_b) { races_look_alike(result.0.race, result.1.race, viewer) }
 
-  prove a.taken_after(seat, word) == b.taken_after(seat, word)
+  prove a.places_after(seat, word) == b.places_after(seat, word)
   x = attempt(a, seat, word, rng_a)
   y = attempt(b, seat, word, rng_b)
   prove identical(x.outcome, y.outcome)
