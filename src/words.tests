@@ -28,3 +28,10 @@ test "a word's neighbors are just the listed words that are one letter apart" (d
     expect words.neighbors(word) == words.spellings.filter(to => is_one_letter_apart(word, to))
   }
 }
+
+test "words with vowel signs, tone marks or a dotted capital I are listed" {
+  (from, to) = each(("काम", "नाम"), ("กิน", "บิน"), ("கல்", "பல்"), ("bọ́", "bá"), ("al", "İl"))
+  list = parse("at\nit\n{from}\n{to}")
+  expect list.spellings.size == 4
+  expect normalize(to) is some(word) and list.neighbors(from).has(word)
+}
