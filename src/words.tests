@@ -35,3 +35,33 @@ test "words with vowel signs, tone marks or a dotted capital I are listed" {
   expect list.spellings.size == 4
   expect normalize(to) is some(word) and list.neighbors(from).has(word)
 }
+
+test "each of Unicode's letters is a word of one letter" {
+  for code in 0..0x110000 {
+    letter = Char.of(u32(code)) else continue
+    if not unicode.is_letter(letter) { continue }
+    expect normalize("{letter}") is some(word) and count_changes(word, "a") is not none
+  }
+}
+
+// Some share their first character, and some their marks.
+const alphabet: List<Text> = ["o", "ọ", "ọ́", "ọ̀", "क", "का", "ना", "कां", "กิ", "ல்"]
+
+type Position = Int where 0 <= it <= 9
+type Spelled = List<Position> where 1 <= it.size <= 3
+
+fn spell(word: Spelled) -> Text { word.map(letter => alphabet[letter]).join("") }
+
+test "a step changes one letter as a reader sees it, with all of its marks" (drawn: List<Spelled>) {
+  list = parse("at\nit\n{drawn.map(word => spell(word)).join("\n")}")
+  for from in drawn {
+    expect list.has(spell(from))
+    ways = list.neighbors(spell(from))
+    for to in drawn {
+      is_step =
+        from.size == to.size and List.filled_by(to.size, i => Int(from[i] != to[i])).sum() == 1
+      expect is_one_letter_apart(spell(from), spell(to)) == is_step
+      expect ways.has(spell(to)) == is_step
+    }
+  }
+}
