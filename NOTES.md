@@ -17,7 +17,7 @@
 7. A race has two to six players.
 
 ## Other rules that a player would notice
-- Words may be of any length and alphabet. Case doesn't matter, and accents do. A line of the list is skipped if it has anything but letters, or is over 200 bytes. A list with no step in it is refused at startup.
+- Words may be of any length and alphabet. Case doesn't matter, and accents do. An accent, a vowel sign or a tone mark is part of the letter before it, so ọ́ and का are each one letter. A line of the list is skipped if it has anything but letters, or is over 200 bytes. A list with no step in it is refused at startup.
 - All of a race's journeys begin and end in one random district of up to 24 connected words, so that players meet. Steps may go anywhere in the list.
 - A journey can be made in one to five steps, and usually takes three or more. A fresh journey moves the player to a new starting word, which nobody stands on if the district has room.
 - A toll is charged each time the road is used.

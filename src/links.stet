@@ -1,12 +1,12 @@
 // Finds all the steps in a word list. Two words are one letter apart when they share a pattern, as
 // cold and cord share co_d.
 import graph { Graph }
-import unicode
+import ./letters { letters_make_the_word, letters_of }
 import ./words { changes_one_letter }
 
 const gap: Char = '_'
 
-pub spec fn has_no_gap(word: Str) -> Bool { not word.char_list().has(gap) }
+pub spec fn has_no_gap(word: Str) -> Bool { not letters_of(word).has([gap]) }
 
 // `ways` has the number of every word that's one letter from `word`, and of no other.
 pub spec fn are_ways_from(word: Str, ways: [u32], spellings: [Text]) -> Bool {
@@ -68,8 +68,9 @@ type Matches = Map<Text, List<u32>>
 
 spec fn fits(word: Str, pattern: Str) -> Bool {
   opaque
-  letters = word.char_list()
-  any at in 0..letters.size { pattern.char_list() == letters.with_item_at(at, gap) }
+  any at in 0..letters_of(word).size {
+    letters_of(pattern) == letters_of(word).with_item_at(at, [gap])
+  }
 }
 
 spec fn is_matched(matches: Matches, pattern: Text, number: Int) -> Bool {
@@ -162,31 +163,23 @@ fn patterns(word: Str) -> List<Text> {
     }
   }
 
-  var letters = word.char_list(), found = List<Text>()
-  for at in 0..letters.size {
-    invariant letters == word.char_list() and found.size == at
-    invariant every i, pattern in found { pattern.char_list() == letters.with_item_at(i, gap) }
+  var parts = letters.split(word), found = List<Text>()
+  for at in 0..parts.size {
+    invariant parts == letters_of(word) and found.size == at
+    invariant every i, pattern in found { letters_of(pattern) == parts.with_item_at(i, [gap]) }
 
-    letter = replace(edit letters[at], gap)
-    found.push(Text.from_chars(letters))
-    letters[at] = letter
+    letter = replace(edit parts[at], [gap])
+    found.push(letters.spell(parts))
+    parts[at] = letter
   }
 
   prove every a: Text, b: Text {
-    if a.char_list() == b.char_list() { a == b }
+    if letters_of(a) == letters_of(b) { a == b }
   } by {
     letters_make_the_word(a, b)
   }
 
   found
-}
-
-proof fn letters_make_the_word(a: Str, b: Str) {
-  claim if a.char_list() == b.char_list() { a == b }
-
-  // Each is the encoding of its own letters.
-  unicode.utf8_round_trips_text(a)
-  unicode.utf8_round_trips_text(b)
 }
 
 proof fn sharing_is_a_step(a: Str, b: Str, pattern: Str) {

@@ -2,6 +2,7 @@
 import graph { Graph }
 import random { Rng }
 import unicode
+import ./letters { Letter, letters_of }
 import ./links
 
 // A longer word is left out of the list, since it might not fit on a player's line.
@@ -11,9 +12,15 @@ pub const max_word_size = 200
 pub fn normalize(text: Str) -> Text? {
   claim if result is some(word) { links.has_no_gap(word) }
 
-  word = unicode.nfc(unicode.lower(unicode.trim(text)))
-  is_word = 1 <= word.size <= max_word_size and word.char_list().all(c => unicode.is_letter(c))
+  // `lower` would turn İ into an i with a second dot.
+  word = unicode.nfc(unicode.lower(unicode.nfc(unicode.trim(text)).replace("İ", "i")))
+  is_word = 1 <= word.size <= max_word_size and letters.split(word).all(letter => is_letter(letter))
   if is_word { word } else { none }
+}
+
+// With a mark that can't be seen, two words could look the same.
+fn is_letter(letter: Letter) -> Bool {
+  unicode.is_letter(letter[0]) and not letter[1..].any(mark => unicode.is_default_ignorable(mark))
 }
 
 // Counts the places at which two words have different letters. It's none if their lengths differ.
@@ -21,7 +28,7 @@ pub fn count_changes(from: Str, to: Str) -> Int? {
   claim (result is not none) == have_same_length(from, to)
   claim (result == 1) == changes_one_letter(from, to)
 
-  (before, after) = (from.char_list(), to.char_list())
+  (before, after) = (letters.split(from), letters.split(to))
   if before.size != after.size { return none }
   var changes = 0
   for at in 0..before.size {
@@ -41,15 +48,15 @@ pub fn is_one_letter_apart(from: Str, to: Str) -> Bool {
   count_changes(from, to) == 1
 }
 
-pub spec fn have_same_length(a: Str, b: Str) -> Bool { a.char_list().size == b.char_list().size }
+pub spec fn have_same_length(a: Str, b: Str) -> Bool { letters_of(a).size == letters_of(b).size }
 
 pub spec fn changes_one_letter(from: Str, to: Str) -> Bool {
-  (before, after) = (from.char_list(), to.char_list())
+  (before, after) = (letters_of(from), letters_of(to))
   before.size == after.size and differ_in_one_place(before, after, before.size)
 }
 
 // Among the first `size` letters, one differs and all of the others are the same.
-pub spec fn differ_in_one_place(before: [Char], after: [Char], size: Int) -> Bool {
+pub spec fn differ_in_one_place(before: [Letter], after: [Letter], size: Int) -> Bool {
   any changed in 0..size {
     every at in 0..size { (before.get(at) != after.get(at)) == (at == changed) }
   }

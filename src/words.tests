@@ -3,6 +3,8 @@ import ./samples { Drawn, list_of }
 expect normalize(" Cold\r") == "cold"
 expect normalize("E\u{301}TE\u{301}") == "été"
 expect normalize(each("", " ", "don't", "c0ld", "co_d", "two words", "a\u{1b}")) is none
+expect normalize(each("İl", "I\u{307}L", "il")) == "il"
+expect normalize(each("\u{301}", "\u{93e}क", "a\u{fe0f}", "_\u{301}")) is none
 expect normalize("a".repeat(200)) is not none and normalize("a".repeat(201)) is none
 
 expect is_one_letter_apart("cold", "cord") and is_one_letter_apart("bar", "bär")
