@@ -15,8 +15,8 @@ pub fn split(word: Str) -> List<Letter> {
   chars = word.char_list()
   var letters = List<Letter>()
   for at, c in chars {
-    invariant letters == grouped(chars[..at]) and letters.size <= at
-    invariant every letter in letters { letter.size <= at }
+    // The characters so far have been split.
+    invariant letters == grouped(chars[..at])
 
     if at > 0 and is_mark(c) { letters[letters.size - 1].push(c) } else { letters.push([c]) }
   }

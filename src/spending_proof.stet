@@ -15,6 +15,7 @@ pub proof fn waiting_saves_nothing(
   require costs_at_least(word_list, before, traveler, from, goal, least)
   claim costs_at_least(word_list, after, traveler, from, goal, least)
 
+  // No step is cheaper, so no way is.
   prove every way: Walk {
     cost_of(after, traveler, way.words) >= cost_of(before, traveler, way.words)
   }
