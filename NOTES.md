@@ -2,10 +2,12 @@
 
 ## Open questions about the spec
 - **What does a step cost?** The spec gives no prices. A new road costs 1 coin, a toll is 3, and your own road is free, so a detour can beat a toll.
-- **What if a player can't afford a toll?** They go into debt, so the owner is still paid in full and no destination is cut off. This lets a player throw the race to a friend, by pacing up and down the friend's road.
+- **What if a player can't afford a toll?** They go into debt, so the owner is still paid in full and no destination is cut off. This lets a player throw the race to a friend, or to their own second connection, by pacing up and down the other's road. That moves 300 coins in ten seconds, where a journey wins 10. The alternatives are a limit on debt, or one toll per road in each journey.
 - **Cheapest as of when?** Roads change hands from nobody to somebody during a journey. The route shown is the cheapest at the moment of the deal. Waiting never lowers a price, so the finisher could not have paid less.
 - **How does a race end, and who wins?** It ends when someone has finished a set number of journeys, or time runs out. The richest player wins.
-- **Should a destination be hard to guess?** Nobody is told it, but the deal favors the words that are least like the start. On a small list, or once the district is known, that can leave few to choose from.
+- **Should a destination be hard to guess?** Nobody is told it, but the deal favors the words that are least like the start. On a small list, or once the district is known, that can leave few to choose from. On words.txt, late in a long race, about one guess in three is right. The alternative is to deal any word that's three or more steps away, which would make journeys less even.
+- **Should strangers be kept out?** Anyone may join a room, and a player may be silent forever, so six idle connections can hold "main". On a huge, dense list, a stranger who keeps starting races also delays every room by up to a second each time. The alternatives are passwords, an idle limit, and dealing in the background.
+- **Whose rules of case?** Unicode's default ones are used, but for İ, which is i. So Turkish KIZ is read as kiz and not kız, and German FUSS isn't fuß. The alternative is a setting for the list's language.
 
 ## Rules that must always hold
 1. I can always get from my starting word to my destination.

@@ -29,7 +29,7 @@ There are no turns. Type a word to step to it. You begin with 10 coins, and each
 
 ## How it's checked
 **Proved,** under the numbers of the rules in NOTES.md:
-1. Dealing always finds a journey. Its two ends differ, and at most five legal steps join them (src/journeys.stet).
+1. Dealing always finds a journey. Its two ends differ, and at most five legal steps join them. A finisher's next journey starts on a word that nobody stands on, if the district has one (src/journeys.stet, src/race.stet).
 2. A step is accepted exactly when it changes one letter and lands on a listed word. A refused step changes nothing (src/race.stet).
 3. A race begins with no roads. A new step becomes the mover's, has the same owner in both directions, and never changes hands (src/roads.stet, src/race.stet).
 4. A step costs the mover its price once, and a toll goes to the owner in full. During a race, only a step changes anyone's coins. Nobody's command, joining or leaving takes a coin from another player, moves them or changes their journey (src/race.stet, src/room.stet).
@@ -41,13 +41,15 @@ A room also finishes every command without a panic, including a step that ends i
 
 **Where the proofs stop:**
 - They cover one room, from the parsed word list and a parsed command to the letters that it addresses by name. They assume the claims of Stet's libraries.
+- They take the prices, and the limits of five steps and two to six players, from the code's constants. They also share the code's test of which characters are marks on a letter (src/letters.stet). So a wrong number, or a wrong idea of a mark, is left to the tests.
 - They say nothing of what a message's words mean, such as that the line about the cheapest route prints the route that was kept.
-- The proof of secrecy leaves out how long a reply takes, and the letters of an event that ends the race or comes just after its deadline. It treats the district and everyone's starting words as public, and doesn't say that a destination is hard to guess. Each is a word of the district that has few letters in common with its start, and a small list may have only one.
+- The proof of secrecy leaves out how long a reply takes, and the letters of an event that ends the race or comes just after its deadline. It treats the district and everyone's starting words as public, and doesn't say that a destination is hard to guess. Each is a word of the district that has few letters in common with its start, and a small list may have only one. On words.txt, someone who keeps track of a long race can guess about one in three.
 
 **Only tested:**
 - Reading the word list and players' lines, the wording of messages, the prices that `/look` lists, and how a race ends and who wins.
 - That a connection acts under its own name and from its own seat, and gets just the letters for that name in its room.
-- That journeys are usually three steps or more, and avoid the starts that are taken.
+- That a player who keeps reading stays connected whatever the others do, and how fast a room lets people in.
+- That journeys are usually three steps or more, and avoid other journeys' starts.
 - Players who join or step at the same moment, on a simulated network.
 - A six-player race on real sockets, with all 456,976 strings of four letters as the list (test/run.stet). On that list, starting a race holds up the server for about a second.
 
