@@ -94,7 +94,14 @@ pub fn District.deal(self, occupied: [Text], used: [Text], edit rng: Rng) -> Jou
   rng.shuffle(edit starts)
 
   var journeys = List<Journey>()
-  for start in starts.first_items(3) { journeys.append(@journeys_from(start)) }
+  for at, start in starts.first_items(3) {
+    invariant at == 0 or not journeys.is_empty()
+    invariant every journey in journeys {
+      journey.can_be_made(@word_list) and starts.has(journey.start())
+    }
+
+    journeys.append(@journeys_from(start))
+  }
 
   rng.shuffle(edit journeys)
   journeys.max_by(journey => journey.difficulty()) else panic("a district's words are connected")
@@ -102,6 +109,14 @@ pub fn District.deal(self, occupied: [Text], used: [Text], edit rng: Rng) -> Jou
 
 // Leaves out the words in `taken`, unless that would leave none.
 fn avoiding(choices: [Text], taken: [Text]) -> List<Text> {
+  claim never panics
+  claim terminates
+  claim result.is_empty() == choices.is_empty()
+  claim every word in result { choices.has(word) }
+  claim if any word in choices { not taken.has(word) } {
+    every word in result { not taken.has(word) }
+  }
+
   free = choices.filter(word => not taken.has(word))
   if free.is_empty() { choices } else { free }
 }
