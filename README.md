@@ -41,7 +41,7 @@ A room also finishes every command without a panic, including a step that ends i
 
 **Where the proofs stop:**
 - They cover one room, from the parsed word list and a parsed command to the letters that it addresses by name. They assume the claims of Stet's libraries.
-- They take the prices, and the limits of five steps and two to six players, from the code's constants. They also share the code's test of which characters are marks on a letter (src/letters.stet). So a wrong number, or a wrong idea of a mark, is left to the tests.
+- They share the code's prices, and its test of which characters are marks on a letter (src/letters.stet). A mistake in those is left to the tests.
 - They say nothing of what a message's words mean, such as that the line about the cheapest route prints the route that was kept.
 - The proof of secrecy leaves out how long a reply takes, and the letters of an event that ends the race or comes just after its deadline. It treats the district and everyone's starting words as public, and doesn't say that a destination is hard to guess. Each is a word of the district that has few letters in common with its start, and a small list may have only one. On words.txt, someone who keeps track of a long race can guess about one in three.
 

@@ -20,7 +20,7 @@ pub spec fn is_ladder(word_list: WordList, ladder: [Text]) -> Bool {
 pub type Journey { ladder: List<Text> } where ladder.size >= 2
   claim @ladder[0] != @ladder[@ladder.size - 1]
   claim have_same_length(@ladder[0], @ladder[@ladder.size - 1])
-  claim @ladder.size - 1 <= max_steps
+  claim @ladder.size - 1 <= 5
 
 pub fn Journey.start(self) -> Str { @ladder[0] }
 

@@ -54,7 +54,7 @@ pub type Race {
   pub readonly roads: Roads,
   pub readonly limits: Limits,
 }
-  claim min_players <= @players.size <= max_players
+  claim 2 <= @players.size <= 6
   claim every player in @players { player.trip.journey.can_be_made(@district.word_list) }
   claim every player in @players { @district.word_list.has(player.trip.at) }
   claim every player in @players { player.trip.at != player.trip.journey.destination() }

@@ -27,7 +27,7 @@ fn letters_to_all(names: [Text], text: Str) -> List<Letter> { names.map(to => Le
 // `names` has those who are connected, in the order that they joined. Those who have no seat in the
 // race are watching it.
 pub type Room { pub readonly title: Text, pub readonly names: List<Text> = [], race: Race? = none }
-  claim @names.size <= max_players
+  claim @names.size <= 6
 
   // Only a command can change anyone's coins, place or journey, or begin a race.
   claim every pub method except [run] {
