@@ -111,6 +111,28 @@ test "players who take the same new step at once make one road, and the rest pay
   })
 }
 
+test "of two who pace one road at once, one builds it and the other pays a single toll" {
+  with_server("at\nit\nin\nan", () => {
+    names: List<Text> = ["ann", "bo", "cy", "di"]
+    gather(names)
+    start = send("ann", "/start\n")
+
+    // Each corner of the square has a player, who's bound for the opposite one.
+    pair = ["at", "it"].map(
+      word => names.first_where(name => start.contains("{name} at {word}"))
+        else panic("one is there")
+    )
+    paces = ["it\nat\n".repeat(10), "at\nit\n".repeat(10)]
+    heard = simulate(only: [], () => tasks.map_index(2, i => send(pair[i], paces[i])))
+    expect heard.count(text => text.contains("You built")) == 1
+    for i, text in heard {
+      is_builder = text.contains("You built")
+      expect text.count("You paid") == Int(not is_builder)
+      expect send(pair[i], "/look\n").contains(if is_builder { " 12 coins" } else { " 7 coins" })
+    }
+  })
+}
+
 test "a journey is sent to its own connection, and not to a namesake or a successor" {
   with_server(() => {
     gather(["ann", "bo", "cy"])

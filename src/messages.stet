@@ -22,7 +22,7 @@ pub const only_watching = "You're watching this race, and will be in the next."
 
 pub const help = """
   Reach your secret destination by changing one letter at a time, and win {prize} coins.
-  A new step costs {building_cost} and becomes your road, both ways. Anyone else pays you {toll} to use it.
+  A new step costs {building_cost} and becomes your road, both ways. Anyone else pays you {toll} to use it, once a journey.
     WORD        step to that word
     /look       where you are, and what each step from there costs
     /look WORD  the steps from any word
@@ -104,6 +104,7 @@ pub fn moved(board: Board, mover: Seat, move: Move, viewer: Seat?) -> Text {
   match move.passage {
     :unclaimed => "{who} built {step}."
     :own_road => "{who} went {step} for free."
+    :paid_road => "{who} went {step}, already paid."
     :toll_road(owner) if owner == viewer => {
       "{who} paid you {toll} for {step}. You have {coins(board.players[owner].coins)}."
     }

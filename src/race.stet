@@ -2,7 +2,7 @@
 import random { Rng }
 import shared_state { Visitor }
 import ./journeys { District, Journey }
-import ./roads { Passage, Roads, Seat, building_cost, toll }
+import ./roads { Passage, Receipts, Roads, Seat, building_cost, toll }
 import ./routes { Route }
 import ./words { WordList, changes_one_letter }
 
@@ -12,7 +12,14 @@ pub const starting_coins = 10
 pub const prize = 10
 
 // A journey that's under way. `cheapest` is at the prices of the moment it was dealt.
-pub data Trip { journey: Journey, cheapest: Route, at: Text, steps: Int = 0, spent: Int = 0 }
+pub data Trip {
+  journey: Journey,
+  cheapest: Route,
+  at: Text,
+  steps: Int = 0,
+  spent: Int = 0,
+  receipts: Receipts = Receipts(),
+}
 
 // Nothing has been spent, and `cheapest` is a real route that no other beats at these prices.
 pub spec fn Trip.is_fresh(self, word_list: WordList, roads: Roads, seat: Seat) -> Bool {
@@ -92,7 +99,10 @@ pub spec fn Race.spares_all_but(self, before: Race, actor: Str) -> Bool {
   }
 }
 
-pub fn Race.visit_tables(edit self, edit visitor: Visitor) { @roads.visit_tables(edit visitor) }
+pub fn Race.visit_tables(edit self, edit visitor: Visitor) {
+  @roads.visit_tables(edit visitor)
+  for edit player in @players { player.trip.receipts.visit_tables(edit visitor) }
+}
 
 pub fn Race.new(word_list: Frozen<WordList>, names: [Text], limits: Limits, edit rng: Rng) -> Race {
   require min_players <= names.size <= max_players
@@ -324,11 +334,15 @@ pub fn Race.move(edit self, seat: Seat, to: Text, edit rng: Rng) -> Move fails B
   if not words.is_one_letter_apart(at, to) { fail :not_one_letter }
   if not @district.word_list.has(to) { fail :not_listed }
 
-  passage = @roads.passage(seat, at, to)
+  is_paid = @players[seat].trip.receipts.has(at, to)
+  passage = if is_paid { Passage.paid_road } else { @roads.passage(seat, at, to) }
   match passage {
     :unclaimed => @roads.build(seat, at, to)
-    :own_road => {}
-    :toll_road(payee) => @players[payee].earn(toll)
+    :own_road | :paid_road => {}
+    :toll_road(payee) => {
+      @players[payee].earn(toll)
+      @players[seat].trip.receipts.add(at, to)
+    }
   }
 
   @players[seat].travel(to, passage.price())

@@ -2,15 +2,20 @@ import ./samples { Drawn, list_of }
 
 const ann: Seat = 0
 const bo: Seat = 1
+const cy: Seat = 2
 
 fn limits() -> Limits { Limits { journeys: 5, deadline: Clock.monotonic() + 10m } }
 
 // Deals until ann goes from cold to warm, and bo from warm to cold.
-fn head_on(edit rng: Rng) -> Race {
+fn head_on(edit rng: Rng) -> Race { starting_at(["cold", "warm"], edit rng) }
+
+// Deals until the players start on these words.
+fn starting_at(starts: [Text], edit rng: Rng) -> Race {
   word_list = Frozen.of(words.parse("cold\ncord\ncard\nward\nwarm"))
+  names: List<Text> = ["ann", "bo", "cy"]
   loop {
-    race = Race(word_list, ["ann", "bo"], limits(), edit rng)
-    if race.players.map(player => player.trip.at) == ["cold", "warm"] { return race }
+    race = Race(word_list, names[..starts.size], limits(), edit rng)
+    if race.players.map(player => player.trip.at) == starts { return race }
   }
 }
 
@@ -43,9 +48,38 @@ test "a toll is paid in full by a player in debt, and to a player who has left, 
   expect race.winners() == ["ann", "bo"]
   race.walk(ann, ["cord", "card"], edit rng)
   race.leave(ann)
+  race.players[bo].coins = 1
   race.walk(bo, ["ward", "card", "cord", "card", "cord", "card"], edit rng)
-  expect race.coins() == [20, -4]
+  expect race.coins() == [11, -4]
   expect race.winners() == ["bo"]
+}
+
+test "each player pays their own toll once, though they can't afford it and its owner has left" {
+  var rng = random.new(1), race = starting_at(["warm", "ward", "cold"], edit rng)
+  race.walk(ann, ["ward", "card"], edit rng)
+  race.leave(ann)
+  race.players[bo].coins = 1
+  race.walk(bo, ["card", "ward"], edit rng)
+  expect race.coins() == [11, -2, 10] and race.roads.owner("ward", "card") == ann
+
+  race.walk(cy, ["cord", "card"], edit rng)
+  expect race.move(cy, "ward", edit rng).passage == :toll_road(ann)
+  expect race.coins() == [14, -2, 5]
+}
+
+test "the toll for a journey's last step doesn't pay for the next journey" {
+  var rng = random.new(1), race = head_on(edit rng)
+  race.walk(ann, ["cord", "card", "ward"], edit rng)
+  race.walk(bo, ["ward", "card", "cord"], edit rng)
+  expect race.coins() == [13, 3]
+  expect race.move(bo, "cold", edit rng).passage == :toll_road(ann)
+  expect race.coins() == [16, 10] and race.players[bo].arrivals == 1
+
+  // He's dealt cord or card, since the other words are taken or were starts.
+  if race.players[bo].trip.at == "card" { race.walk(bo, ["cord"], edit rng) }
+  before = race.coins()
+  expect race.move(bo, "cold", edit rng).passage == :toll_road(ann)
+  expect race.coins()[ann] == before[ann] + 3
 }
 
 test "an arrival pays the prize, and reports the cheapest route as it was at the deal" {
@@ -94,6 +128,68 @@ test "no finisher pays less than the cheapest route, and taking it at once costs
 
     if act is :finish(_) { expect race.players[seat].trip.steps == 0 }
     last_mover = seat
+  }
+}
+
+// A plain model of the coins, from the rules' own words and numbers.
+type Ledger {
+  coins: List<Int>,
+  spent: List<Int>,
+  used: List<List<Text>>,  // the roads that each player has been on in this journey
+  owners: Map<Text, Int> = Map(),
+}
+
+fn Ledger.step(edit self, seat: Int, from: Text, to: Text, has_arrived: Bool) {
+  road = [from, to].sorted().join("-")
+  var price = 0
+  match @owners.get(road) {
+    none => {
+      price = 1
+      @owners[road] = seat
+    }
+    some(owner) if owner != seat and not @used[seat].has(road) => {
+      price = 3
+      @coins[owner] += 3
+    }
+    some(_) => {}
+  }
+
+  @coins[seat] -= price
+  @spent[seat] += price
+  @used[seat].push(road)
+  if has_arrived {
+    @coins[seat] += 10
+    @spent[seat] = 0
+    @used[seat] = []
+  }
+}
+
+test "everyone has the coins that a plain ledger gives them, after every step" (
+  drawn: List<Drawn>,
+  count: PlayerCount,
+  steps: List<(u8, u8)>,
+  seed: u8,
+) {
+  // A drawn list is often so small that a player can't step twice without arriving.
+  word_list = Frozen.of(each(list_of(drawn), words.parse("aa\nab\nac\nba\nbb\nbc\nca\ncb\ncc")))
+  var rng = random.new(seed)
+  var race = Race(word_list, List.filled_by(count, i => "p{i}"), limits(), edit rng)
+  var ledger = Ledger {
+    coins: List.filled(count, 10),
+    spent: List.filled(count, 0),
+    used: List.filled(count, List<Text>()),
+  }
+
+  // Going through the steps three times has players come back to the same roads.
+  for (player, way) in steps + steps + steps {
+    seat = Int(player) % count
+    trip = race.players[seat].trip
+    ways = word_list.neighbors(trip.at)
+    to = ways[Int(way) % ways.size]
+    ledger.step(seat, trip.at, to, to == trip.journey.destination())
+    race.walk(seat, [to], edit rng)
+    expect race.coins() == ledger.coins
+    expect race.players.map(each => each.trip.spent) == ledger.spent
   }
 }
 

@@ -8,12 +8,12 @@ pub const toll = 3
 // A player's position in their race.
 pub type Seat = Size
 
-pub type Passage = unclaimed | own_road | toll_road(Seat)
+pub type Passage = unclaimed | own_road | toll_road(Seat) | paid_road
 
 pub fn Passage.price(self) -> u32 {
   match self {
     :unclaimed => building_cost
-    :own_road => 0
+    :own_road | :paid_road => 0
     :toll_road(_) => toll
   }
 }
@@ -45,6 +45,7 @@ pub proof fn owner_is_the_same_both_ways(roads: Roads, from: Str, to: Str) {
   claim roads.owner(from, to) == roads.owner(to, from)
 }
 
+// What a step is to a traveler who has no receipt for it.
 pub fn Roads.passage(self, traveler: Seat, from: Str, to: Str) -> Passage {
   owner = @owner(from, to) else return :unclaimed
   if owner == traveler { :own_road } else { :toll_road(owner) }
@@ -76,11 +77,26 @@ pub fn Roads.has_road_at(self, word: Str) -> Bool {
   @junctions.has(word)
 }
 
-// What the rules say that a step costs.
+// What the rules say that a step costs, with nothing paid yet.
 pub spec fn Roads.price(self, traveler: Seat, from: Str, to: Str) -> Int {
   owner = @owner(from, to) else return building_cost
   if owner == traveler { 0 } else { toll }
 }
+
+// The toll roads that one player has paid for in one journey. Each has one row, as in Roads.
+pub type Receipts { paid: Table<(Text, Text), Bool> = Table() }
+
+pub Receipts is Equal {
+  fn equals(self, other: Receipts) -> Bool { Set.of(@paid.keys()) == Set.of(other.paid.keys()) }
+}
+
+pub fn Receipts.new() -> Receipts { Receipts {} }
+
+pub fn Receipts.visit_tables(edit self, edit visitor: Visitor) { @paid.visit(edit visitor) }
+
+pub fn Receipts.has(self, from: Str, to: Str) -> Bool { @paid.has(ends(from, to)) }
+
+pub fn Receipts.add(edit self, from: Str, to: Str) { @paid.put(ends(from, to), true) }
 
 test "the first to build a road keeps it, and it's a toll road both ways for everyone else" {
   var roads = Roads()

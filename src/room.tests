@@ -43,10 +43,18 @@ fn Game.say(edit self, name: Str, lines: Str) -> ignorable Text {
 fn head_on(journeys: Int = 2) -> Game {
   var game = Game(["ann", "bo"])
   game.setup.journeys = journeys
+  game.start_with([("cold", "warm"), ("warm", "cold")])
+  game
+}
+
+// Starts races until the players' journeys have these ends.
+fn Game.start_with(edit self, wanted: [(Text, Text)]) {
   loop {
-    game.room.run(edit game.mail, game.setup, "ann", :start, Clock.monotonic(), edit game.rng)
-    if game.room.race?.players.map(player => player.trip.at) == ["cold", "warm"] { return game }
-    game = Game { ..Game(["ann", "bo"]), setup: game.setup, rng: game.rng }
+    @mail = Mail {}
+    @room.run(edit @mail, @setup, "ann", :start, Clock.monotonic(), edit @rng)
+    ends = @players().map(player => (player.trip.at, copy player.trip.journey.destination()))
+    if ends == wanted { return }
+    @room.race = none
   }
 }
 
@@ -102,6 +110,82 @@ test "everyone is shown a finisher's cheapest route, and only the finisher their
   expect game.say("ann", "cord\ncard\nward\nwarm").contains("{news}\nYour secret journey: ")
   expect game.hear("bo").ends_with(news)
 }
+
+fn Game.coins(self) -> List<Int> { @players().map(player => player.coins) }
+
+// ann has built from warm to cord, and bo, who is bound from ward to cold, is yet to move.
+fn on_anns_roads() -> Game {
+  var game = Game(["ann", "bo"])
+  game.start_with([("warm", "cold"), ("ward", "cold")])
+  game.room.join(edit game.mail, "watcher")
+  game.say("ann", "ward\ncard\ncord")
+  game
+}
+
+// bo has been over ann's road between ward and card 102 times, and is back at ward.
+fn after_pacing() -> Game {
+  var game = on_anns_roads()
+  game.say("bo", "card\nward\n".repeat(51))
+  game
+}
+
+test "a road that's been paid for is free for the rest of the journey, both ways" {
+  var game = on_anns_roads()
+  expect game.coins() == [7, 10]
+  expect game.say("bo", "card").starts_with("You paid ann 3 for ward > card.\n")
+  expect game.say("bo", "ward").starts_with("You went card > ward, already paid.\n")
+  expect game.hear(each("ann", "watcher")).ends_with("\nbo went card > ward, already paid.")
+  game.say("bo", "card\nward\n".repeat(50))
+  expect game.coins() == [10, 7]
+}
+
+test "steps on a paid road count as steps, and add nothing to what was spent" {
+  var game = after_pacing()
+  for (word, coins) in [("card", 7), ("cord", 4)] {
+    game.say("bo", word)
+    expect game.coins()[1] == coins
+  }
+
+  news = """
+    * bo got from ward to cold in 105 steps, spent 7 and wins 10.
+    * The cheapest route cost 3: ward > card > cord > cold
+    """
+  expect game.say("bo", "cold").contains("\n{news}\n")
+  expect game.hear(each("ann", "watcher")).ends_with("\n{news}")
+  expect game.coins() == [13, 13]
+}
+
+test "a fresh journey begins with nothing paid" {
+  var game = after_pacing()
+  game.say("bo", "card\ncord\ncold")
+
+  // This ends with his first step on a road that he paid for in the last journey.
+  path = match game.players()[1].trip.at {
+    "cold" => "cord\ncard"
+    "card" => each("cord", "ward")
+    else => panic("the other words are taken, or were starts")
+  }
+
+  expect game.say("bo", path).starts_with("You paid ann 3 for ")
+  expect game.coins()[0] == 16
+}
+
+test "a road stays paid when someone else finishes a journey" {
+  var game = after_pacing()
+  expect game.say("ann", "cold").contains("Your secret journey: ")
+  expect game.say("bo", "card").starts_with("You went ward > card, already paid.\n")
+}
+
+test "a new race begins with nothing paid" {
+  var game = after_pacing()
+  _ = tasks.sleep(90s)
+  game.room.leave(edit game.mail, "watcher", Clock.monotonic())
+  game.start_with([("warm", "cold"), ("ward", "cold")])
+  game.say("ann", "ward\ncard")
+  expect game.say("bo", "card").starts_with("You paid ann 3 for ward > card.\n")
+}
+
+expect messages.help.lines()[1].ends_with(" Anyone else pays you 3 to use it, once a journey.")
 
 test "a latecomer watches, and can't take over a seat by its name" {
   var game = Game(["ann", "bo", "cy"])
