@@ -69,20 +69,24 @@ pub fn position(board: Board, seat: Seat, destination: Str) -> Text {
 // Begins a line for each price, with the steps from `word` that cost it.
 pub fn priced_steps(board: Board, viewer: Seat?, word: Str) -> Text {
   require board.word_list.has(word)
+  require viewer is not some(seat) or seat < board.players.size
   proved require board.seats_every_owner()
   claim never panics
 
-  by_owner = board.word_list.neighbors(word).group_by(to => board.roads.owner(word, to))
+  groups = board.word_list.neighbors(word)
+    .group_by(to => (board.roads.owner(word, to), board.has_paid(viewer, word, to)))
   var text = ""
-  for owner in by_owner.keys()
-      .sorted_by(owner => (owner is not none, owner != viewer, owner else 0)) {
+  for (owner, is_paid) in groups.keys().sorted_by(
+    ((owner, is_paid)) => (owner is not none, owner != viewer, owner else 0, not is_paid)
+  ) {
     label = match owner {
       none => "new, {coins(building_cost)}"
       some(seat) if seat == viewer => "yours, free"
+      some(seat) if is_paid => "{board.players[seat].name}'s, paid, free"
       some(seat) => "{board.players[seat].name}'s, toll {toll}"
     }
 
-    text.add("\n  {label}: {by_owner[owner].join(" ")}")
+    text.add("\n  {label}: {groups[(owner, is_paid)].join(" ")}")
   }
 
   text

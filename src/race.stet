@@ -193,7 +193,14 @@ pub data Board {
   limits: Limits,
 }
 
-pub data Standing { name: Text, at: Text, coins: Int, arrivals: Int, has_left: Bool }
+pub data Standing {
+  name: Text,
+  at: Text,
+  coins: Int,
+  arrivals: Int,
+  has_left: Bool,
+  receipts: read Receipts,
+}
 
 pub fn Race.board(self) -> Board {
   players = @players.map(player => player.standing())
@@ -201,13 +208,25 @@ pub fn Race.board(self) -> Board {
 }
 
 fn Player.standing(self) -> Standing {
-  Standing { name: @name, at: @trip.at, coins: @coins, arrivals: @arrivals, has_left: @has_left }
+  Standing {
+    name: @name,
+    at: @trip.at,
+    coins: @coins,
+    arrivals: @arrivals,
+    has_left: @has_left,
+    receipts: @trip.receipts,
+  }
 }
 
 pub fn Race.seat_of(self, name: Str) -> Seat? { @board().seat_of(name) }
 
 pub fn Board.seat_of(self, name: Str) -> Seat? {
   @players.find_where(player => player.name == name and not player.has_left)
+}
+
+// Someone who's only watching has paid for nothing.
+pub fn Board.has_paid(self, viewer: Seat?, from: Str, to: Str) -> Bool {
+  viewer is some(seat) and @players[seat].receipts.has(from, to)
 }
 
 pub spec fn Board.seats_every_owner(self) -> Bool {

@@ -139,6 +139,48 @@ test "a road that's been paid for is free for the rest of the journey, both ways
   expect game.coins() == [10, 7]
 }
 
+test "a paid road is listed as free, to the player who paid and nobody else" {
+  var game = after_pacing()
+  expect game.say("bo", "/look") == """
+    You're at ward, bound for cold, with 7 coins.
+      ann's, paid, free: card
+      ann's, toll 3: warm
+    """
+  expect game.say("bo", "/look card")
+    == "From card:\n  ann's, paid, free: ward\n  ann's, toll 3: cord"
+  expect game.say("ann", "/look card") == "From card:\n  yours, free: cord ward"
+  expect game.say("watcher", "/look card") == "From card:\n  ann's, toll 3: cord ward"
+
+  expect game.say("bo", "warm") == """
+    You paid ann 3 for ward > warm.
+    You're at warm, bound for cold, with 4 coins.
+      ann's, paid, free: ward
+    """
+}
+
+test "each owner's paid roads come just before their tolls" {
+  var game = Game(["ann", "bo", "cy"])
+  game.setup.word_list = Frozen.of(words.parse("aa\nab\nac\nad\nae\naf\nag\nah\nba"))
+  game.start_with([("ad", "ba"), ("ae", "ba"), ("af", "ba")])
+  game.say("ann", "aa\nah")
+  game.say("bo", "aa\nab")
+  game.say("cy", "aa\nah\naa\nae")
+  expect game.say("cy", "/look aa") == """
+    From aa:
+      new, 1 coin: ac ag ba
+      yours, free: af
+      ann's, paid, free: ah
+      ann's, toll 3: ad
+      bo's, paid, free: ae
+      bo's, toll 3: ab
+    """
+
+  // Whoever takes her name hasn't paid.
+  game.room.leave(edit game.mail, "cy", Clock.monotonic())
+  game.room.join(edit game.mail, "cy")
+  expect not game.say("cy", "/look aa").contains("paid")
+}
+
 test "steps on a paid road count as steps, and add nothing to what was spent" {
   var game = after_pacing()
   for (word, coins) in [("card", 7), ("cord", 4)] {
@@ -158,6 +200,7 @@ test "steps on a paid road count as steps, and add nothing to what was spent" {
 test "a fresh journey begins with nothing paid" {
   var game = after_pacing()
   game.say("bo", "card\ncord\ncold")
+  expect game.say("bo", "/look card") == "From card:\n  ann's, toll 3: cord ward"
 
   // This ends with his first step on a road that he paid for in the last journey.
   path = match game.players()[1].trip.at {
@@ -173,6 +216,7 @@ test "a fresh journey begins with nothing paid" {
 test "a road stays paid when someone else finishes a journey" {
   var game = after_pacing()
   expect game.say("ann", "cold").contains("Your secret journey: ")
+  expect game.say("bo", "/look").contains("\n  ann's, paid, free: card\n")
   expect game.say("bo", "card").starts_with("You went ward > card, already paid.\n")
 }
 
@@ -391,6 +435,25 @@ test "what a player is told doesn't depend on anyone else's destination" (
   choice: u8,
 ) {
   play(script, seed, (game, event) => expect_no_hint(game, event, choice))
+}
+
+fn expect_listed_price(before: Game, event: Event) {
+  :types(name, :step(word)) = event else return
+  race = before.room.race else return
+  seat = race.seat_of(name) else return
+  was = race.players[seat]
+  player = before.after(event).room.race?.players[seat] else return
+  if player == was { return }
+
+  prices = before.room.position(name).lines()[1..].filter(line => line.words().has(word))
+  expect prices.size == 1
+  label = prices[0].cut(':').0
+  price = if label.ends_with("free") { 0 } else if label.ends_with("toll 3") { 3 } else { 1 }
+  expect player.coins == was.coins - price + 10 * (player.arrivals - was.arrivals)
+}
+
+test "a step costs what /look says that it will" (script: Script, seed: u8) {
+  play(script + script, seed, (game, event) => expect_listed_price(game, event))
 }
 
 test "no command gives a hint, once players have finished journeys, left and come back" {
