@@ -21,26 +21,25 @@ pub data Trip {
   receipts: Receipts = Receipts(),
 }
 
-// Nothing has been spent, and `cheapest` is a real route that no other beats at these prices.
+// Nothing has been spent or paid for, and `cheapest` is a real route that no other beats at these
+// prices.
 pub spec fn Trip.is_fresh(self, word_list: WordList, roads: Roads, seat: Seat) -> Bool {
   (from, to) = (@journey.start(), @journey.destination())
   @at == from
     and @steps == 0
     and @spent == 0
+    and (every a: Text, b: Text { not @receipts.has(a, b) })
     and @cheapest.is_real(word_list, roads, seat, from, to)
     and @cheapest.is_unbeaten(word_list, roads, seat, from, to)
 }
 
 // However the player goes on from here, they won't have paid less than the cheapest route costs.
+// That holds from each end of a paid road too, so crossing one for free is no short cut.
 spec fn Trip.cant_beat_cheapest(self, word_list: WordList, roads: Roads, seat: Seat) -> Bool {
-  routes.costs_at_least(
-    word_list,
-    roads,
-    seat,
-    @at,
-    @journey.destination(),
-    @cheapest.cost - @spent,
-  )
+  (goal, left) = (@journey.destination(), @cheapest.cost - @spent)
+  routes.costs_at_least(word_list, roads, seat, @at, goal, left) and every a: Text, b: Text {
+    if @receipts.has(a, b) { routes.costs_at_least(word_list, roads, seat, a, goal, left) }
+  }
 }
 
 // A player who leaves keeps their seat, so that their roads still have an owner to pay.
@@ -72,8 +71,23 @@ pub type Race {
     if @roads.owner(from, to) is some(owner) { owner < @players.size }
   }
 
+  // A receipt is always for someone else's road.
+  claim every seat, player in @players {
+    every from: Text, to: Text {
+      if player.trip.receipts.has(from, to) {
+        @roads.owner(from, to) is some(owner) and owner != seat
+      }
+    }
+  }
+
   claim every method { @keeps_roads_of(old self) }
   claim every method except [move] { @keeps_players_of(old self) }
+
+// What the rules say that a step costs the player in `seat` now.
+spec fn Race.price(self, seat: Int, from: Str, to: Str) -> Int {
+  owner = @roads.owner(from, to) else return building_cost
+  if owner == seat or @players.get(seat)?.trip.receipts.has(from, to) == true { 0 } else { toll }
+}
 
 // No road has changed hands, or been lost.
 pub spec fn Race.keeps_roads_of(self, before: Race) -> Bool {
@@ -82,10 +96,15 @@ pub spec fn Race.keeps_roads_of(self, before: Race) -> Bool {
   }
 }
 
-// Everyone has the same coins, place and journey. All that they may have done is leave.
+// Everyone has the same coins, place, journey and paid roads. All that they may have done is leave.
 pub spec fn Race.keeps_players_of(self, before: Race) -> Bool {
   @players.size == before.players.size and every seat, player in @players {
-    identical(player, Player { ..before.players[seat], has_left: player.has_left })
+    was = before.players[seat]
+    trip = Trip { ..was.trip, receipts: player.trip.receipts }
+    identical(player, Player { ..was, trip, has_left: player.has_left })
+      and every from: Text, to: Text {
+        player.trip.receipts.has(from, to) == was.trip.receipts.has(from, to)
+      }
   }
 }
 
@@ -101,7 +120,22 @@ pub spec fn Race.spares_all_but(self, before: Race, actor: Str) -> Bool {
 
 pub fn Race.visit_tables(edit self, edit visitor: Visitor) {
   @roads.visit_tables(edit visitor)
-  for edit player in @players { player.trip.receipts.visit_tables(edit visitor) }
+  prove every each, player in @players {
+    player.trip.cant_beat_cheapest(@district.word_list, @roads, each)
+  } by {
+    (goal, left) =
+      (player.trip.journey.destination(), player.trip.cheapest.cost - player.trip.spent)
+    routes.waiting_saves_nothing(@district.word_list, old @roads, @roads, each, goal, left)
+  }
+
+  for seat in 0..@players.size {
+    invariant @keeps_players_of(old self)
+    invariant every each, player in @players {
+      player.trip.cant_beat_cheapest(@district.word_list, @roads, each)
+    }
+
+    @players[seat].trip.receipts.visit_tables(edit visitor)
+  }
 }
 
 pub fn Race.new(word_list: Frozen<WordList>, names: [Text], limits: Limits, edit rng: Rng) -> Race {
@@ -252,7 +286,9 @@ pub fn Race.move(edit self, seat: Seat, to: Text, edit rng: Rng) -> Move fails B
   spec from = trip.at
   spec owner = before.roads.owner(from, to)
   spec has_arrived = to == trip.journey.destination()
-  spec price = if owner is none { building_cost } else if owner == seat { 0 } else { toll }
+  spec was_paid = trip.receipts.has(from, to)
+  spec is_toll_due = owner is not none and owner != seat and not was_paid
+  spec price = before.price(seat, from, to)
   spec winnings = if has_arrived { prize } else { 0 }
 
   // The table also keeps a count of its rows.
@@ -307,7 +343,8 @@ pub fn Race.move(edit self, seat: Seat, to: Text, edit rng: Rng) -> Move fails B
   claim if succeeds {
     result.from == from
       and result.to == to
-      and result.passage == before.roads.passage(seat, from, to)
+      and result.passage
+        == if was_paid { Passage.paid_road } else { before.roads.passage(seat, from, to) }
   }
 
   // The step is the mover's if it was nobody's, and no other road is affected.
@@ -330,8 +367,46 @@ pub fn Race.move(edit self, seat: Seat, to: Text, edit rng: Rng) -> Move fails B
 
   claim every other in 0..@players.size {
     if succeeds and other != seat {
-      @players[other].coins == before.players[other].coins + if owner == other { toll } else { 0 }
+      @players[other].coins
+        == before.players[other].coins + if owner == other and not was_paid { toll } else { 0 }
     }
+  }
+
+  // A toll buys a receipt for just that road, in the journey that the step belongs to.
+  claim if succeeds {
+    after = result.finished else @players[seat].trip
+    every a: Text, b: Text {
+      after.receipts.has(a, b)
+        == (trip.receipts.has(a, b)
+          or (is_toll_due and ((a == from and b == to) or (a == to and b == from))))
+    }
+  }
+
+  claim if succeeds and trip.receipts.with_receipt(from, to) returns added {
+    identical(
+      (result.finished else @players[seat].trip).receipts,
+      if is_toll_due { added } else { trip.receipts },
+    )
+  }
+
+  // Nobody pays twice: until they arrive, a road that they've been on is free, and stays free.
+  claim if succeeds and not has_arrived {
+    @price(seat, from, to) == 0 and @price(seat, to, from) == 0 and every a: Text, b: Text {
+      if before.price(seat, a, b) == 0 { @price(seat, a, b) == 0 }
+    }
+  }
+
+  // What I pay changes no price for anyone else, or for my next journey. Only building does.
+  claim every other in 0..@players.size {
+    every a: Text, b: Text {
+      if other != seat and (owner is not none or before.roads.owner(a, b) is not none) {
+        @price(other, a, b) == before.price(other, a, b)
+      }
+    }
+  }
+
+  claim every a: Text, b: Text {
+    if succeeds and has_arrived { @price(seat, a, b) == @roads.price(seat, a, b) }
   }
 
   // Someone else's move never costs me a coin, moves me or changes my journey.
@@ -369,26 +444,12 @@ pub fn Race.move(edit self, seat: Seat, to: Text, edit rng: Rng) -> Move fails B
     player.trip.cant_beat_cheapest(@district.word_list, @roads, each)
   } by {
     was = before.players[each].trip
-    if each == seat {
+    (goal, left) = (was.journey.destination(), was.cheapest.cost - was.spent)
+    if each != seat {
+      routes.waiting_saves_nothing(@district.word_list, before.roads, @roads, each, goal, left)
+    } else if not was_paid {
       routes.own_step_saves_its_price(
-        @district.word_list,
-        before.roads,
-        @roads,
-        seat,
-        from,
-        to,
-        was.journey.destination(),
-        was.cheapest.cost - was.spent,
-      )
-    } else {
-      routes.waiting_saves_nothing(
-        @district.word_list,
-        before.roads,
-        @roads,
-        each,
-        was.at,
-        was.journey.destination(),
-        was.cheapest.cost - was.spent,
+        @district.word_list, before.roads, @roads, seat, from, to, goal, left,
       )
     }
   }

@@ -98,6 +98,13 @@ pub fn Receipts.has(self, from: Str, to: Str) -> Bool { @paid.has(ends(from, to)
 
 pub fn Receipts.add(edit self, from: Str, to: Str) { @paid.put(ends(from, to), true) }
 
+// The same change, in a form that a claim can name.
+pub fn Receipts.with_receipt(self, from: Str, to: Str) -> Receipts {
+  var receipts = copy self
+  receipts.add(from, to)
+  receipts
+}
+
 test "the first to build a road keeps it, and it's a toll road both ways for everyone else" {
   var roads = Roads()
   expect roads.passage(0, "cold", "cord") == :unclaimed

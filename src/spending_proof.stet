@@ -7,13 +7,15 @@ pub proof fn waiting_saves_nothing(
   before: Roads,
   after: Roads,
   traveler: Seat,
-  from: Str,
   goal: Str,
   least: Int,
 ) {
   require every a: Text, b: Text { after.price(traveler, a, b) >= before.price(traveler, a, b) }
-  require costs_at_least(word_list, before, traveler, from, goal, least)
-  claim costs_at_least(word_list, after, traveler, from, goal, least)
+  claim every from: Text {
+    if costs_at_least(word_list, before, traveler, from, goal, least) {
+      costs_at_least(word_list, after, traveler, from, goal, least)
+    }
+  }
 
   // No step is cheaper, so no way is.
   prove every way: Walk {
@@ -22,7 +24,7 @@ pub proof fn waiting_saves_nothing(
 }
 
 // A step from `from` to `to` lowers what's left to pay by no more than its price, even though the
-// road may be free from now on.
+// road may be free from now on. The same goes for any other word that had as much left to pay.
 pub proof fn own_step_saves_its_price(
   word_list: WordList,
   before: Roads,
@@ -40,6 +42,11 @@ pub proof fn own_step_saves_its_price(
 
   spec left = least - before.price(traveler, from, to)
   claim costs_at_least(word_list, after, traveler, to, goal, left)
+  claim every word: Text {
+    if costs_at_least(word_list, before, traveler, word, goal, least) {
+      costs_at_least(word_list, after, traveler, word, goal, left)
+    }
+  }
 
   prove every way: Walk {
     if joins(word_list, way.words, to, goal) { cost_of(before, traveler, way.words) >= left }
@@ -53,7 +60,9 @@ pub proof fn own_step_saves_its_price(
   prove costs_at_least(word_list, before, traveler, to, goal, left)
   prove costs_at_least(word_list, before, traveler, from, goal, left)
   prove every way: Walk {
-    if joins(word_list, way.words, to, goal) { cost_of(after, traveler, way.words) >= left }
+    if way.words.size >= 1 and joins(word_list, way.words, way.words[0], goal) {
+      cost_of(after, traveler, way.words) >= min(left, cost_of(before, traveler, way.words))
+    }
   } by {
     reusing_a_road_saves_nothing(word_list, before, after, traveler, from, to, goal, left, way)
   }
