@@ -18,12 +18,15 @@ There are no turns. Type a word to step to it. You begin with 10 coins, and each
 | new | 1 coin, and becomes your road |
 | your road | nothing |
 | someone else's road | 3 coins, paid to them |
+| a road that you've paid for in this journey | nothing, in either direction |
 
     You're at card, bound for cold, with 8 coins.
       yours, free: ward
       ann's, toll 3: cord
     cord
     You paid ann 3 for card > cord.
+
+You pay for a road once in a journey, and each fresh journey begins with nothing paid. If you can't afford a toll, you go into debt, which has no limit. So a friend can still hand over one toll for each road in each journey.
 
 `/look` shows where you are, and `/look WORD` prices the steps from any word, so you can plan a detour. There are also `/scores`, `/help` and `/quit`. NOTES.md has the finer rules.
 
@@ -32,12 +35,13 @@ There are no turns. Type a word to step to it. You begin with 10 coins, and each
 1. Dealing always finds a journey. Its two ends differ, and at most five legal steps join them. A finisher's next journey starts on a word that nobody stands on, if the district has one (src/journeys.stet, src/race.stet).
 2. A step is accepted exactly when it changes one letter and lands on a listed word. A refused step changes nothing (src/race.stet).
 3. A race begins with no roads. A new step becomes the mover's, has the same owner in both directions, and never changes hands (src/roads.stet, src/race.stet).
-4. A step costs the mover its price once, and a toll goes to the owner in full. During a race, only a step changes anyone's coins. Nobody's command, joining or leaving takes a coin from another player, moves them or changes their journey (src/race.stet, src/room.stet).
+4. The first use of someone else's road in a journey costs one toll, which goes to the owner in full. For the rest of that journey, the road is free to that player in both directions. During a race, only a step changes anyone's coins. Nobody's command, joining or leaving takes a coin from another player, moves them or changes their journey (src/race.stet, src/room.stet).
 5. While a race goes on, nothing that a room tells someone depends on a destination that another player has yet to reach. That covers joining, leaving, each command, each refusal and the deal itself, and those who only watch (src/secrecy.stet).
-6. The route that's kept for a finisher is made of legal steps, joins their journey's two ends, has no word twice and costs what it says. At the prices of the deal, no route in the whole list was cheaper, and none as cheap was shorter. The finisher never paid less (src/links.stet, src/routes.stet, src/race.stet).
+6. The route that's kept for a finisher is made of legal steps, joins their journey's two ends, has no word twice and costs what it says. At the prices of the deal, no route in the whole list was cheaper, and none as cheap was shorter. The finisher never paid less, even by going back over roads that they'd paid for (src/links.stet, src/routes.stet, src/race.stet).
 7. A race has two to six seats, and a room has at most six people.
+8. Paying a toll changes no price for anyone else. A race, and each fresh journey, begins with nothing paid (src/race.stet).
 
-A room also finishes every command without a panic, including a step that ends in a fresh deal. The exceptions are running out of memory, overflowing a player's 64-bit counts, and a panic inside the library's `Table.put`, which stores a road.
+A room also finishes every command without a panic, including a step that ends in a fresh deal. The exceptions are running out of memory, overflowing a player's 64-bit counts, and a panic inside the library's `Table.put`, which stores a road or a paid toll.
 
 **Where the proofs stop:**
 - They cover one room, from the parsed word list and a parsed command to the letters that it addresses by name. They assume the claims of Stet's libraries.
@@ -53,4 +57,4 @@ A room also finishes every command without a panic, including a step that ends i
 - Players who join or step at the same moment, on a simulated network.
 - A six-player race on real sockets, with all 456,976 strings of four letters as the list (test/run.stet). On that list, starting a race holds up the server for about a second.
 
-Tests also compare routes with a slow model, and play generated games beside twins that have other destinations.
+Tests also compare routes and coins with slow models, and play generated games beside twins that have other destinations.
