@@ -1,6 +1,8 @@
 // These tests run the real main on a simulated network and clock.
 import tasks
-import server/scenarios { checkpoint, close, send_sigterm, wait, write_bytes, write_bytes_until }
+import server/scenarios {
+  checkpoint, close, send_sigterm, start, wait, write_bytes, write_bytes_until,
+}
 import ./messages
 
 with scenarios
@@ -232,5 +234,56 @@ test "those who are turned away from a full room don't use up its arrivals" {
     close("flo")
     _ = receive("ann")
     expect send("new", "gus\n").starts_with("gus joined room main.")
+  })
+}
+
+// Starts the server on a list, which it may refuse, and passes `scenario` what has happened since.
+fn start_on(list: Str, scenario: fn(scenarios.Checkpoint)) {
+  scenarios.run(
+    main,
+    autostart: false,
+    settings: ["--listen", "127.0.0.1:8090", "--words", "words.txt"],
+    files: [("words.txt", list)],
+    () => {
+      since = checkpoint()
+      start([])
+      scenario(since)
+    },
+  )
+}
+
+test "thousands of one-character words are skipped, and are answered as any unlisted word is" {
+  ladder: List<Text> = ["cold", "cord", "card", "ward", "warm"]
+  characters = List.filled_by(20_000, i => "{Char.of(u32(0x4e00 + i)) else panic("it's Chinese")}")
+  start_on((ladder + characters).join("\n"), since => {
+    expect since.was_logged("read 5 words")
+    names: List<Text> = ["ann", "bo", "cy", "di", "ed"]
+    gather(names)
+    expect send("ann", "/start\n/look 一\n").ends_with("\nThat isn't in the word list.\n")
+
+    // Five players start on the five words.
+    for word in ladder {
+      name = names.first_where(name => send(name, "/look\n").contains("You're at {word},"))
+        else panic("someone starts on each word")
+      expect ladder.any(goal => send(name, "/look\n").contains("bound for {goal},"))
+      expect send(name, "q\n") == "Change exactly one letter of {word}.\n"
+    }
+  })
+}
+
+test "a list whose only steps are between one-letter words is refused" {
+  start_on("a\ni\nका\nना\ncold\n", since => {
+    expect since.exit_codes() == [2]
+    expect since.log_lines()
+      == ["error: --words: no two of its words of two letters or more are one letter apart"]
+  })
+}
+
+test "words of two letters are played, in any alphabet" {
+  (one, other) = each(("काम", "नाम"), ("中国", "美国"))
+  with_server("{one}\n{other}\n", () => {
+    gather(["ann", "bo"])
+    goal = if send("ann", "/start\n").contains("bound for {one}") { one } else { other }
+    expect send("ann", "{goal}\n").contains(" to {goal} in 1 step, spent 1 and wins 10.")
   })
 }
