@@ -62,6 +62,10 @@ pub spec fn differ_in_one_place(before: [Letter], after: [Letter], size: Int) ->
   }
 }
 
+spec fn keeps_a_letter(from: Str, to: Str) -> Bool {
+  any at in 0..letters_of(from).size { letters_of(from).get(at) == letters_of(to).get(at) }
+}
+
 // A word that has a step, and how many words can be reached from it, counting itself.
 data Linked { number: u32, island_size: u32 }
 
@@ -75,6 +79,14 @@ pub type WordList {
   claim every number, word in @spellings { @numbers.get(word) == number }
   claim every word, number in @numbers { number < @spellings.size and @spellings[number] == word }
   claim links.has_just_the_steps(@steps, @spellings)
+
+  // Words are never a step apart just by being short: each step keeps some of the word.
+  claim every from in @spellings {
+    every to in @spellings {
+      if changes_one_letter(from, to) { keeps_a_letter(from, to) }
+    }
+  }
+
   claim not @linked.is_empty()
   claim every word in @linked {
     word.number < @steps.node_count and not @steps.successors(word.number).is_empty()

@@ -57,13 +57,14 @@ fn spell(word: Spelled) -> Text { word.map(letter => alphabet[letter]).join("") 
 test "a step changes one letter as a reader sees it, with all of its marks" (drawn: List<Spelled>) {
   list = parse("at\nit\n{drawn.map(word => spell(word)).join("\n")}")
   for from in drawn {
-    expect list.has(spell(from))
-    ways = list.neighbors(spell(from))
+    is_listed = from.size >= 2
+    expect list.has(spell(from)) == is_listed
+    ways = if is_listed { list.neighbors(spell(from)) } else { [] }
     for to in drawn {
       is_step =
         from.size == to.size and List.filled_by(to.size, i => Int(from[i] != to[i])).sum() == 1
       expect is_one_letter_apart(spell(from), spell(to)) == is_step
-      expect ways.has(spell(to)) == is_step
+      expect ways.has(spell(to)) == (is_step and is_listed)
     }
   }
 }
