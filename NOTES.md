@@ -22,7 +22,7 @@
 8. What I've paid never changes the price for anyone else, or for my next journey.
 
 ## Other rules that a player would notice
-- Words may be of any length and alphabet. Case doesn't matter, and accents do. An accent, a vowel sign or a tone mark is part of the letter before it, so ọ́ and का are each one letter. A line of the list is skipped if it has anything but letters, or is over 200 bytes. A list with no step in it is refused at startup.
+- Words may be of any alphabet, and have two letters or more. Case doesn't matter, and accents do. An accent, a vowel sign or a tone mark is part of the letter before it, so ọ́ and का are each one letter. A line of the list is skipped if it has anything but letters, has just one, or is over 200 bytes. A player who types a one-letter word is answered as for any other unlisted word. A list with no step left is refused at startup.
 - All of a race's journeys begin and end in one random district of up to 24 connected words, so that players meet. Steps may go anywhere in the list.
 - A journey can be made in one to five steps, and usually takes three or more. A fresh journey moves the player to a new starting word, which nobody stands on if the district has room.
 - A step on a road that's already paid for counts as a step, and adds nothing to what was spent. The step that arrives belongs to the journey that it finishes.

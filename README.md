@@ -6,7 +6,7 @@ A word-ladder race where the first player to make a step owns it and charges eve
     stet build
     tmp/main --listen 127.0.0.1:7000 --words words.txt
 
-words.txt has 1,406 common four-letter words. Any UTF-8 file with a word on each line will do. A race ends when someone finishes five journeys, or after ten minutes, and `--journeys 3 --time 5m` changes those. To let other machines in, listen on `0.0.0.0:7000`. There are no passwords and no encryption, and nothing is saved.
+words.txt has 1,406 common four-letter words. Any UTF-8 file with a word on each line will do. Words of one letter are skipped, since each is a step from every other and they make no ladder. A letter with its marks, such as का, is one letter. A race ends when someone finishes five journeys, or after ten minutes, and `--journeys 3 --time 5m` changes those. To let other machines in, listen on `0.0.0.0:7000`. There are no passwords and no encryption, and nothing is saved.
 
 ## Play it
 Connect, as with `nc 127.0.0.1 7000`, and type your name. Once two to six of you are in the room, anyone can type `/start`. For a room of your own, type its name after yours, as in `ann attic`.
@@ -33,7 +33,7 @@ You pay for a road once in a journey, and each fresh journey begins with nothing
 ## How it's checked
 **Proved,** under the numbers of the rules in NOTES.md:
 1. Dealing always finds a journey. Its two ends differ, and at most five legal steps join them. A finisher's next journey starts on a word that nobody stands on, if the district has one (src/journeys.stet, src/race.stet).
-2. A step is accepted exactly when it changes one letter and lands on a listed word. A refused step changes nothing (src/race.stet).
+2. A step is accepted exactly when it changes one letter and lands on a listed word. A refused step changes nothing. Every step between listed words keeps at least one letter (src/race.stet, src/words.stet).
 3. A race begins with no roads. A new step becomes the mover's, has the same owner in both directions, and never changes hands (src/roads.stet, src/race.stet).
 4. The first use of someone else's road in a journey costs one toll, which goes to the owner in full. For the rest of that journey, the road is free to that player in both directions. During a race, only a step changes anyone's coins. Nobody's command, joining or leaving takes a coin from another player, moves them or changes their journey (src/race.stet, src/room.stet).
 5. While a race goes on, nothing that a room tells someone depends on a destination that another player has yet to reach. That covers joining, leaving, each command, each refusal and the deal itself, and those who only watch (src/secrecy.stet).

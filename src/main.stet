@@ -49,7 +49,10 @@ fn main() {
 
 fn load_words(file: cli.File) -> WordList {
   word_list = words.parse(io.read_text(file.path())) catch words.NoSteps(_) {
-    fail config.invalid("--words", "no two of its words are one letter apart")
+    fail config.invalid(
+      "--words",
+      "no two of its words of two letters or more are one letter apart",
+    )
   }
 
   Log.line("read {word_list.spellings.size} words")

@@ -95,9 +95,11 @@ pub type WordList {
 // No two words of the list are one letter apart, so there's no journey to deal.
 pub data NoSteps {}
 
-// Reads a list with a word on each line. Repeats, and lines that aren't words, are left out.
+// Reads a list with a word on each line. Repeats, and lines that aren't words, are left out. So are
+// words of one letter, which are all a step from each other and make no ladder.
 pub fn parse(text: Str) -> WordList fails NoSteps {
   var spellings = text.trim_prefix("\u{feff}").lines().filter_map(line => normalize(line))
+  spellings.retain(word => letters.split(word).size >= 2)
   spellings.sort()
   spellings.dedup()
   steps = links.link(spellings)
