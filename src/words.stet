@@ -66,6 +66,15 @@ spec fn keeps_a_letter(from: Str, to: Str) -> Bool {
   any at in 0..letters_of(from).size { letters_of(from).get(at) == letters_of(to).get(at) }
 }
 
+// A step changes only one of the first two letters.
+proof fn a_step_keeps_a_letter(from: Str, to: Str) {
+  require letters_of(from).size >= 2, changes_one_letter(from, to)
+  claim keeps_a_letter(from, to)
+
+  (before, after) = (letters_of(from), letters_of(to))
+  prove before.get(0) == after.get(0) or before.get(1) == after.get(1)
+}
+
 // A word that has a step, and how many words can be reached from it, counting itself.
 data Linked { number: u32, island_size: u32 }
 
@@ -102,6 +111,14 @@ pub fn parse(text: Str) -> WordList fails NoSteps {
   spellings.retain(word => letters.split(word).size >= 2)
   spellings.sort()
   spellings.dedup()
+  prove every from in spellings {
+    every to in spellings {
+      if changes_one_letter(from, to) { keeps_a_letter(from, to) }
+    }
+  } by {
+    a_step_keeps_a_letter(from, to)
+  }
+
   steps = links.link(spellings)
   islands = steps.connected_components()
   var numbers = Map<Text, Size>(), linked = List<Linked>()
