@@ -4,6 +4,7 @@
 - **What does a step cost?** The spec gives no prices. A new road costs 1 coin, a toll is 3, and your own road is free, so a detour can beat a toll.
 - **Cheapest as of when?** Roads change hands from nobody to somebody during a journey. The route shown is the cheapest at the moment of the deal. Waiting never lowers a price, and a road is only free again to someone who has already paid to cross it, so the finisher could not have paid less.
 - **How does a race end, and who wins?** It ends when someone has finished a set number of journeys, or time runs out. The richest player wins.
+- **Should a list of near-identical words be refused?** Words that differ in the same one place are all a step from each other, so memory grows with the square of their number. 10,000 two-character words with the same first character take 400 MB. They're loaded all the same. The alternative is a limit on a word's steps.
 
 ### Settled by the owner
 - **Debt is unlimited.** A player who can't afford a toll goes into debt, so the owner is paid in full and nobody is cut off.
