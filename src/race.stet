@@ -120,6 +120,8 @@ pub spec fn Race.spares_all_but(self, before: Race, actor: Str) -> Bool {
 
 pub fn Race.visit_tables(edit self, edit visitor: Visitor) {
   @roads.visit_tables(edit visitor)
+
+  // A visit may change how the roads are stored, but not their prices.
   prove every each, player in @players {
     player.trip.cant_beat_cheapest(@district.word_list, @roads, each)
   } by {
@@ -382,6 +384,7 @@ pub fn Race.move(edit self, seat: Seat, to: Text, edit rng: Rng) -> Move fails B
     }
   }
 
+  // The proof of secrecy needs the receipts to depend on nothing else.
   claim if succeeds and trip.receipts.with_receipt(from, to) returns added {
     identical(
       (result.finished else @players[seat].trip).receipts,

@@ -86,6 +86,7 @@ pub spec fn Roads.price(self, traveler: Seat, from: Str, to: Str) -> Int {
 // The toll roads that one player has paid for in one journey. Each has one row, as in Roads.
 pub type Receipts { paid: Table<(Text, Text), Bool> = Table() }
 
+// A Table has no `==` of its own, and tests compare whole players.
 pub Receipts is Equal {
   fn equals(self, other: Receipts) -> Bool { Set.of(@paid.keys()) == Set.of(other.paid.keys()) }
 }
