@@ -4,32 +4,35 @@
 - **What does a step cost?** The spec gives no prices. A new road costs 1 coin, a toll is 3, and your own road is free, so a detour can beat a toll.
 - **Cheapest as of when?** Roads change hands from nobody to somebody during a journey. The route shown is the cheapest at the moment of the deal. Waiting never lowers a price, and a road is only free again to someone who has already paid to cross it, so the finisher could not have paid less.
 - **How does a race end, and who wins?** It ends when someone has finished a set number of journeys, or time runs out. The richest player wins.
-- **Should a list of near-identical words be refused?** Words that differ in the same one place are all a step from each other, so memory grows with the square of their number. 10,000 two-character words with the same first character take 400 MB. They're loaded all the same. The alternative is a limit on a word's steps.
 
 ### Settled by the owner
 - **Debt is unlimited.** A player who can't afford a toll goes into debt, so the owner is paid in full and nobody is cut off.
 - **A secret destination is one that nobody is told.** Guessing it is fair play.
 - **Rooms are open to anyone,** with no passwords. The delay in starting a race on a huge list is acceptable.
 - **Case follows Unicode's default rules,** but for İ, which is i. So Turkish KIZ is read as kiz and not kız, and German FUSS isn't fuß.
+- **Lists of near-identical words load, with no limit,** since the host chooses the list. README.md gives the cost in memory.
 
 ## Rules that must always hold
 1. I can always get from my starting word to my destination.
 2. Every step changes exactly one letter and lands on a listed word. Any such step is allowed, and any other costs me nothing.
 3. If I'm the first to make a step, that road is mine, in both directions, for the whole race.
 4. In one journey I pay for someone's road exactly once, however often I use it, and its owner gets that whole toll. Nobody else's move ever costs me a coin.
-5. Nobody else is told my destination until I reach it or the race is over.
-6. The route that I'm shown when I finish is one that I could have taken, and there was none cheaper.
+5. Nobody else is told my destination until I reach it or the race is over, and they're never told one that I gave up. My hint or pass tells nobody else anything of my destination, and tells me nothing of theirs.
+6. The route that I'm shown when I finish or pass is one that I could have taken, and there was none cheaper.
 7. A race has two to six players.
 8. What I've paid never changes the price for anyone else, or for my next journey.
+9. If I follow hints all the way, and nobody else builds a road meanwhile, I arrive in just the steps, and having spent just the coins, that the first hint said. No way was cheaper.
+10. My hint or pass changes no road, and nobody else's coins, prices, place or journey.
 
 ## Other rules that a player would notice
 - Words may be of any alphabet, and have two letters or more. Case doesn't matter, and accents do. An accent, a vowel sign or a tone mark is part of the letter before it, so ọ́ and का are each one letter. A line of the list is skipped if it has anything but letters, has just one, or is over 200 bytes. A player who types a one-letter word is answered as for any other unlisted word. A list with no step left is refused at startup.
 - All of a race's journeys begin and end in one random district of up to 24 connected words, so that players meet. Steps may go anywhere in the list.
 - A journey can be made in one to five steps, and usually takes three or more. A fresh journey moves the player to a new starting word, which nobody stands on if the district has room.
 - A step on a road that's already paid for counts as a step, and adds nothing to what was spent. The step that arrives belongs to the journey that it finishes.
+- A passer's fresh start avoids the word that they stood on, as a finisher's does. The destination that they gave up has no bearing on the deal.
 - Wherever steps are priced, the reader's paid roads have a line for each owner, just before the place of that owner's toll line.
-- Everyone in the room sees every step, and each finisher's cheapest route. Of equally cheap routes, a shortest is shown. When the race ends, the unfinished journeys are shown too.
-- Each race begins with fresh coins and no roads. Players who are equally rich share the win.
+- Everyone in the room sees every step, and each finisher's cheapest route. Of equally cheap routes, a shortest is shown. When the race ends, the journeys that players were then on are shown too.
+- Each race begins with fresh coins and passes, and no roads. Players who are equally rich share the win.
 - A player who leaves or is disconnected is out of that race, and can't win it, unless its time had already run out. Their roads still collect tolls. The race ends if only one player is left.
 - Someone who joins during a race watches it, even under the name of a player who left. They count toward the room's six.
 - A name or a room is up to 16 ASCII letters or digits, and is shown in lower case. Nobody can be named "you". Anyone who knows a room's name can join it. After a burst of 20, a room lets in one person a second, and asks the rest to try again.
