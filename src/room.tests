@@ -379,7 +379,7 @@ fn words_named(word_list: WordList, text: Str) -> List<Text> {
   tokens.filter(token => word_list.has(token))
 }
 
-// This sees a destination that's named as it's dealt, which `expect_no_hint` can't.
+// This sees a destination that's named as it's dealt, which `expect_no_leak` can't.
 fn expect_no_destination_named(before: Game, event: Event) {
   if before.room.is_race_over(Clock.monotonic()) { return }
   var after = before.after(event), public = Set<Text>()
@@ -401,7 +401,7 @@ fn expect_no_destination_named(before: Game, event: Event) {
 
 // Has the event happen again in a twin of the game, where one player is bound for somewhere else.
 // Everyone else has to be told exactly the same, unless that player arrives or the race ends.
-fn expect_no_hint(before: Game, event: Event, choice: Int) {
+fn expect_no_leak(before: Game, event: Event, choice: Int) {
   race = before.room.race else return
   if before.room.is_race_over(Clock.monotonic()) { return }
   after = before.after(event)
@@ -434,7 +434,7 @@ test "what a player is told doesn't depend on anyone else's destination" (
   seed: u8,
   choice: u8,
 ) {
-  play(script, seed, (game, event) => expect_no_hint(game, event, choice))
+  play(script, seed, (game, event) => expect_no_leak(game, event, choice))
 }
 
 fn expect_listed_price(before: Game, event: Event) {
@@ -456,7 +456,7 @@ test "a step costs what /look says that it will" (script: Script, seed: u8) {
   play(script + script, seed, (game, event) => expect_listed_price(game, event))
 }
 
-test "no command gives a hint, once players have finished journeys, left and come back" {
+test "no command leaks a destination, once players have finished journeys, left and come back" {
   var script: List<(Actor, Act)> = [
     (0, :finish),
     (1, :finish),
@@ -474,6 +474,6 @@ test "no command gives a hint, once players have finished journeys, left and com
 
   play(script, 1, (game, event) => {
     expect_no_destination_named(game, event)
-    expect_no_hint(game, event, 0)
+    expect_no_leak(game, event, 0)
   })
 }

@@ -37,7 +37,7 @@ spec fn read_alike(a: [Letter], b: [Letter], viewer: Str) -> Bool {
   }
 }
 
-pub fn joining_gives_no_hint(edit a: Room, edit b: Room, viewer: Str, name: Str) -> ProofOnly<Bool>
+pub fn joining_leaks_nothing(edit a: Room, edit b: Room, viewer: Str, name: Str) -> ProofOnly<Bool>
     fails nothing {
   proved require look_alike(a, b, viewer)
   claim result
@@ -55,7 +55,7 @@ pub fn joining_gives_no_hint(edit a: Room, edit b: Room, viewer: Str, name: Str)
   )
 }
 
-pub fn leaving_gives_no_hint(
+pub fn leaving_leaks_nothing(
   edit a: Room,
   edit b: Room,
   viewer: Str,
@@ -88,7 +88,7 @@ pub fn leaving_gives_no_hint(
 }
 
 // This has every command but a step, and a /start that could begin a race.
-pub fn asking_gives_no_hint(
+pub fn asking_leaks_nothing(
   edit a: Room,
   edit b: Room,
   viewer: Str,
@@ -115,7 +115,7 @@ pub fn asking_gives_no_hint(
 }
 
 // Two deals may give the others different destinations, and still look alike.
-pub fn starting_gives_no_hint(
+pub fn starting_leaks_nothing(
   room: Room,
   viewer: Str,
   setup: Setup,
@@ -153,7 +153,7 @@ spec fn arrive_alike(a: Race, b: Race, name: Str, word: Str) -> Bool {
         and word != b.players[seat].trip.journey.destination()))
 }
 
-pub fn stepping_without_a_seat_gives_no_hint(
+pub fn stepping_without_a_seat_leaks_nothing(
   edit a: Room,
   edit b: Room,
   viewer: Str,
@@ -179,7 +179,7 @@ pub fn stepping_without_a_seat_gives_no_hint(
 
 // With the same luck, a finisher's fresh journey looks alike in both rooms. With different luck it
 // may not, but if only its destination differs, the viewer still can't tell.
-pub fn stepping_gives_no_hint(
+pub fn stepping_leaks_nothing(
   edit a: Room,
   edit b: Room,
   viewer: Str,
