@@ -2,7 +2,7 @@
 import random { Rng }
 import shared_state { Visitor }
 import ./journeys { District, Journey }
-import ./roads { Passage, Receipts, Roads, Seat, building_cost, toll }
+import ./roads { Passage, Prices, Receipts, Roads, Seat, building_cost, toll }
 import ./routes { Route }
 import ./words { WordList, changes_one_letter }
 
@@ -21,6 +21,10 @@ pub data Trip {
   receipts: Receipts = Receipts(),
 }
 
+fn Trip.prices(self, roads: Roads, seat: Seat) -> Prices {
+  Prices { roads, traveler: seat, receipts: @receipts }
+}
+
 // Nothing has been spent or paid for, and `cheapest` is a real route that no other beats at these
 // prices.
 pub spec fn Trip.is_fresh(self, word_list: WordList, roads: Roads, seat: Seat) -> Bool {
@@ -29,17 +33,14 @@ pub spec fn Trip.is_fresh(self, word_list: WordList, roads: Roads, seat: Seat) -
     and @steps == 0
     and @spent == 0
     and (every a: Text, b: Text { not @receipts.has(a, b) })
-    and @cheapest.is_real(word_list, roads, seat, from, to)
-    and @cheapest.is_unbeaten(word_list, roads, seat, from, to)
+    and @cheapest.is_real(word_list, @prices(roads, seat), from, to)
+    and @cheapest.is_unbeaten(word_list, @prices(roads, seat), from, to)
 }
 
 // However the player goes on from here, they won't have paid less than the cheapest route costs.
-// That holds from each end of a paid road too, so crossing one for free is no short cut.
 spec fn Trip.cant_beat_cheapest(self, word_list: WordList, roads: Roads, seat: Seat) -> Bool {
   (goal, left) = (@journey.destination(), @cheapest.cost - @spent)
-  routes.costs_at_least(word_list, roads, seat, @at, goal, left) and every a: Text, b: Text {
-    if @receipts.has(a, b) { routes.costs_at_least(word_list, roads, seat, a, goal, left) }
-  }
+  routes.costs_at_least(word_list, @prices(roads, seat), @at, goal, left)
 }
 
 // A player who leaves keeps their seat, so that their roads still have an owner to pay.
@@ -120,23 +121,20 @@ pub spec fn Race.spares_all_but(self, before: Race, actor: Str) -> Bool {
 
 pub fn Race.visit_tables(edit self, edit visitor: Visitor) {
   @roads.visit_tables(edit visitor)
+  for seat in 0..@players.size {
+    invariant @keeps_players_of(old self)
 
-  // A visit may change how the roads are stored, but not their prices.
+    @players[seat].trip.receipts.visit_tables(edit visitor)
+  }
+
+  // A visit may change how the roads and receipts are stored, but not the prices.
   prove every each, player in @players {
     player.trip.cant_beat_cheapest(@district.word_list, @roads, each)
   } by {
-    (goal, left) =
-      (player.trip.journey.destination(), player.trip.cheapest.cost - player.trip.spent)
-    routes.waiting_saves_nothing(@district.word_list, old @roads, @roads, each, goal, left)
-  }
-
-  for seat in 0..@players.size {
-    invariant @keeps_players_of(old self)
-    invariant every each, player in @players {
-      player.trip.cant_beat_cheapest(@district.word_list, @roads, each)
-    }
-
-    @players[seat].trip.receipts.visit_tables(edit visitor)
+    was = (old @players)[each].trip
+    (goal, left) = (was.journey.destination(), was.cheapest.cost - was.spent)
+    (earlier, later) = (was.prices(old @roads, each), player.trip.prices(@roads, each))
+    routes.waiting_saves_nothing(@district.word_list, earlier, later, goal, left)
   }
 }
 
@@ -193,9 +191,11 @@ fn deal(district: District, network: Roads, places: [Place], seat: Seat, edit rn
   occupied = places.filter(place => not place.has_left).map(place => place.at)
   journey = district.deal(occupied, places.map(place => place.start), edit rng)
   (start, destination) = (journey.start(), journey.destination())
-  cheapest = routes.cheapest(district.word_list, network, seat, start, destination)
+  receipts = Receipts()
+  prices = Prices { roads: network, traveler: seat, receipts }
+  cheapest = routes.cheapest(district.word_list, prices, start, destination)
     else panic("a journey can be made")
-  Trip { journey, cheapest, at: start }
+  Trip { journey, cheapest, at: start, receipts }
 }
 
 // The same deal, in a form that a claim can name.
@@ -431,8 +431,7 @@ pub fn Race.move(edit self, seat: Seat, to: Text, edit rng: Rng) -> Move fails B
   if not words.is_one_letter_apart(at, to) { fail :not_one_letter }
   if not @district.word_list.has(to) { fail :not_listed }
 
-  is_paid = @players[seat].trip.receipts.has(at, to)
-  passage = if is_paid { Passage.paid_road } else { @roads.passage(seat, at, to) }
+  passage = @players[seat].trip.prices(@roads, seat).passage(at, to)
   match passage {
     :unclaimed => @roads.build(seat, at, to)
     :own_road | :paid_road => {}
@@ -448,12 +447,11 @@ pub fn Race.move(edit self, seat: Seat, to: Text, edit rng: Rng) -> Move fails B
   } by {
     was = before.players[each].trip
     (goal, left) = (was.journey.destination(), was.cheapest.cost - was.spent)
-    if each != seat {
-      routes.waiting_saves_nothing(@district.word_list, before.roads, @roads, each, goal, left)
-    } else if not was_paid {
-      routes.own_step_saves_its_price(
-        @district.word_list, before.roads, @roads, seat, from, to, goal, left,
-      )
+    (earlier, later) = (was.prices(before.roads, each), player.trip.prices(@roads, each))
+    if each == seat {
+      routes.own_step_saves_its_price(@district.word_list, earlier, later, from, to, goal, left)
+    } else {
+      routes.waiting_saves_nothing(@district.word_list, earlier, later, goal, left)
     }
   }
 
@@ -463,8 +461,7 @@ pub fn Race.move(edit self, seat: Seat, to: Text, edit rng: Rng) -> Move fails B
 
   proof routes.nothing_is_left_at_the_end(
     @district.word_list,
-    @roads,
-    seat,
+    @players[seat].trip.prices(@roads, seat),
     to,
     trip.cheapest.cost - trip.spent - price,
   )

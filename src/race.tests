@@ -201,8 +201,7 @@ pub fn with_other_secret(race: Race, seat: Seat, choice: Int) -> Race {
   journey = others[choice % others.size]
   cheapest = routes.cheapest(
     race.district.word_list,
-    race.roads,
-    seat,
+    trip.prices(race.roads, seat),
     journey.start(),
     journey.destination(),
   ) else panic("a journey can be made")

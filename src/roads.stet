@@ -106,6 +106,19 @@ pub fn Receipts.with_receipt(self, from: Str, to: Str) -> Receipts {
   receipts
 }
 
+// What each step costs one traveler, given what they've paid for so far.
+pub data Prices { roads: read Roads, traveler: Seat, receipts: read Receipts }
+
+pub fn Prices.passage(self, from: Str, to: Str) -> Passage {
+  passage = @roads.passage(@traveler, from, to)
+  if passage is :toll_road(_) and @receipts.has(from, to) { :paid_road } else { passage }
+}
+
+pub spec fn Prices.price(self, from: Str, to: Str) -> Int {
+  owner = @roads.owner(from, to) else return building_cost
+  if owner == @traveler or @receipts.has(from, to) { 0 } else { toll }
+}
+
 test "the first to build a road keeps it, and it's a toll road both ways for everyone else" {
   var roads = Roads()
   expect roads.passage(0, "cold", "cord") == :unclaimed

@@ -3,7 +3,7 @@ part routes_proof, spending_proof
 
 import ./frontier { Frontier, Way, Weight }
 import ./journeys { is_ladder }
-import ./roads { Passage, Roads, Seat, toll }
+import ./roads { Passage, Prices, toll }
 import ./words { WordList, changes_one_letter }
 
 // `words` includes both ends.
@@ -22,76 +22,65 @@ pub spec fn joins(word_list: WordList, ladder: [Text], from: Str, to: Str) -> Bo
     and is_ladder(word_list, ladder)
 }
 
-pub spec fn cost_of(roads: Roads, traveler: Seat, ladder: [Text]) -> Int {
+pub spec fn cost_of(prices: Prices, ladder: [Text]) -> Int {
   claim result >= 0
 
   if ladder.size < 2 { return 0 }
-  roads.price(traveler, ladder[0], ladder[1]) + cost_of(roads, traveler, ladder[1..])
+  prices.price(ladder[0], ladder[1]) + cost_of(prices, ladder[1..])
 }
 
 // It's made of legal steps from one end to the other, has no word twice, and costs what it says.
-pub spec fn Route.is_real(
-  self,
-  word_list: WordList,
-  roads: Roads,
-  traveler: Seat,
-  from: Str,
-  to: Str,
-) -> Bool {
+pub spec fn Route.is_real(self, word_list: WordList, prices: Prices, from: Str, to: Str) -> Bool {
   joins(word_list, @words, from, to)
     and (every a in 0..@words.size {
       every b in 0..a { @words[b] != @words[a] }
     })
-    and @cost == cost_of(roads, traveler, @words)
+    and @cost == cost_of(prices, @words)
 }
 
 // No other way costs less, and none that costs the same is shorter.
 pub spec fn Route.is_unbeaten(
   self,
   word_list: WordList,
-  roads: Roads,
-  traveler: Seat,
+  prices: Prices,
   from: Str,
   to: Str,
 ) -> Bool {
   every other: Walk {
     if joins(word_list, other.words, from, to) {
-      (@cost, @words.size) <= (cost_of(roads, traveler, other.words), other.words.size)
+      (@cost, @words.size) <= (cost_of(prices, other.words), other.words.size)
     }
   }
 }
 
 pub spec fn costs_at_least(
   word_list: WordList,
-  roads: Roads,
-  traveler: Seat,
+  prices: Prices,
   from: Str,
   to: Str,
   least: Int,
 ) -> Bool {
   opaque
   every way: Walk {
-    if joins(word_list, way.words, from, to) { cost_of(roads, traveler, way.words) >= least }
+    if joins(word_list, way.words, from, to) { cost_of(prices, way.words) >= least }
   }
 }
 
-// Returns the route that costs `traveler` least at today's prices, and of those, the shortest. It's
-// none if no steps connect the two words. This is Dijkstra's algorithm.
-pub fn cheapest(word_list: WordList, roads: Roads, traveler: Seat, from: Str, to: Str) -> Route? {
+// Returns the route that costs least at these prices, and of those, the shortest. It's none if no
+// steps connect the two words. This is Dijkstra's algorithm.
+pub fn cheapest(word_list: WordList, prices: Prices, from: Str, to: Str) -> Route? {
   require word_list.has(from) and word_list.has(to)
   claim never panics
   claim terminates
-  claim if result is some(route) { route.is_real(word_list, roads, traveler, from, to) }
-  claim if result is some(route) { route.is_unbeaten(word_list, roads, traveler, from, to) }
-  claim if result is some(route) {
-    costs_at_least(word_list, roads, traveler, from, to, route.cost)
-  }
+  claim if result is some(route) { route.is_real(word_list, prices, from, to) }
+  claim if result is some(route) { route.is_unbeaten(word_list, prices, from, to) }
+  claim if result is some(route) { costs_at_least(word_list, prices, from, to, route.cost) }
 
   claim if result is none {
     every ladder: List<Text> { not joins(word_list, ladder, from, to) }
   }
 
-  atlas = Atlas { word_list, roads, traveler }
+  atlas = Atlas { word_list, prices }
   (start, goal) = (u32(word_list.number(from)), u32(word_list.number(to)))
   var search = Frontier(u32(word_list.spellings.size))
   search.offer(start, (0, 0), start)
@@ -128,8 +117,7 @@ pub fn cheapest(word_list: WordList, roads: Roads, traveler: Seat, from: Str, to
       route = trace_back(atlas, search.ways, start, goal)
       prove every other: Walk {
         if joins(word_list, other.words, from, to) {
-          (route.cost, route.words.size)
-            <= (cost_of(roads, traveler, other.words), other.words.size)
+          (route.cost, route.words.size) <= (cost_of(prices, other.words), other.words.size)
         }
       } by {
         no_way_is_lighter(atlas, search.ways, start, goal, other.words)
@@ -143,7 +131,7 @@ pub fn cheapest(word_list: WordList, roads: Roads, traveler: Seat, from: Str, to
 }
 
 // The steps that there are, and their prices for one traveler.
-type Atlas { word_list: read WordList, roads: read Roads, traveler: Seat }
+type Atlas { word_list: read WordList, prices: Prices }
 
 fn Atlas.word(self, number: Int) -> Str { @word_list.spellings[number] }
 
@@ -166,7 +154,7 @@ fn explore(edit search: Frontier, atlas: Atlas, start: u32, at: u32) {
   word = atlas.word(at)
 
   // The search may cross the whole list, so it mustn't look up each step by its spelling.
-  has_roads = atlas.roads.has_road_at(word)
+  has_roads = atlas.prices.roads.has_road_at(word)
   nexts = atlas.word_list.steps.successors(at)
   for done, next in nexts {
     invariant is_tree(atlas, search.ways, start)
@@ -180,7 +168,7 @@ fn explore(edit search: Frontier, atlas: Atlas, start: u32, at: u32) {
     if search.ways[next] is some(known) and known.weight <= (cost, steps + 1) { continue }
 
     passage = if has_roads {
-      atlas.roads.passage(atlas.traveler, word, atlas.word(next))
+      atlas.prices.passage(word, atlas.word(next))
     } else {
       Passage.unclaimed
     }
@@ -197,7 +185,7 @@ fn trace_back(atlas: Atlas, ways: [Way?], start: u32, goal: u32) -> Route {
   claim terminates
   spec from = atlas.word(start)
   spec to = atlas.word(goal)
-  claim result.is_real(atlas.word_list, atlas.roads, atlas.traveler, from, to)
+  claim result.is_real(atlas.word_list, atlas.prices, from, to)
   claim (result.cost, result.words.size - 1) == weight_of(ways[goal])
 
   (cost, steps) = (ways[goal] else panic("the search has reached the goal")).weight
@@ -205,7 +193,7 @@ fn trace_back(atlas: Atlas, ways: [Way?], start: u32, goal: u32) -> Route {
   while at != start {
     invariant at < ways.size and ways[at] is not none
     invariant joins(atlas.word_list, ladder, atlas.word(at), atlas.word(goal))
-    invariant weight_of(ways[at]).0 + cost_of(atlas.roads, atlas.traveler, ladder) == cost
+    invariant weight_of(ways[at]).0 + cost_of(atlas.prices, ladder) == cost
     invariant weight_of(ways[at]).1 + ladder.size - 1 == steps
     invariant every i, word in ladder {
       weight_of(ways[atlas.word_list.number(word)]).1 == weight_of(ways[at]).1 + i

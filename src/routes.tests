@@ -1,3 +1,4 @@
+import ./roads { Receipts, Roads, Seat }
 import ./samples { Drawn, list_of }
 
 const ladder = "cold\ncord\ncard\nward\nwarm\nbold\nbond\nband\nbard\nquiz\ncolt\ncort"
@@ -6,7 +7,8 @@ fn cheapest_for(traveler: Seat, built: [(Seat, Str, Str)], from: Str, to: Str) -
   var network = Roads()
   for (builder, a, b) in built { network.build(builder, a, b) }
 
-  cheapest(words.parse(ladder), network, traveler, from, to)
+  receipts = Receipts()
+  cheapest(words.parse(ladder), Prices { roads: network, traveler, receipts }, from, to)
 }
 
 expect cheapest_for(0, [], "cold", "warm")
@@ -28,26 +30,48 @@ test "of two routes that cost the same, the shorter is chosen" {
 }
 
 type Owner = Int where 0 <= it <= 2
-data Built { owner: Owner, from: u8, way: u8 }
+data Built { owner: Owner, from: u8, way: u8, is_paid: Bool }
 
-// The model's own prices, for the player in seat 0.
-fn plain_price(owners: Map<(Text, Text), Int>, from: Text, to: Text) -> Int {
-  match owners.get((from, to)) {
-    none => 1
-    some(0) => 0
-    some(_) => 3
-  }
+// Some roads, with the receipts of the player in seat 0. `plain` has the model's own prices of
+// them.
+type Country {
+  roads: Roads = Roads(),
+  receipts: Receipts = Receipts(),
+  plain: Map<(Text, Text), Int> = Map(),
 }
 
+fn Country.new(word_list: WordList, built: [Built]) -> Country {
+  all = word_list.spellings
+  var country = Country {}
+  for road in built {
+    from = all[Int(road.from) % all.size]
+    ways = word_list.neighbors(from)
+    if ways.is_empty() { continue }
+    to = ways[Int(road.way) % ways.size]
+    country.roads.build(road.owner, from, to)
+    if road.is_paid { country.receipts.add(from, to) }
+    for ends in [(from, to), (to, from)] {
+      _ = country.plain.get_or_insert(ends, if road.owner == 0 { 0 } else { 3 })
+      if road.is_paid { country.plain[ends] = 0 }
+    }
+  }
+
+  country
+}
+
+fn Country.prices(self) -> Prices { Prices { roads: @roads, traveler: 0, receipts: @receipts } }
+
+fn Country.plain_price(self, from: Text, to: Text) -> Int { @plain.get((from, to)) else 1 }
+
 // Lowers each word's cost and steps by way of every other word, until nothing changes.
-fn plain_best(all: [Text], owners: Map<(Text, Text), Int>, start: Text) -> Map<Text, (Int, Int)> {
+fn Country.plain_best(self, all: [Text], start: Text) -> Map<Text, (Int, Int)> {
   var best = Map.of_pairs([(start, (0, 0))]), has_changed = true
   while has_changed {
     has_changed = false
     for from in all {
       (cost, steps) = best.get(from) else continue
       for to in all.filter(word => words.is_one_letter_apart(from, word)) {
-        offer = (cost + plain_price(owners, from, to), steps + 1)
+        offer = (cost + @plain_price(from, to), steps + 1)
         if best.get(to) is some(known) and known <= offer { continue }
         best[to] = offer
         has_changed = true
@@ -61,20 +85,10 @@ fn plain_best(all: [Text], owners: Map<(Text, Text), Int>, start: Text) -> Map<T
 test "no route is cheaper than the one that's found" (drawn: List<Drawn>, built: List<Built>) {
   word_list = list_of(drawn)
   all = word_list.spellings
-  var network = Roads(), owners = Map<(Text, Text), Int>()
-  for road in built {
-    from = all[Int(road.from) % all.size]
-    ways = word_list.neighbors(from)
-    if ways.is_empty() { continue }
-    to = ways[Int(road.way) % ways.size]
-    network.build(road.owner, from, to)
-    _ = owners.get_or_insert((from, to), road.owner)
-    _ = owners.get_or_insert((to, from), road.owner)
-  }
-
-  best = plain_best(all, owners, "aaa")
+  country = Country(word_list, built)
+  best = country.plain_best(all, "aaa")
   for goal in all {
-    found = cheapest(word_list, network, 0, "aaa", goal)
+    found = cheapest(word_list, country.prices(), "aaa", goal)
     expect found.map(route => (route.cost, route.words.size - 1)) == best.get(goal)
     route = found else continue
     expect route.words.first() == "aaa" and route.words.last() == goal
@@ -82,7 +96,7 @@ test "no route is cheaper than the one that's found" (drawn: List<Drawn>, built:
     var paid = 0
     for at in 1..route.words.size {
       expect words.is_one_letter_apart(route.words[at - 1], route.words[at])
-      paid += plain_price(owners, route.words[at - 1], route.words[at])
+      paid += country.plain_price(route.words[at - 1], route.words[at])
     }
 
     expect paid == route.cost

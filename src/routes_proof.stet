@@ -1,9 +1,7 @@
 // What's true of the search for a route as it goes, and why the route that it finds is the best.
 part of routes
 
-spec fn Atlas.price(self, from: Int, to: Int) -> Int {
-  @roads.price(@traveler, @word(from), @word(to))
-}
+spec fn Atlas.price(self, from: Int, to: Int) -> Int { @prices.price(@word(from), @word(to)) }
 
 spec fn is_settled(way: Way?) -> Bool { way is some(known) and known.is_settled }
 
@@ -97,7 +95,7 @@ proof fn no_way_is_lighter(atlas: Atlas, ways: [Way?], from: Int, goal: Int, lad
       and is_within(
         weight_of(ways[goal]),
         weight_of(ways[from]),
-        cost_of(atlas.roads, atlas.traveler, ladder),
+        cost_of(atlas.prices, ladder),
         ladder.size - 1,
       )
   }
