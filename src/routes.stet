@@ -67,7 +67,7 @@ pub spec fn costs_at_least(
 }
 
 // Returns the route that costs least at these prices, and of those, the shortest. It's none if no
-// steps connect the two words. This is Dijkstra's algorithm.
+// steps connect the two words.
 pub fn cheapest(word_list: WordList, prices: Prices, from: Str, to: Str) -> Route? {
   require word_list.has(from) and word_list.has(to)
   claim never panics
@@ -82,7 +82,58 @@ pub fn cheapest(word_list: WordList, prices: Prices, from: Str, to: Str) -> Rout
 
   atlas = Atlas { word_list, prices }
   (start, goal) = (u32(word_list.number(from)), u32(word_list.number(to)))
-  var search = Frontier(u32(word_list.spellings.size))
+  ways = find_ways(atlas, start, goal)
+  prove every other: Walk {
+    if joins(word_list, other.words, from, to) { is_no_heavier(ways[goal], prices, other.words) }
+  } by {
+    no_way_is_lighter(atlas, ways, start, goal, other.words)
+  }
+
+  if ways[goal] is none {
+    prove every ladder: List<Text> { not joins(word_list, ladder, from, to) } by {
+      no_way_is_lighter(atlas, ways, start, goal, ladder)
+    }
+
+    return none
+  }
+
+  trace_back(atlas, ways, start, goal)
+}
+
+// Of the routes that are as good as `cheapest`'s, returns one whose next word is first by code
+// point. Prices are the same both ways, so one search from the far end weighs every next word.
+pub fn first_cheapest(word_list: WordList, prices: Prices, from: Str, to: Str) -> Route? {
+  require word_list.has(from) and word_list.has(to) and from != to
+  claim never panics
+  claim terminates
+  claim if result is some(route) { route.is_real(word_list, prices, from, to) }
+  claim if result is some(route) { route.is_unbeaten(word_list, prices, from, to) }
+  claim if result is none {
+    every ladder: List<Text> { not joins(word_list, ladder, from, to) }
+  }
+
+  atlas = Atlas { word_list, prices }
+  (here, far_end) = (u32(word_list.number(from)), u32(word_list.number(to)))
+  var ways = find_ways(atlas, far_end, here)
+  best = try ways[here]
+  next = word_list.steps.successors(here)
+      .filter(word => is_as_good_via(atlas, ways, word, here))
+      .min_by(word => atlas.word(word))
+    else panic("the best way comes from a neighbor")
+  ways[here] = Way { ..best, previous: next }
+  back = trace_back(atlas, ways, far_end, here)
+  Route { words: back.words.reversed(), cost: back.cost }
+}
+
+// Finds the best way from `start` to `goal`, and to each word that's nearer. This is Dijkstra's
+// algorithm.
+fn find_ways(atlas: Atlas, start: u32, goal: u32) -> List<Way?> {
+  proved require start < atlas.word_list.spellings.size and goal < atlas.word_list.spellings.size
+  claim never panics
+  claim terminates
+  claim is_tree(atlas, result, start) and is_finished(atlas, result, goal)
+
+  var search = Frontier(u32(atlas.word_list.spellings.size))
   search.offer(start, (0, 0), start)
   spec var reach: Weight = (0, 0)
   loop {
@@ -97,14 +148,7 @@ pub fn cheapest(word_list: WordList, prices: Prices, from: Str, to: Str) -> Rout
     decreases search.ways.size - settled_count(search.ways)
 
     spec before = search.ways
-    at = search.settle_next() else {
-      prove every ladder: List<Text> { not joins(word_list, ladder, from, to) } by {
-        no_way_is_lighter(atlas, search.ways, start, goal, ladder)
-      }
-
-      return none
-    }
-
+    at = search.settle_next() else return search.ways
     spec reach = weight_of(search.ways[at])
     prove settled_count(search.ways) == settled_count(before) + 1
     prove is_tree(atlas, search.ways, start)
@@ -113,19 +157,7 @@ pub fn cheapest(word_list: WordList, prices: Prices, from: Str, to: Str) -> Rout
       if word != at and is_settled(search.ways[word]) { is_explored(atlas, search.ways, word) }
     }
 
-    if at == goal {
-      route = trace_back(atlas, search.ways, start, goal)
-      prove every other: Walk {
-        if joins(word_list, other.words, from, to) {
-          (route.cost, route.words.size) <= (cost_of(prices, other.words), other.words.size)
-        }
-      } by {
-        no_way_is_lighter(atlas, search.ways, start, goal, other.words)
-      }
-
-      return route
-    }
-
+    if at == goal { return search.ways }
     explore(edit search, atlas, start, at)
   }
 }
@@ -134,6 +166,15 @@ pub fn cheapest(word_list: WordList, prices: Prices, from: Str, to: Str) -> Rout
 type Atlas { word_list: read WordList, prices: Prices }
 
 fn Atlas.word(self, number: Int) -> Str { @word_list.spellings[number] }
+
+// A settled way to `via`, and the step from there to `to`, weigh the same as the way to `to`.
+fn is_as_good_via(atlas: Atlas, ways: [Way?], via: u32, to: u32) -> Bool {
+  (some(first), some(whole)) = (ways[via], ways[to]) else return false
+  price = atlas.prices.passage(atlas.word(via), atlas.word(to)).price()
+  first.is_settled
+    and Int(first.weight.0) + price == whole.weight.0
+    and Int(first.weight.1) + 1 == whole.weight.1
+}
 
 // Offers each step from a word that has just been settled.
 fn explore(edit search: Frontier, atlas: Atlas, start: u32, at: u32) {

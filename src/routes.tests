@@ -102,3 +102,32 @@ test "no route is cheaper than the one that's found" (drawn: List<Drawn>, built:
     expect paid == route.cost
   }
 }
+
+test "of the best routes, the first has the next word that a plain search puts first" (
+  drawn: List<Drawn>,
+  built: List<Built>,
+) {
+  // A drawn list seldom has a tie.
+  word_list = each(list_of(drawn), words.parse("aaa\naab\naaé\naba\nabb\nabé\naéa\naéb\naéé"))
+  country = Country(word_list, built)
+  for from in word_list.spellings.filter(word => word != "aaa") {
+    choices = word_list.neighbors(from).filter_map(next => {
+      (cost, steps) = try country.plain_best(word_list.spellings, next).get("aaa")
+      some((country.plain_price(from, next) + cost, 1 + steps, next.char_list().map(c => Int(c))))
+    })
+
+    found = first_cheapest(word_list, country.prices(), from, "aaa")
+      .map(route => (route.cost, route.words.size - 1, route.words[1].char_list().map(c => Int(c))))
+    expect found == choices.min()
+  }
+}
+
+test "a tie goes to the first word, whether its step is the cheaper or the dearer" {
+  var country = Country {}
+  for (from, to) in each([("aa", "az"), ("éa", "éz")], [("aa", "éa"), ("az", "éz")]) {
+    country.roads.build(0, from, to)
+  }
+
+  expect first_cheapest(words.parse("éz\néa\naz\naa"), country.prices(), "aa", "éz")
+    == Route { words: ["aa", "az", "éz"], cost: 1 }
+}

@@ -79,17 +79,25 @@ spec fn is_explored(atlas: Atlas, ways: [Way?], from: Int) -> Bool {
   }
 }
 
-// The search has ended, so each word that's lighter than the goal has been explored. A ladder from
-// any word that was reached then has to pass through offered steps until it's as heavy as the goal.
-proof fn no_way_is_lighter(atlas: Atlas, ways: [Way?], from: Int, goal: Int, ladder: [Text]) {
-  require ways.size == atlas.word_list.spellings.size, 0 <= from < ways.size, 0 <= goal < ways.size
-  require ways[from] is not none
-  require every word in 0..ways.size {
-    ways[word] is none
-      or is_explored(atlas, ways, word)
-      or (ways[goal] is not none and weight_of(ways[goal]) <= weight_of(ways[word]))
-  }
+// Each word that's lighter than the goal has been settled and explored.
+spec fn is_finished(atlas: Atlas, ways: [Way?], goal: Int) -> Bool {
+  ways.size == atlas.word_list.spellings.size
+    and 0 <= goal < ways.size
+    and every word in 0..ways.size {
+      ways[word] is none
+        or (is_settled(ways[word]) and is_explored(atlas, ways, word))
+        or (ways[goal] is not none and weight_of(ways[goal]) <= weight_of(ways[word]))
+    }
+}
 
+spec fn is_no_heavier(way: Way?, prices: Prices, ladder: [Text]) -> Bool {
+  way is not none and is_within(weight_of(way), (0, 0), cost_of(prices, ladder), ladder.size - 1)
+}
+
+// Once the search has finished, a ladder from any word that was reached has to pass through offered
+// steps until it's as heavy as the goal.
+proof fn no_way_is_lighter(atlas: Atlas, ways: [Way?], from: Int, goal: Int, ladder: [Text]) {
+  require is_finished(atlas, ways, goal), 0 <= from < ways.size, ways[from] is not none
   claim if joins(atlas.word_list, ladder, atlas.word(from), atlas.word(goal)) {
     ways[goal] is not none
       and is_within(
