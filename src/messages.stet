@@ -1,8 +1,9 @@
 // What the server says to players. Each message is whole lines, without the last line's ending.
 import unicode
 import ./commands { max_name_size }
-import ./race { BadStep, Board, Ending, Move, Race, Trip, prize }
+import ./race { BadStep, Board, Ending, Move, Race, Trip, hint_cost, prize }
 import ./roads { Passage, Seat, building_cost, toll }
+import ./routes { Route }
 
 pub const welcome = """
   TOLL ROADS BETWEEN WORDS
@@ -26,6 +27,7 @@ pub const help = """
     WORD        step to that word
     /look       where you are, and what each step from there costs
     /look WORD  the steps from any word
+    /hint       your best next step, for {coins(hint_cost)}
     /scores     everyone's coins and journeys, and the time left
     /start      begin a race, with everyone in the room
     /quit       leave
@@ -34,6 +36,8 @@ pub const help = """
 fn coins(amount: Int) -> Text { amount.with_noun("coin", "coins") }
 
 fn journeys(count: Int) -> Text { count.with_noun("journey", "journeys") }
+
+fn steps(count: Int) -> Text { count.with_noun("step", "steps") }
 
 fn minutes(time: Duration) -> Text {
   seconds = time.ms().ceil_div(1000)
@@ -92,6 +96,16 @@ pub fn priced_steps(board: Board, viewer: Seat?, word: Str) -> Text {
   text
 }
 
+// This points to a destination, so it's for its player alone.
+pub fn hint(way: Route, balance: Int) -> Text {
+  require way.words.size >= 2
+
+  outlook = "The cheapest way from here costs {way.cost}, in {steps(way.words.size - 1)}."
+  "Hint: go to {way.words[1]}. {outlook} You have {coins(balance)}."
+}
+
+pub fn took_hint(name: Str) -> Text { "{name} took a hint." }
+
 pub fn refused(why: BadStep, at: Str) -> Text {
   match why {
     :not_one_letter => "Change exactly one letter of {at}."
@@ -118,10 +132,13 @@ pub fn moved(board: Board, mover: Seat, move: Move, viewer: Seat?) -> Text {
 
 pub fn arrived(name: Str, trip: Trip) -> Text {
   journey = "{trip.journey.start()} to {trip.journey.destination()}"
-  steps = trip.steps.with_noun("step", "steps")
-  verdict = if trip.spent == trip.cheapest.cost { " Perfect!" } else { "" }
+  verdict = match trip.hints {
+    0 => if trip.spent == trip.cheapest.cost { " Perfect!" } else { "" }
+    else => " Took {trip.hints.with_noun("hint", "hints")}."
+  }
+
   """
-    * {name} got from {journey} in {steps}, spent {trip.spent} and wins {prize}.{verdict}
+    * {name} got from {journey} in {steps(trip.steps)}, spent {trip.spent} and wins {prize}.{verdict}
     * The cheapest route cost {trip.cheapest.cost}: {trip.cheapest.words.join(" > ")}
     """
 }

@@ -1,4 +1,4 @@
-// The rules of one race: steps, tolls, prizes and who wins.
+// The rules of one race: steps, tolls, prizes, hints and who wins.
 import random { Rng }
 import shared_state { Visitor }
 import ./journeys { District, Journey }
@@ -10,6 +10,7 @@ pub const min_players = 2
 pub const max_players = 6
 pub const starting_coins = 10
 pub const prize = 10
+pub const hint_cost = 3
 
 // A journey that's under way. `cheapest` is at the prices of the moment it was dealt.
 pub data Trip {
@@ -19,6 +20,8 @@ pub data Trip {
   steps: Int = 0,
   spent: Int = 0,
   receipts: Receipts = Receipts(),
+  hints: Int = 0,
+  is_hint_paid: Bool = false,  // A hint has been bought since the last step.
 }
 
 fn Trip.prices(self, roads: Roads, seat: Seat) -> Prices {
@@ -82,7 +85,7 @@ pub type Race {
   }
 
   claim every method { @keeps_roads_of(old self) }
-  claim every method except [move] { @keeps_players_of(old self) }
+  claim every method except [move, buy_hint] { @keeps_players_of(old self) }
 
 // What the rules say that a step costs the player in `seat` now.
 spec fn Race.price(self, seat: Int, from: Str, to: Str) -> Int {
@@ -475,6 +478,7 @@ fn Player.travel(edit self, to: Str, price: u32) {
   @trip.at = to
   @trip.steps = plus(@trip.steps, 1)
   @trip.spent = plus(@trip.spent, price)
+  @trip.is_hint_paid = false
 }
 
 fn Player.earn(edit self, amount: u32) { @coins = plus(@coins, amount) }
@@ -484,6 +488,28 @@ fn Player.arrive(edit self, take fresh: Trip) -> Trip {
   @earn(prize)
   @arrivals = plus(@arrivals, 1)
   replace(edit @trip, fresh)
+}
+
+// The way that a hint gives: from where a player stands to their destination, at their prices now.
+pub fn Race.best_way(self, seat: Seat) -> Route {
+  require seat < @players.size
+
+  trip = @players[seat].trip
+  prices = trip.prices(@roads, seat)
+  routes.first_cheapest(@district.word_list, prices, trip.at, trip.journey.destination())
+    else panic("any step can be taken back")
+}
+
+// Charges for a hint, unless the player has bought one since their last step. Says whether it did.
+pub fn Race.buy_hint(edit self, seat: Seat) -> Bool {
+  require seat < @players.size
+
+  edit player = @players[seat]
+  if player.trip.is_hint_paid { return false }
+  player.coins = plus(player.coins, -hint_cost)
+  player.trip.hints = plus(player.trip.hints, 1)
+  player.trip.is_hint_paid = true
+  true
 }
 
 // This panics if a count goes past 64 bits, which would take more than a billion years of play.

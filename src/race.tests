@@ -193,6 +193,36 @@ test "everyone has the coins that a plain ledger gives them, after every step" (
   }
 }
 
+// Takes the step that `way` picks. A player who may not build, and has no road, stays put.
+fn Race.wander(edit self, seat: Seat, way: u8, edit rng: Rng, may_build: Bool = true) {
+  at = @players[seat].trip.at
+  ways =
+    @district.word_list.neighbors(at).filter(to => may_build or @roads.owner(at, to) is not none)
+  if not ways.is_empty() { @walk(seat, [ways[Int(way) % ways.size]], edit rng) }
+}
+
+test "following hints takes just the steps and coins of the first, while nobody else builds" (
+  earlier: List<(u8, u8)>,
+  meanwhile: List<u8>,
+  seed: u8,
+) {
+  letters: List<Text> = ["a", "b"]
+  pairs = letters.flat_map(a => letters.map(b => "{a}{b}"))
+  word_list = Frozen.of(words.parse(pairs.flat_map(a => pairs.map(b => "{a}{b}\n")).join("")))
+  var rng = random.new(seed), race = Race(word_list, ["ann", "bo", "cy"], limits(), edit rng)
+  for (player, way) in earlier + earlier + earlier { race.wander(Int(player) % 3, way, edit rng) }
+
+  was = race.players[ann].trip
+  first = race.best_way(ann)
+  for left in reverse 0..first.words.size - 1 {
+    for way in meanwhile { race.wander(bo, way, edit rng, may_build: false) }
+
+    expect race.buy_hint(ann)
+    finished = race.move(ann, race.best_way(ann).words[1], edit rng).finished
+    expect finished?.spent == if left == 0 { some(was.spent + first.cost) } else { none }
+  }
+}
+
 // The same race, but for what only the player in `seat` knows. `choice` picks their destination.
 pub fn with_other_secret(race: Race, seat: Seat, choice: Int) -> Race {
   trip = race.players[seat].trip

@@ -22,6 +22,10 @@ fn Mail.tell_all(edit self, names: [Text], text: Str) {
   @letters.append(letters_to_all(names, text))
 }
 
+fn Mail.tell_others(edit self, names: [Text], name: Str, text: Str) {
+  @tell_all(names.filter(other => other != name), text)
+}
+
 fn letters_to_all(names: [Text], text: Str) -> List<Letter> { names.map(to => Letter { to, text }) }
 
 // `names` has those who are connected, in the order that they joined. Those who have no seat in the
@@ -84,11 +88,12 @@ pub fn Room.run(
   claim never panics except [plus, shared_state.Table.put]
   claim terminates
 
-  // In a race that goes on, a command harms nobody else, and only a step changes anything.
+  // In a race that goes on, a command harms nobody else, and only a step or a hint changes
+  // anything.
   claim if (old @race) is some(before) and before.ending(now) is none and @race is some(after) {
     after.spares_all_but(before, name)
       and after.keeps_roads_of(before)
-      and (command is :step(_) or identical(after, before))
+      and (command is :step(_) | :hint or identical(after, before))
   }
 
   @end_race_if_over(edit mail, now)  // A step after the deadline is too late, even by a moment.
@@ -96,6 +101,7 @@ pub fn Room.run(
     :step(word) => @step(edit mail, name, word, now, edit rng)
     :look(none) => mail.tell(name, @position(name))
     :look(some(word)) => mail.tell(name, @steps_from(setup, name, word))
+    :hint => @hint(edit mail, name)
     :scores => mail.tell(name, @scores(now))
     :start => @start(edit mail, setup, name, now, edit rng)
     :help => mail.tell(name, messages.help)
@@ -189,6 +195,13 @@ fn news_of(board: Board, names: [Text], seat: Seat, move: Move) -> List<Letter> 
   require board.has_seats_of(seat, move)
 
   names.map(to => Letter { to, text: messages.moved(board, seat, move, board.seat_of(to)) })
+}
+
+fn Room.hint(edit self, edit mail: Mail, name: Str) {
+  edit race = @race else return mail.tell(name, messages.no_race)
+  seat = race.seat_of(name) else return mail.tell(name, messages.only_watching)
+  if race.buy_hint(seat) { mail.tell_others(@names, name, messages.took_hint(name)) }
+  mail.tell(name, messages.hint(race.best_way(seat), race.players[seat].coins))
 }
 
 pub fn Room.is_race_over(self, now: MonotonicTime) -> Bool { @race?.ending(now) is not none }

@@ -60,7 +60,7 @@ fn Game.start_with(edit self, wanted: [(Text, Text)]) {
 
 test "a race needs two players, and only one is on at a time" {
   var game = Game(["ann"])
-  expect game.say("ann", each("cord", "/look", "/scores")) == messages.no_race
+  expect game.say("ann", each("cord", "/look", "/scores", "/hint")) == messages.no_race
   expect game.say("ann", "/start") == messages.too_few_players
   expect game.say("ann", "/look quiz") == "No step leads from quiz."
 
@@ -237,7 +237,7 @@ test "a latecomer watches, and can't take over a seat by its name" {
   game.room.leave(edit game.mail, "ann", Clock.monotonic())
   game.room.join(edit game.mail, "ann")
   expect game.hear("ann").ends_with(messages.only_watching)
-  expect game.say("ann", each("cord", "/look")) == messages.only_watching
+  expect game.say("ann", each("cord", "/look", "/hint")) == messages.only_watching
 
   route = game.players()[1].trip.cheapest.words
   game.say("bo", route[1])
@@ -302,11 +302,115 @@ test "a player who leaves just after the deadline has already won" {
   expect heard.contains("ann wins!")
 }
 
+// ann is bound from warm to cold, and bo from ward to cold. Nobody has any mail.
+fn bound_for_cold(more_words: Str = "") -> Game {
+  var game = Game(["ann", "bo"])
+  game.setup.word_list = Frozen.of(words.parse("cold\ncord\ncard\nward\nwarm\n{more_words}"))
+  game.start_with([("warm", "cold"), ("ward", "cold")])
+  game.room.join(edit game.mail, "watcher")
+  game.mail = Mail {}
+  game
+}
+
+const detours = "word\nworm"
+
+test "a hint costs 3 and is told to its asker alone, and asking again is free and quiet" {
+  var game = bound_for_cold(detours)
+  for news in ["bo took a hint.", ""] {
+    expect game.say("bo", "/hint")
+      == "Hint: go to card. The cheapest way from here costs 3, in 3 steps. You have 7 coins."
+    expect game.hear("ann") == news and game.hear("watcher") == news
+    expect game.coins() == [10, 7]
+  }
+}
+
+// bo has been told to go to card, and then ann has built that road.
+fn after_stale_hint() -> Game {
+  var game = bound_for_cold(detours)
+  game.say("bo", "/hint\n/hint")
+  game.say("ann", "ward\ncard")
+  game
+}
+
+test "a hint is still free after a refused step, and is at the prices of the moment" {
+  var game = after_stale_hint()
+  expect game.say("bo", "cold") == "Change exactly one letter of ward."
+  expect game.say("bo", "/hint")
+    == "Hint: go to word. The cheapest way from here costs 3, in 3 steps. You have 7 coins."
+  expect game.hear("ann") == ""
+}
+
+test "an arrival counts hints apart from what was spent, and the next journey can be perfect" {
+  var game = after_stale_hint()
+  expect game.say("bo", "cold\n/hint\ncard").starts_with("You paid ann 3 for ward > card.\n")
+  game.say("ann", "cord")
+  expect game.say("bo", "/hint")
+    == "Hint: go to ward. The cheapest way from here costs 3, in 4 steps. You have 1 coin."
+
+  news = """
+    * bo got from ward to cold in 5 steps, spent 6 and wins 10. Took 2 hints.
+    * The cheapest route cost 3: ward > card > cord > cold
+    """
+  expect game.say("bo", "ward\nword\ncord\ncold").contains("\n{news}\n")
+  expect game.hear(each("ann", "watcher")).ends_with("\n{news}")
+  expect game.coins() == [10, 8]
+
+  route = game.players()[1].trip.cheapest.words
+  expect game.say("bo", route[1..].join("\n")).contains(" and wins 10. Perfect!\n")
+}
+
+test "hints lead all the way, even into debt" {
+  var game = bound_for_cold(detours)
+  for (word, rest) in [
+    ("ward", "4, in 4 steps. You have 7 coins."),
+    ("card", "3, in 3 steps. You have 3 coins."),
+    ("cord", "2, in 2 steps. You have -1 coins."),
+    ("cold", "1, in 1 step. You have -5 coins."),
+  ] {
+    expect game.say("ann", "/hint") == "Hint: go to {word}. The cheapest way from here costs {rest}"
+    game.say("ann", word)
+  }
+
+  expect game.hear(each("bo", "watcher"))
+    .contains("\n* ann got from warm to cold in 4 steps, spent 4 and wins 10. Took 4 hints.\n")
+  expect game.coins() == [4, 10]
+}
+
+test "a journey with one hint isn't perfect, and the next journey's first hint isn't free" {
+  var game = bound_for_cold()
+  expect game.say("bo", "card\ncord\n/hint\ncold").contains("spent 3 and wins 10. Took 1 hint.\n")
+  expect game.say("bo", "/hint").ends_with(" You have 11 coins.")
+}
+
+test "a hint just after the deadline costs nothing, so the leader still wins" {
+  var game = bound_for_cold()
+  game.say("bo", "card")
+  _ = tasks.sleep(90s)
+  reply = game.say("ann", "/hint")
+  expect reply.starts_with("The race is over: time is up.") and reply.contains("  ann        10 ")
+  expect reply.contains("\nann wins!\n") and reply.ends_with(messages.no_race)
+}
+
+expect messages.help.contains("any word\n  /hint       your best next step, for 3 coins\n")
+
 // Four begin with seats, so that the race goes on when one or two of them leave.
 const cast: List<Text> = ["ann", "bo", "cy", "di", "latecomer"]
 
 type Actor = Int where 0 <= it <= 4
-type Act = wander(u8) | finish | look | look_at(u8) | scores | start | help | mistype | leave | wait
+
+type Act =
+  | wander(u8)
+  | finish
+  | look
+  | look_at(u8)
+  | hint
+  | scores
+  | start
+  | help
+  | mistype
+  | leave
+  | wait
+
 type Script = List<(Actor, Act)>
 type Event = joins(Text) | leaves(Text) | types(Text, Command) | tick
 
@@ -328,6 +432,7 @@ fn Game.events_for(self, name: Text, act: Act) -> List<Event> {
     :finish => (trip?.cheapest.words else all[..2])[1..].map(word => :types(name, :step(word)))
     :look => [:types(name, :look(none))]
     :look_at(word) => [:types(name, :look(all[Int(word) % all.size]))]
+    :hint => [:types(name, :hint)]
     :scores => [:types(name, :scores)]
     :start => [:types(name, :start)]
     :help => [:types(name, :help)]
@@ -393,9 +498,13 @@ fn expect_no_destination_named(before: Game, event: Event) {
 
   for name in cast {
     own = race.seat_of(name).map(seat => copy race.players[seat].trip.journey.destination())
-    for word in words_named(before.setup.word_list, after.hear(name)) {
-      expect public.has(word) or own == word
+    named = words_named(before.setup.word_list, after.hear(name))
+    if event == :types(name, :hint) and race.seat_of(name) is some(seat) {
+      expect named == [race.best_way(seat).words[1]]
+      continue
     }
+
+    for word in named { expect public.has(word) or own == word }
   }
 }
 
@@ -468,7 +577,7 @@ test "no command leaks a destination, once players have finished journeys, left 
   asker: Actor = each(0, 3, 4)  // a player, one who has left, and one who was never in the race
   for word in 0..27 { script.push((asker, :look_at(u8(word)))) }
 
-  for act in [Act.look, :scores, :start, :help, :mistype, :wait, :wander(1), :leave] {
+  for act in [Act.look, :hint, :hint, :scores, :start, :help, :mistype, :wait, :wander(1), :leave] {
     script.push((asker, act))
   }
 
