@@ -7,7 +7,7 @@ const default_room = "main"
 // Who a connection is. No two connections have the same name in the same room.
 pub data Member { name: Text, room: Text }
 
-pub type Command = step(Text) | look(Text?) | hint | scores | start | help | quit
+pub type Command = step(Text) | look(Text?) | hint | pass | scores | start | help | quit
 
 // Reads a connection's first line, which is a name, and may have a room after it.
 pub fn parse_member(line: Str) -> Member? {
@@ -30,6 +30,7 @@ pub fn parse(line: Str) -> Command? {
     ["/look"] => :look(none)
     ["/look", word] => :look(try words.normalize(word))
     ["/hint"] => :hint
+    ["/pass"] => :pass
     ["/scores"] => :scores
     ["/start"] => :start
     ["/help"] => :help
@@ -48,3 +49,4 @@ expect parse_member(each("", "You", "a b c", "ann:", "ann a/b", "a\u{1b}", "seve
 expect parse("/LOOK Cold") == :look("cold") and parse(" Look ") == :step("look")
 expect parse(each("/look c0ld", "/look a b", "/dance", "/quit now", "cold cord")) is none
 expect parse("/Hint") == :hint and parse("hint") == :step("hint") and parse("/hint cold") is none
+expect parse("/Pass") == :pass and parse("pass") == :step("pass") and parse("/pass now") is none

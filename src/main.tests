@@ -83,6 +83,7 @@ test "a mistyped line is forgiven, but an endless one isn't" {
   with_server(() => {
     gather(["ann"])
     expect send("ann", "\n/dance\n") == "{messages.bad_command}\n"
+    expect send("ann", "/hint cold\n/pass now\n") == "{messages.bad_command}\n".repeat(2)
     expect send("ann", "a".repeat(1000)) == "That line is too long. Goodbye.\n"
   })
 }
@@ -131,6 +132,28 @@ test "of two who pace one road at once, one builds it and the other pays a singl
       is_builder = text.contains("You built")
       expect text.count("You paid") == Int(not is_builder)
       expect send(pair[i], "/look\n").contains(if is_builder { " 12 coins" } else { " 7 coins" })
+    }
+  })
+}
+
+test "players who ask for hints and pass at once each pay for their own, and hear only their own" {
+  with_server(() => {
+    names: List<Text> = ["ann", "bo", "cy"]
+    gather(names)
+    _ = send("ann", "/start\n")
+    for name in names { _ = receive(name) }
+
+    lines = "/hint\n/hint\n/pass\n/hint\n/pass\n/pass\n"
+    heard = simulate(only: [], () => tasks.map(names, name => send(name, lines)))
+    for i, text in heard {
+      expect text.count("Hint: go to ") == 3 and text.count(messages.no_passes) == 1
+      expect text.count("The cheapest route") == 2 and text.count("Your secret journey") == 2
+      for name in names {
+        times = if name == names[i] { 0 } else { 2 }
+        expect text.count("{name} took a hint.") == times and text.count("{name} passed") == times
+      }
+
+      expect send(names[i], "/look\n").contains(" with 4 coins.")
     }
   })
 }

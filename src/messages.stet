@@ -20,6 +20,7 @@ pub const too_few_players = "A race needs at least two players."
 pub const already_racing = "A race is on already."
 pub const no_race = "There's no race on. Type /start to begin one."
 pub const only_watching = "You're watching this race, and will be in the next."
+pub const no_passes = "You have no passes left."
 
 pub const help = """
   Reach your secret destination by changing one letter at a time, and win {prize} coins.
@@ -28,6 +29,7 @@ pub const help = """
     /look       where you are, and what each step from there costs
     /look WORD  the steps from any word
     /hint       your best next step, for {coins(hint_cost)}
+    /pass       give up this journey, twice a race at most
     /scores     everyone's coins and journeys, and the time left
     /start      begin a race, with everyone in the room
     /quit       leave
@@ -139,9 +141,21 @@ pub fn arrived(name: Str, trip: Trip) -> Text {
 
   """
     * {name} got from {journey} in {steps(trip.steps)}, spent {trip.spent} and wins {prize}.{verdict}
-    * The cheapest route cost {trip.cheapest.cost}: {trip.cheapest.words.join(" > ")}
+    * {cheapest_route(trip)}
     """
 }
+
+fn cheapest_route(trip: Trip) -> Text {
+  "The cheapest route cost {trip.cheapest.cost}: {trip.cheapest.words.join(" > ")}"
+}
+
+// This names the destination that was given up, so it's for its player alone.
+pub fn you_passed(given_up: Trip, passes_left: Int) -> Text {
+  passes = passes_left.with_noun("pass", "passes")
+  "You passed, and have {passes} left. {cheapest_route(given_up)}"
+}
+
+pub fn passed(name: Str, start: Str) -> Text { "{name} passed, and starts again at {start}." }
 
 pub fn scores(board: Board, now: MonotonicTime) -> Text {
   "{standings(board)}\nTime left: {minutes(board.limits.deadline - now)}"

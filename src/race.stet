@@ -1,4 +1,4 @@
-// The rules of one race: steps, tolls, prizes, hints and who wins.
+// The rules of one race: steps, tolls, prizes, hints, passes and who wins.
 import random { Rng }
 import shared_state { Visitor }
 import ./journeys { District, Journey }
@@ -11,6 +11,7 @@ pub const max_players = 6
 pub const starting_coins = 10
 pub const prize = 10
 pub const hint_cost = 3
+const max_passes = 2
 
 // A journey that's under way. `cheapest` is at the prices of the moment it was dealt.
 pub data Trip {
@@ -52,6 +53,7 @@ pub data Player {
   trip: Trip,
   coins: Int = starting_coins,  // Below zero, it's a debt.
   arrivals: Int = 0,
+  passes_left: Size = max_passes,
   has_left: Bool = false,
 }
 
@@ -85,7 +87,7 @@ pub type Race {
   }
 
   claim every method { @keeps_roads_of(old self) }
-  claim every method except [move, buy_hint] { @keeps_players_of(old self) }
+  claim every method except [move, buy_hint, pass] { @keeps_players_of(old self) }
 
 // What the rules say that a step costs the player in `seat` now.
 spec fn Race.price(self, seat: Int, from: Str, to: Str) -> Int {
@@ -510,6 +512,17 @@ pub fn Race.buy_hint(edit self, seat: Seat) -> Bool {
   player.trip.hints = plus(player.trip.hints, 1)
   player.trip.is_hint_paid = true
   true
+}
+
+// Deals the player a fresh journey, and returns the trip that they gave up. It's none if they have
+// no passes left.
+pub fn Race.pass(edit self, seat: Seat, edit rng: Rng) -> Trip? {
+  require seat < @players.size
+
+  if @players[seat].passes_left == 0 { return none }
+  fresh = deal(@district, @roads, places_of(@players), seat, edit rng)
+  @players[seat].passes_left -= 1
+  replace(edit @players[seat].trip, fresh)
 }
 
 // This panics if a count goes past 64 bits, which would take more than a billion years of play.

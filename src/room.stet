@@ -88,12 +88,12 @@ pub fn Room.run(
   claim never panics except [plus, shared_state.Table.put]
   claim terminates
 
-  // In a race that goes on, a command harms nobody else, and only a step or a hint changes
+  // In a race that goes on, a command harms nobody else, and only a step, a hint or a pass changes
   // anything.
   claim if (old @race) is some(before) and before.ending(now) is none and @race is some(after) {
     after.spares_all_but(before, name)
       and after.keeps_roads_of(before)
-      and (command is :step(_) | :hint or identical(after, before))
+      and (command is :step(_) | :hint | :pass or identical(after, before))
   }
 
   @end_race_if_over(edit mail, now)  // A step after the deadline is too late, even by a moment.
@@ -102,6 +102,7 @@ pub fn Room.run(
     :look(none) => mail.tell(name, @position(name))
     :look(some(word)) => mail.tell(name, @steps_from(setup, name, word))
     :hint => @hint(edit mail, name)
+    :pass => @pass(edit mail, name, edit rng)
     :scores => mail.tell(name, @scores(now))
     :start => @start(edit mail, setup, name, now, edit rng)
     :help => mail.tell(name, messages.help)
@@ -202,6 +203,16 @@ fn Room.hint(edit self, edit mail: Mail, name: Str) {
   seat = race.seat_of(name) else return mail.tell(name, messages.only_watching)
   if race.buy_hint(seat) { mail.tell_others(@names, name, messages.took_hint(name)) }
   mail.tell(name, messages.hint(race.best_way(seat), race.players[seat].coins))
+}
+
+fn Room.pass(edit self, edit mail: Mail, name: Str, edit rng: Rng) {
+  edit race = @race else return mail.tell(name, messages.no_race)
+  seat = race.seat_of(name) else return mail.tell(name, messages.only_watching)
+  given_up = race.pass(seat, edit rng) else return mail.tell(name, messages.no_passes)
+  player = race.players[seat]
+  mail.tell_others(@names, name, messages.passed(name, player.trip.at))
+  mail.tell(name, messages.you_passed(given_up, player.passes_left))
+  mail.letters.push(journey_letter(race, seat))
 }
 
 pub fn Room.is_race_over(self, now: MonotonicTime) -> Bool { @race?.ending(now) is not none }

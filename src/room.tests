@@ -60,7 +60,7 @@ fn Game.start_with(edit self, wanted: [(Text, Text)]) {
 
 test "a race needs two players, and only one is on at a time" {
   var game = Game(["ann"])
-  expect game.say("ann", each("cord", "/look", "/scores", "/hint")) == messages.no_race
+  expect game.say("ann", each("cord", "/look", "/scores", "/hint", "/pass")) == messages.no_race
   expect game.say("ann", "/start") == messages.too_few_players
   expect game.say("ann", "/look quiz") == "No step leads from quiz."
 
@@ -237,7 +237,7 @@ test "a latecomer watches, and can't take over a seat by its name" {
   game.room.leave(edit game.mail, "ann", Clock.monotonic())
   game.room.join(edit game.mail, "ann")
   expect game.hear("ann").ends_with(messages.only_watching)
-  expect game.say("ann", each("cord", "/look", "/hint")) == messages.only_watching
+  expect game.say("ann", each("cord", "/look", "/hint", "/pass")) == messages.only_watching
 
   route = game.players()[1].trip.cheapest.words
   game.say("bo", route[1])
@@ -391,7 +391,80 @@ test "a hint just after the deadline costs nothing, so the leader still wins" {
   expect reply.contains("\nann wins!\n") and reply.ends_with(messages.no_race)
 }
 
-expect messages.help.contains("any word\n  /hint       your best next step, for 3 coins\n")
+// bo has paid ann's toll to card, and bought a hint there. Nobody has any mail.
+fn stuck_at_card() -> Game {
+  var game = bound_for_cold()
+  game.say("ann", "ward\ncard")
+  game.say("bo", "card\n/hint")
+  game.mail = Mail {}
+  game
+}
+
+test "a passer alone is shown the route and a fresh journey, and the others where it starts" {
+  var game = stuck_at_card()
+  expect game.say("bo", "/pass") == """
+    You passed, and have 1 pass left. The cheapest route cost 3: ward > card > cord > cold
+    Your secret journey: cold to warm.
+    You're at cold, bound for warm, with 4 coins.
+      new, 1 coin: cord
+    """
+  expect game.hear(each("ann", "watcher")) == "bo passed, and starts again at cold."
+  expect game.say("bo", "/scores") == """
+      player  coins  journeys  at
+      ann        11         0  card
+      bo          4         0  cold
+    Time left: 1:30
+    """
+}
+
+test "the journey after a pass begins with no steps, hints or paid roads" {
+  var game = stuck_at_card()
+  expect game.say("bo", "/pass\n/look card")
+    == "From card:\n  new, 1 coin: cord\n  ann's, toll 3: ward"
+  expect game.say("bo", "/hint").ends_with(" You have 1 coin.")
+  expect game.say("bo", "cord\ncard\nward\nwarm")
+    .contains("* bo got from cold to warm in 4 steps, spent 8 and wins 10. Took 1 hint.\n")
+}
+
+test "a hint counts a road that's been paid for as free" {
+  var game = stuck_at_card()
+  expect game.say("bo", "ward\n/hint")
+    == "Hint: go to card. The cheapest way from here costs 2, in 3 steps. You have 1 coin."
+}
+
+test "each player has two passes in a race, and a journey that's given up stays secret" {
+  var game = stuck_at_card()
+  expect game.say("bo", "/pass\n/pass").starts_with("You passed, and have 0 passes left. ")
+  _ = game.hear("ann")
+  before = game.players()
+  expect game.say("bo", "/pass") == "You have no passes left."
+  expect game.players() == before and game.hear("ann") == ""
+  expect game.say("ann", "/pass").starts_with("You passed, and have 1 pass left. ")
+
+  route = game.players()[1].trip.cheapest.words
+  expect game.say("bo", route[1..].join("\n")).contains("* bo got from ")
+  expect game.say("bo", "/pass") == "You have no passes left."
+
+  trip = game.players()[1].trip
+  _ = tasks.sleep(90s)
+  expect game.say("ann", "/look").lines().filter(line => line.starts_with("bo was bound for "))
+    == ["bo was bound for {trip.journey.destination()}: {trip.cheapest.words.join(" > ")}"]
+  expect game.say("bo", "/start\n/pass").starts_with("You passed, and have 1 pass left. ")
+}
+
+test "a pass at the deadline is too late" {
+  var game = stuck_at_card()
+  _ = tasks.sleep(90s)
+  reply = game.say("bo", "/pass")
+  expect reply.starts_with("The race is over: time is up.") and reply.ends_with(messages.no_race)
+  expect reply.contains("\nbo was bound for cold: ward > card > cord > cold\n")
+}
+
+expect messages.help.lines()[4..7] == [
+  "  /look WORD  the steps from any word",
+  "  /hint       your best next step, for 3 coins",
+  "  /pass       give up this journey, twice a race at most",
+]
 
 // Four begin with seats, so that the race goes on when one or two of them leave.
 const cast: List<Text> = ["ann", "bo", "cy", "di", "latecomer"]
@@ -404,6 +477,7 @@ type Act =
   | look
   | look_at(u8)
   | hint
+  | pass
   | scores
   | start
   | help
@@ -433,6 +507,7 @@ fn Game.events_for(self, name: Text, act: Act) -> List<Event> {
     :look => [:types(name, :look(none))]
     :look_at(word) => [:types(name, :look(all[Int(word) % all.size]))]
     :hint => [:types(name, :hint)]
+    :pass => [:types(name, :pass)]
     :scores => [:types(name, :scores)]
     :start => [:types(name, :start)]
     :help => [:types(name, :help)]
@@ -504,7 +579,13 @@ fn expect_no_destination_named(before: Game, event: Event) {
       continue
     }
 
-    for word in named { expect public.has(word) or own == word }
+    // A passer is shown the route of the journey that they gave up.
+    var given_up = List<Text>()
+    if event == :types(name, :pass) and race.seat_of(name) is some(seat) {
+      given_up = before.players()[seat].trip.cheapest.words
+    }
+
+    for word in named { expect public.has(word) or own == word or given_up.has(word) }
   }
 }
 
@@ -527,7 +608,11 @@ fn expect_no_leak(before: Game, event: Event, choice: Int) {
     outsiders = cast.filter(name => player.has_left or name != player.name)
     expect after.mail.letters.filter(letter => outsiders.has(letter.to))
       == twin.mail.letters.filter(letter => outsiders.has(letter.to))
-    expect with_secret_of(twin_race, seat, player.trip).players == real_race.players
+
+    // A pass leaves no trace of the journey that was given up.
+    has_passed = real_race.players[seat].passes_left < player.passes_left
+    restored = if has_passed { twin_race } else { with_secret_of(twin_race, seat, player.trip) }
+    expect restored.players == real_race.players
   }
 }
 
@@ -577,7 +662,9 @@ test "no command leaks a destination, once players have finished journeys, left 
   asker: Actor = each(0, 3, 4)  // a player, one who has left, and one who was never in the race
   for word in 0..27 { script.push((asker, :look_at(u8(word)))) }
 
-  for act in [Act.look, :hint, :hint, :scores, :start, :help, :mistype, :wait, :wander(1), :leave] {
+  for act in [Act.hint, :hint, :pass, :pass, :pass] { script.push((asker, act)) }
+
+  for act in [Act.look, :scores, :start, :help, :mistype, :wait, :wander(1), :leave] {
     script.push((asker, act))
   }
 

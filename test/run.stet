@@ -33,9 +33,20 @@ fn next_step(position: Str) -> Text {
   "{goal[..wrong + 1]}{at[wrong + 1..4]}"
 }
 
+// Each player buys a hint, and then gives up that journey.
+fn get_stuck(players: [net.Conn]) {
+  for player in players {
+    heard = say(player, "/hint\n/pass")
+    for wanted in ["Hint: go to ", "You have 7 coins.", "You passed, and have 1 pass left."] {
+      if not heard.contains(wanted) { panic("no '{wanted}' in: {heard}") }
+    }
+  }
+}
+
 // The players take turns. Returns what the last to move is told.
 fn race(players: [net.Conn]) -> Text {
   _ = say(players[0], "/start")
+  get_stuck(players)
   for _ in 0..8 {
     for player in players {
       heard = say(player, next_step(say(player, "/look")))
