@@ -36,6 +36,8 @@ pub spec fn Trip.is_fresh(self, word_list: WordList, roads: Roads, seat: Seat) -
   @at == from
     and @steps == 0
     and @spent == 0
+    and @hints == 0
+    and not @is_hint_paid
     and (every a: Text, b: Text { not @receipts.has(a, b) })
     and @cheapest.is_real(word_list, @prices(roads, seat), from, to)
     and @cheapest.is_unbeaten(word_list, @prices(roads, seat), from, to)
@@ -70,6 +72,9 @@ pub type Race {
   claim every player in @players { player.trip.journey.can_be_made(@district.word_list) }
   claim every player in @players { @district.word_list.has(player.trip.at) }
   claim every player in @players { player.trip.at != player.trip.journey.destination() }
+  claim every player in @players {
+    routes.can_reach(@district.word_list, player.trip.at, player.trip.journey.destination())
+  }
   claim every seat, player in @players {
     player.trip.cant_beat_cheapest(@district.word_list, @roads, seat)
   }
@@ -124,6 +129,15 @@ pub spec fn Race.spares_all_but(self, before: Race, actor: Str) -> Bool {
   }
 }
 
+// The roads, and all that the other players have, are just as they were. So their prices are too.
+pub spec fn Race.differs_only_in(self, before: Race, seat: Int) -> Bool {
+  identical((@district, @roads, @limits), (before.district, before.roads, before.limits))
+    and @players.size == before.players.size
+    and every other in 0..@players.size {
+      other == seat or identical(@players[other], before.players[other])
+    }
+}
+
 pub fn Race.visit_tables(edit self, edit visitor: Visitor) {
   @roads.visit_tables(edit visitor)
   for seat in 0..@players.size {
@@ -154,6 +168,7 @@ pub fn Race.new(word_list: Frozen<WordList>, names: [Text], limits: Limits, edit
     player.coins == starting_coins and player.arrivals == 0 and not player.has_left
   }
 
+  claim every player in result.players { player.passes_left == 2 }
   claim every player in result.players { player.trip.at == player.trip.journey.start() }
   claim every seat, player in result.players { player.trip.is_fresh(word_list, result.roads, seat) }
 
@@ -165,6 +180,7 @@ pub fn Race.new(word_list: Frozen<WordList>, names: [Text], limits: Limits, edit
     invariant every each, player in players {
       player.trip.is_fresh(word_list, network, each)
         and player.trip.cant_beat_cheapest(word_list, network, each)
+        and routes.can_reach(word_list, player.trip.at, player.trip.journey.destination())
     }
 
     players.push(Player { name, trip: deal(district, network, places_of(players), seat, edit rng) })
@@ -176,7 +192,7 @@ pub fn Race.new(word_list: Frozen<WordList>, names: [Text], limits: Limits, edit
 // All that a deal knows of a player. It's nothing secret.
 pub data Place { at: Text, start: Text, has_left: Bool }
 
-fn places_of(players: [Player]) -> List<Place> { players.map(player => player.place()) }
+pub fn places_of(players: [Player]) -> List<Place> { players.map(player => player.place()) }
 
 fn Player.place(self) -> Place {
   Place { at: @trip.at, start: @trip.journey.start(), has_left: @has_left }
@@ -188,6 +204,7 @@ fn deal(district: District, network: Roads, places: [Place], seat: Seat, edit rn
   claim terminates
   claim result.journey.can_be_made(district.word_list) and result.at == result.journey.start()
   claim result.is_fresh(district.word_list, network, seat)
+  claim routes.can_reach(district.word_list, result.at, result.journey.destination())
   claim result.cant_beat_cheapest(district.word_list, network, seat)
   claim every word in district.words {
     if is_empty(places, word) { is_empty(places, result.at) }
@@ -200,6 +217,8 @@ fn deal(district: District, network: Roads, places: [Place], seat: Seat, edit rn
   prices = Prices { roads: network, traveler: seat, receipts }
   cheapest = routes.cheapest(district.word_list, prices, start, destination)
     else panic("a journey can be made")
+  spec way = routes.Walk { words: cheapest.words }
+  prove routes.joins(district.word_list, way.words, start, destination)
   Trip { journey, cheapest, at: start, receipts }
 }
 
@@ -316,6 +335,8 @@ pub fn Race.move(edit self, seat: Seat, to: Text, edit rng: Rng) -> Move fails B
       and identical((after.journey, after.cheapest), (trip.journey, trip.cheapest))
       and after.steps == trip.steps + 1
       and after.spent == trip.spent + price
+      and after.hints == trip.hints
+      and not after.is_hint_paid
   }
 
   claim if succeeds and has_arrived {
@@ -341,6 +362,7 @@ pub fn Race.move(edit self, seat: Seat, to: Text, edit rng: Rng) -> Move fails B
     was = before.players[seat]
     @players[seat].name == was.name
       and @players[seat].has_left == was.has_left
+      and @players[seat].passes_left == was.passes_left
       and @players[seat].arrivals == was.arrivals + Int(has_arrived)
   }
 
@@ -436,6 +458,7 @@ pub fn Race.move(edit self, seat: Seat, to: Text, edit rng: Rng) -> Move fails B
   if not words.is_one_letter_apart(at, to) { fail :not_one_letter }
   if not @district.word_list.has(to) { fail :not_listed }
 
+  proof routes.no_step_is_a_trap(@district.word_list, from, to, trip.journey.destination())
   passage = @players[seat].trip.prices(@roads, seat).passage(at, to)
   match passage {
     :unclaimed => @roads.build(seat, at, to)
@@ -495,6 +518,13 @@ fn Player.arrive(edit self, take fresh: Trip) -> Trip {
 // The way that a hint gives: from where a player stands to their destination, at their prices now.
 pub fn Race.best_way(self, seat: Seat) -> Route {
   require seat < @players.size
+  spec mine = @players[seat].trip
+  spec goal = mine.journey.destination()
+  claim never panics
+  claim terminates
+  claim result.is_real(@district.word_list, mine.prices(@roads, seat), mine.at, goal)
+  claim result.is_unbeaten(@district.word_list, mine.prices(@roads, seat), mine.at, goal)
+  claim result.wins_ties(@district.word_list, mine.prices(@roads, seat), mine.at, goal)
 
   trip = @players[seat].trip
   prices = trip.prices(@roads, seat)
@@ -505,6 +535,17 @@ pub fn Race.best_way(self, seat: Seat) -> Route {
 // Charges for a hint, unless the player has bought one since their last step. Says whether it did.
 pub fn Race.buy_hint(edit self, seat: Seat) -> Bool {
   require seat < @players.size
+  spec was = (old @players)[seat]
+  claim never panics except [plus]
+  claim @differs_only_in(old self, seat)
+  claim result == not was.trip.is_hint_paid
+  claim @players[seat].coins == was.coins - if result { 3 } else { 0 }
+  claim @players[seat].trip.hints == was.trip.hints + Int(result)
+  claim identical(@players[seat], Player {
+    ..was,
+    coins: @players[seat].coins,
+    trip: Trip { ..was.trip, hints: @players[seat].trip.hints, is_hint_paid: true },
+  })
 
   edit player = @players[seat]
   if player.trip.is_hint_paid { return false }
@@ -518,6 +559,30 @@ pub fn Race.buy_hint(edit self, seat: Seat) -> Bool {
 // no passes left.
 pub fn Race.pass(edit self, seat: Seat, edit rng: Rng) -> Trip? {
   require seat < @players.size
+  spec was = (old @players)[seat]
+  claim never panics
+  claim terminates
+  claim @differs_only_in(old self, seat)
+  claim (result is none) == (was.passes_left == 0)
+  claim if result is none { identical(self, old self) }
+  claim if result is some(given_up) {
+    player = @players[seat]
+    identical(given_up, was.trip)
+      and player.passes_left == was.passes_left - 1
+      and identical(player, Player { ..was, trip: player.trip, passes_left: player.passes_left })
+      and player.trip.is_fresh(@district.word_list, @roads, seat)
+  }
+
+  // The deal is a finisher's, so no destination has any bearing on it, not even the one given up.
+  claim if result is not none {
+    identical(@players[seat].trip, dealt(@district, @roads, places_of(old @players), seat, old rng))
+  }
+
+  claim every word in @district.words {
+    if result is not none and is_empty(places_of(old @players), word) {
+      is_empty(places_of(old @players), @players[seat].trip.at)
+    }
+  }
 
   if @players[seat].passes_left == 0 { return none }
   fresh = deal(@district, @roads, places_of(@players), seat, edit rng)

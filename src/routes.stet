@@ -1,8 +1,9 @@
 // Finds the cheapest way from one word to another.
-part routes_proof, spending_proof
+part routes_proof, backward_proof, spending_proof
 
 import ./frontier { Frontier, Way, Weight }
 import ./journeys { is_ladder }
+import ./links
 import ./roads { Passage, Prices, toll }
 import ./words { WordList, changes_one_letter }
 
@@ -20,6 +21,11 @@ pub spec fn joins(word_list: WordList, ladder: [Text], from: Str, to: Str) -> Bo
     and ladder[0] == from
     and ladder[ladder.size - 1] == to
     and is_ladder(word_list, ladder)
+}
+
+pub spec fn can_reach(word_list: WordList, from: Str, to: Str) -> Bool {
+  opaque
+  any way: Walk { joins(word_list, way.words, from, to) }
 }
 
 pub spec fn cost_of(prices: Prices, ladder: [Text]) -> Int {
@@ -49,6 +55,17 @@ pub spec fn Route.is_unbeaten(
   every other: Walk {
     if joins(word_list, other.words, from, to) {
       (@cost, @words.size) <= (cost_of(prices, other.words), other.words.size)
+    }
+  }
+}
+
+// No way that's as cheap and as short has an earlier next word.
+pub spec fn Route.wins_ties(self, word_list: WordList, prices: Prices, from: Str, to: Str) -> Bool {
+  @words.size >= 2 and every other: Walk {
+    if joins(word_list, other.words, from, to)
+        and other.words.size == @words.size
+        and cost_of(prices, other.words) == @cost {
+      @words[1] <= other.words[1]
     }
   }
 }
@@ -108,21 +125,63 @@ pub fn first_cheapest(word_list: WordList, prices: Prices, from: Str, to: Str) -
   claim terminates
   claim if result is some(route) { route.is_real(word_list, prices, from, to) }
   claim if result is some(route) { route.is_unbeaten(word_list, prices, from, to) }
-  claim if result is none {
-    every ladder: List<Text> { not joins(word_list, ladder, from, to) }
-  }
+  claim if result is some(route) { route.wins_ties(word_list, prices, from, to) }
+  claim if result is none { not can_reach(word_list, from, to) }
 
   atlas = Atlas { word_list, prices }
   (here, far_end) = (u32(word_list.number(from)), u32(word_list.number(to)))
   var ways = find_ways(atlas, far_end, here)
+  spec found = ways
+  prove every other: Walk {
+    if joins(word_list, other.words, from, to) { is_no_heavier(found[here], prices, other.words) }
+  } by {
+    no_way_back_is_lighter(atlas, found, far_end, here, here, other.words)
+  }
+
   best = try ways[here]
-  next = word_list.steps.successors(here)
-      .filter(word => is_as_good_via(atlas, ways, word, here))
-      .min_by(word => atlas.word(word))
-    else panic("the best way comes from a neighbor")
+  next = first_via(atlas, ways, far_end, here)
   ways[here] = Way { ..best, previous: next }
   back = trace_back(atlas, ways, far_end, here)
-  Route { words: back.words.reversed(), cost: back.cost }
+  route = Route { words: back.words.reversed(), cost: back.cost }
+  proof a_route_can_be_reversed(word_list, prices, back, route, to, from)
+  prove route.words.size >= 2 and route.words[1] == atlas.word(next)
+  route
+}
+
+// Of the words that a best way to `goal` can come from, returns the first by code point.
+fn first_via(atlas: Atlas, ways: [Way?], start: u32, goal: u32) -> u32 {
+  proved require is_tree(atlas, ways, start) and is_finished(atlas, ways, goal)
+  proved require goal != start and ways[goal] is not none
+  claim never panics
+  claim result < ways.size and is_as_good_via(atlas, ways, result, goal)
+  claim changes_one_letter(atlas.word(result), atlas.word(goal))
+  claim every other: Walk {
+    if is_best_way_back(atlas, ways, start, goal, other.words) {
+      atlas.word(result) <= other.words[1]
+    }
+  }
+
+  nexts = atlas.word_list.steps.successors(goal)
+  prove links.are_ways_from(atlas.word(goal), nexts, atlas.word_list.spellings)
+  tied = nexts.filter(via => is_as_good_via(atlas, ways, via, goal))
+  spec previous = ways[goal]?.previous else goal
+  prove tied.has(previous) by {
+    a_step_can_be_reversed(atlas.prices, atlas.word(previous), atlas.word(goal))
+    prove is_as_good_via(atlas, ways, previous, goal)
+  }
+
+  first = tied.min_by(via => atlas.word(via)) else panic("the best way comes from a neighbor")
+  prove every other: Walk {
+    if is_best_way_back(atlas, ways, start, goal, other.words) {
+      atlas.word(first) <= other.words[1]
+    }
+  } by {
+    a_tie_is_seen(atlas, ways, start, goal, other.words)
+    prove tied.has(u32(atlas.word_list.number(other.words[1])))
+  }
+
+  proof a_step_can_be_reversed(atlas.prices, atlas.word(goal), atlas.word(first))
+  first
 }
 
 // Finds the best way from `start` to `goal`, and to each word that's nearer. This is Dijkstra's
@@ -228,6 +287,9 @@ fn trace_back(atlas: Atlas, ways: [Way?], start: u32, goal: u32) -> Route {
   spec to = atlas.word(goal)
   claim result.is_real(atlas.word_list, atlas.prices, from, to)
   claim (result.cost, result.words.size - 1) == weight_of(ways[goal])
+  claim if goal != start and ways[goal] is some(way) {
+    result.words.size >= 2 and result.words[result.words.size - 2] == atlas.word(way.previous)
+  }
 
   (cost, steps) = (ways[goal] else panic("the search has reached the goal")).weight
   var ladder: List<Text> = [atlas.word(goal)], at = goal
@@ -238,6 +300,12 @@ fn trace_back(atlas: Atlas, ways: [Way?], start: u32, goal: u32) -> Route {
     invariant weight_of(ways[at]).1 + ladder.size - 1 == steps
     invariant every i, word in ladder {
       weight_of(ways[atlas.word_list.number(word)]).1 == weight_of(ways[at]).1 + i
+    }
+
+    invariant if ladder.size == 1 {
+      at == goal
+    } else {
+      ways[goal] is some(way) and ladder[ladder.size - 2] == atlas.word(way.previous)
     }
 
     decreases weight_of(ways[at]).1

@@ -87,7 +87,7 @@ pub fn leaving_leaks_nothing(
   )
 }
 
-// This has every command but a step, and a /start that could begin a race.
+// This has every command but a step, a hint, a pass, and a /start that could begin a race.
 pub fn asking_leaks_nothing(
   edit a: Room,
   edit b: Room,
@@ -100,7 +100,8 @@ pub fn asking_leaks_nothing(
 ) -> ProofOnly<Bool> fails nothing {
   proved require look_alike(a, b, viewer)
   proved require not a.is_race_over(now)
-  proved require command is not :step(_) and (command is not :start or a.race is not none)
+  proved require command is not :step(_) | :hint | :pass
+  proved require command is not :start or a.race is not none
   claim result
 
   if a.race is some(x) and b.race is some(y) {
@@ -112,6 +113,85 @@ pub fn asking_leaks_nothing(
   b.run(edit mail_b, setup, name, command, now, edit rng_b)
   prove read_alike(mail_a.letters, mail_b.letters, viewer) by { cases command }
   proof_only(look_alike(a, b, viewer) and read_alike(mail_a.letters, mail_b.letters, viewer))
+}
+
+pub fn hinting_leaks_nothing(
+  edit a: Room,
+  edit b: Room,
+  viewer: Str,
+  setup: Setup,
+  name: Str,
+  now: MonotonicTime,
+  rng: Rng,
+) -> ProofOnly<Bool> fails nothing {
+  proved require look_alike(a, b, viewer) and not a.is_race_over(now)
+  claim result
+
+  if a.race is some(x) and b.race is some(y) {
+    proof boards_are_the_same(x, y, viewer, name, now)
+  }
+
+  var mail_a = Mail {}, mail_b = Mail {}, rng_a = copy rng, rng_b = copy rng
+  a.run(edit mail_a, setup, name, :hint, now, edit rng_a)
+  b.run(edit mail_b, setup, name, :hint, now, edit rng_b)
+  prove look_alike(a, b, viewer)
+  proof_only(look_alike(a, b, viewer) and read_alike(mail_a.letters, mail_b.letters, viewer))
+}
+
+// As with a finisher's, a passer's fresh journey looks alike in both rooms if the luck is the same.
+pub fn passing_leaks_nothing(
+  edit a: Room,
+  edit b: Room,
+  viewer: Str,
+  setup: Setup,
+  name: Str,
+  now: MonotonicTime,
+  edit rng_a: Rng,
+  edit rng_b: Rng,
+) -> ProofOnly<Bool> fails nothing {
+  proved require look_alike(a, b, viewer) and not a.is_race_over(now)
+  claim result
+
+  spec is_same_luck = identical(rng_a, rng_b)
+  if a.race is some(x) and b.race is some(y) {
+    proof boards_are_the_same(x, y, viewer, name, now)
+    prove race.places_of(x.players) == race.places_of(y.players)
+  }
+
+  var mail_a = Mail {}, mail_b = Mail {}
+  a.run(edit mail_a, setup, name, :pass, now, edit rng_a)
+  b.run(edit mail_b, setup, name, :pass, now, edit rng_b)
+  if a.race is some(x) and b.race is some(y) {
+    prove if races_look_alike(x, y, viewer) { identical(x.board(), y.board()) } by {
+      boards_are_the_same(x, y, viewer, name, now)
+    }
+
+    prove every seat in 0..x.players.size {
+      if races_look_alike(x, y, viewer)
+          and x.players[seat].name == viewer
+          and not x.players[seat].has_left {
+        journey_letter(x, seat) == journey_letter(y, seat)
+      }
+    }
+  }
+
+  prove if is_same_luck { look_alike(a, b, viewer) }
+  prove mail_a.letters.size == mail_b.letters.size
+  prove if look_alike(a, b, viewer) and name != viewer {
+    read_alike(mail_a.letters, mail_b.letters, viewer)
+  }
+
+  prove if look_alike(a, b, viewer) and name == viewer {
+    read_alike(mail_a.letters, mail_b.letters, viewer)
+  }
+
+  proof_only(
+    if look_alike(a, b, viewer) {
+      read_alike(mail_a.letters, mail_b.letters, viewer)
+    } else {
+      not is_same_luck
+    }
+  )
 }
 
 // Two deals may give the others different destinations, and still look alike.

@@ -1,0 +1,128 @@
+// Why a search from the destination finds the best way to it: every step can be taken back, at the
+// same price.
+part of routes
+
+proof fn a_step_can_be_reversed(prices: Prices, from: Str, to: Str) {
+  claim changes_one_letter(from, to) == changes_one_letter(to, from)
+  claim prices.price(from, to) == prices.price(to, from)
+}
+
+pub proof fn no_step_is_a_trap(word_list: WordList, from: Str, to: Str, goal: Str) {
+  require can_reach(word_list, from, goal), word_list.has(to), changes_one_letter(from, to)
+  claim can_reach(word_list, to, goal)
+
+  prove changes_one_letter(to, from)
+  prove every way: Walk {
+    if joins(word_list, way.words, from, goal) { can_reach(word_list, to, goal) }
+  } by {
+    longer = Walk { words: [to] + way.words }
+    prove joins(word_list, longer.words, to, goal)
+  }
+}
+
+proof fn cost_from_the_end(prices: Prices, ladder: [Text]) {
+  require ladder.size >= 2
+
+  spec last = ladder.size - 1
+  claim cost_of(prices, ladder)
+    == cost_of(prices, ladder[..last]) + prices.price(ladder[last - 1], ladder[last])
+
+  decreases ladder.size
+
+  if ladder.size > 2 {
+    cost_from_the_end(prices, ladder[1..])
+    prove ladder[1..][..last - 1] == ladder[..last][1..]
+  }
+}
+
+proof fn the_way_back_costs_the_same(prices: Prices, there: [Text], back: [Text]) {
+  require back.size == there.size
+  require every at in 0..back.size { back[at] == there[there.size - 1 - at] }
+  claim cost_of(prices, back) == cost_of(prices, there)
+  decreases there.size
+
+  if there.size >= 2 {
+    the_way_back_costs_the_same(prices, there[..there.size - 1], back[1..])
+    cost_from_the_end(prices, there)
+    a_step_can_be_reversed(prices, back[0], back[1])
+  }
+}
+
+proof fn a_route_can_be_reversed(
+  word_list: WordList,
+  prices: Prices,
+  there: Route,
+  back: Route,
+  from: Str,
+  to: Str,
+) {
+  require there.is_real(word_list, prices, from, to)
+  require back.words == there.words.reversed(), back.cost == there.cost
+  claim back.is_real(word_list, prices, to, from)
+
+  the_way_back_costs_the_same(prices, there.words, back.words)
+  prove every at in 1..back.words.size {
+    changes_one_letter(back.words[at - 1], back.words[at])
+  } by {
+    mirror = there.words.size - at
+    prove changes_one_letter(there.words[mirror - 1], there.words[mirror])
+    a_step_can_be_reversed(prices, back.words[at], back.words[at - 1])
+  }
+}
+
+// A ladder from any word back to the search's start is as heavy as the way that was found to that
+// word, or else as the way to the goal, where the search stopped.
+proof fn no_way_back_is_lighter(
+  atlas: Atlas,
+  ways: [Way?],
+  start: Int,
+  goal: Int,
+  from: Int,
+  ladder: [Text],
+) {
+  require is_finished(atlas, ways, goal), 0 <= from < ways.size, 0 <= start < ways.size
+  require ways[start] is not none, weight_of(ways[start]) == (0, 0)
+  require joins(atlas.word_list, ladder, atlas.word(from), atlas.word(start))
+  claim is_no_heavier(ways[from], atlas.prices, ladder)
+    or is_no_heavier(ways[goal], atlas.prices, ladder)
+  decreases ladder.size
+
+  if ladder.size >= 2 {
+    next = atlas.word_list.number(ladder[1])
+    no_way_back_is_lighter(atlas, ways, start, goal, next, ladder[1..])
+    a_step_can_be_reversed(atlas.prices, ladder[0], ladder[1])
+    prove cost_of(atlas.prices, ladder)
+      == atlas.price(next, from) + cost_of(atlas.prices, ladder[1..])
+    prove if is_explored(atlas, ways, next) { is_offered(atlas, ways, next, from) }
+  }
+}
+
+spec fn is_best_way_back(
+  atlas: Atlas,
+  ways: [Way?],
+  start: Int,
+  goal: Int,
+  ladder: [Text],
+) -> Bool {
+  ladder.size >= 2
+    and joins(atlas.word_list, ladder, atlas.word(goal), atlas.word(start))
+    and cost_of(atlas.prices, ladder) == weight_of(ways[goal]).0
+    and ladder.size - 1 == weight_of(ways[goal]).1
+}
+
+// The next word of any best way back is lighter than the goal, so the search has settled it.
+proof fn a_tie_is_seen(atlas: Atlas, ways: [Way?], start: u32, goal: u32, ladder: [Text]) {
+  require is_tree(atlas, ways, start), is_finished(atlas, ways, goal)
+  require is_best_way_back(atlas, ways, start, goal, ladder)
+
+  spec next = atlas.word_list.number(ladder[1])
+  claim is_as_good_via(atlas, ways, u32(next), goal)
+
+  no_way_back_is_lighter(atlas, ways, start, goal, next, ladder[1..])
+  a_step_can_be_reversed(atlas.prices, ladder[0], ladder[1])
+  prove cost_of(atlas.prices, ladder)
+    == atlas.price(next, goal) + cost_of(atlas.prices, ladder[1..])
+  prove is_no_heavier(ways[next], atlas.prices, ladder[1..])
+  prove is_settled(ways[next]) and is_explored(atlas, ways, next)
+  prove is_offered(atlas, ways, next, goal)
+}
