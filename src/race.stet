@@ -1,4 +1,6 @@
 // The rules of one race: steps, tolls, prizes, hints, passes and who wins.
+part hints_proof
+
 import random { Rng }
 import shared_state { Visitor }
 import ./journeys { District, Journey }

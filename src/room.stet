@@ -96,6 +96,14 @@ pub fn Room.run(
       and (command is :step(_) | :hint | :pass or identical(after, before))
   }
 
+  // A hint or a pass changes no road, and nothing of anyone else's.
+  claim if command is :hint | :pass and (old @race) is some(before) and before.ending(now) is none {
+    @race is some(after) and match before.seat_of(name) {
+      some(seat) => after.differs_only_in(before, seat)
+      none => identical(after, before)
+    }
+  }
+
   @end_race_if_over(edit mail, now)  // A step after the deadline is too late, even by a moment.
   match command {
     :step(word) => @step(edit mail, name, word, now, edit rng)
