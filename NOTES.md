@@ -4,6 +4,7 @@
 - **What does a step cost?** The spec gives no prices. A new road costs 1 coin, a toll is 3, and your own road is free, so a detour can beat a toll.
 - **Cheapest as of when?** Roads change hands from nobody to somebody during a journey. The route shown is the cheapest at the moment of the deal. Waiting never lowers a price, and a road is only free again to someone who has already paid to cross it, so the finisher could not have paid less.
 - **How does a race end, and who wins?** It ends when someone has finished a set number of journeys, or time runs out. The richest player wins.
+- **Should repeated hints be slowed on a huge list?** Each is a fresh search, even when it's free. On 456,976 words, a player who floods `/hint` delays everyone's replies by up to a third of a second each. Only the usual limit on commands applies.
 
 ### Settled by the owner
 - **Debt is unlimited.** A player who can't afford a toll goes into debt, so the owner is paid in full and nobody is cut off.

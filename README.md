@@ -8,6 +8,8 @@ A word-ladder race where the first player to make a step owns it and charges eve
 
 words.txt has 1,406 common four-letter words. Any UTF-8 file with a word on each line will do. Words of one letter are skipped, since each is a step from every other and they make no ladder. A letter with its marks, such as का, is one letter. A race ends when someone finishes five journeys, or after ten minutes, and `--journeys 3 --time 5m` changes those. To let other machines in, listen on `0.0.0.0:7000`. There are no passwords and no encryption, and nothing is saved.
 
+Words that differ in the same one place are all a step from each other, so a group of n of them takes about 4n² bytes. 5,000 two-character words with the same first character take 100 MB, and 10,000 take 400 MB. There's no limit on that, since you choose the list.
+
 ## Play it
 Connect, as with `nc 127.0.0.1 7000`, and type your name. Once two to six of you are in the room, anyone can type `/start`. For a room of your own, type its name after yours, as in `ann attic`.
 
@@ -26,27 +28,39 @@ There are no turns. Type a word to step to it. You begin with 10 coins, and each
     cord
     You paid ann 3 for card > cord.
 
-You pay for a road once in a journey, and each fresh journey begins with nothing paid. If you can't afford a toll, you go into debt, which has no limit. So a friend can still hand over one toll for each road in each journey.
+You pay for a road once in a journey, and each fresh journey begins with nothing paid. If you can't afford a toll, you go into debt, which has no limit. So a friend can still hand over one toll for each road in each journey, including one that they pass.
 
 `/look` shows where you are, and `/look WORD` prices the steps from any word, so you can plan a detour. There are also `/scores`, `/help` and `/quit`. NOTES.md has the finer rules.
 
+### If you're stuck
+`/hint` tells you your best next step, at your own prices now. Of equally cheap ways it takes a shortest, and then the next word that's first by code point.
+
+    /hint
+    Hint: go to card. The cheapest way from here costs 3, in 3 steps. You have 7 coins.
+
+It costs 3 coins, which go to nobody and may put you in debt. The others hear only that you took one. Until your next step or fresh journey, asking again is free, isn't counted and is told to nobody else. Hints aren't part of what a journey spent, but its arrival says how many you took, and is never "Perfect!".
+
+`/pass` gives up your journey, twice a race at most. It costs, wins and refunds nothing, doesn't count as a finished journey, and leaves roads with their owners. You alone are shown the cheapest route. Then you're dealt a fresh journey with no steps, hints or paid roads, which on a tiny list may be the same one. The others hear only where you start again.
+
 ## How it's checked
 **Proved,** under the numbers of the rules in NOTES.md:
-1. Dealing always finds a journey. Its two ends differ, and at most five legal steps join them. A finisher's next journey starts on a word that nobody stands on, if the district has one (src/journeys.stet, src/race.stet).
+1. Dealing always finds a journey. Its two ends differ, and at most five legal steps join them. No step leaves a player unable to reach their destination. A finisher's or a passer's next journey starts on a word that nobody stands on, if the district has one (src/journeys.stet, src/race.stet).
 2. A step is accepted exactly when it changes one letter and lands on a listed word. A refused step changes nothing. Every step between listed words keeps at least one letter (src/race.stet, src/words.stet).
 3. A race begins with no roads. A new step becomes the mover's, has the same owner in both directions, and never changes hands (src/roads.stet, src/race.stet).
-4. The first use of someone else's road in a journey costs one toll, which goes to the owner in full. For the rest of that journey, the road is free to that player in both directions. During a race, only a step changes anyone's coins. Nobody's command, joining or leaving takes a coin from another player, moves them or changes their journey (src/race.stet, src/room.stet).
-5. While a race goes on, nothing that a room tells someone depends on a destination that another player has yet to reach. That covers joining, leaving, each command, each refusal and the deal itself, and those who only watch (src/secrecy.stet).
-6. The route that's kept for a finisher is made of legal steps, joins their journey's two ends, has no word twice and costs what it says. At the prices of the deal, no route in the whole list was cheaper, and none as cheap was shorter. The finisher never paid less, even by going back over roads that they'd paid for (src/links.stet, src/routes.stet, src/race.stet).
+4. The first use of someone else's road in a journey costs one toll, which goes to the owner in full. For the rest of that journey, the road is free to that player in both directions. During a race, only a step or a hint changes anyone's coins. Nobody's command, joining or leaving takes a coin from another player, moves them or changes their journey (src/race.stet, src/room.stet).
+5. While a race goes on, nothing that a room tells someone depends on a destination that another player has yet to reach. That covers joining, leaving, each command (hints and passes too), each refusal and the deal itself, and those who only watch. A pass leaves nothing in the race that depends on the destination that was given up (src/secrecy.stet).
+6. The route that's kept for a finisher or a passer is made of legal steps, joins their journey's two ends, has no word twice and costs what it says. At the prices of the deal, no route in the whole list was cheaper, and none as cheap was shorter. The finisher never paid less, even by going back over roads that they'd paid for (src/links.stet, src/routes.stet, src/race.stet).
 7. A race has two to six seats, and a room has at most six people.
 8. Paying a toll changes no price for anyone else. A race, and each fresh journey, begins with nothing paid (src/race.stet).
+9. A hint always finds a way of legal steps, which costs what it says. At the asker's prices then, none in the whole list is cheaper, none as cheap is shorter, and none as good has an earlier next word. That step is accepted. Either it arrives with just the steps and spending foretold, or the next hint foretells the same totals, so long as the player's prices haven't changed since the step (src/routes.stet, src/race.stet, src/hints_proof.stet).
+10. A hint or a pass changes no road, and nothing of another player's. A hint costs 3 coins and is counted, unless one was bought since the last step or deal, and adds nothing to what was spent. A player begins a race with two passes. A pass uses one, and changes neither coins nor finished journeys. With none left, it changes nothing (src/race.stet, src/room.stet).
 
 A room also finishes every command without a panic, including a step that ends in a fresh deal. The exceptions are running out of memory, overflowing a player's 64-bit counts, and a panic inside the library's `Table.put`, which stores a road or a paid toll.
 
 **Where the proofs stop:**
 - They cover one room, from the parsed word list and a parsed command to the letters that it addresses by name. They assume the claims of Stet's libraries.
 - They share the code's prices, and its test of which characters are marks on a letter (src/letters.stet). A mistake in those is left to the tests.
-- They say nothing of what a message's words mean, such as that the line about the cheapest route prints the route that was kept.
+- They say nothing of what a message's words mean, such as that the line about the cheapest route prints the route that was kept, or that a hint prints the way that was found.
 - The proof of secrecy leaves out how long a reply takes, and the letters of an event that ends the race or comes just after its deadline. It treats the district and everyone's starting words as public, and doesn't say that a destination is hard to guess. Each is a word of the district that has few letters in common with its start, and a small list may have only one. On words.txt, someone who keeps track of a long race can guess about one in three.
 
 **Only tested:**
@@ -54,7 +68,7 @@ A room also finishes every command without a panic, including a step that ends i
 - That a connection acts under its own name and from its own seat, and gets just the letters for that name in its room.
 - That a player who keeps reading stays connected whatever the others do, and how fast a room lets people in.
 - That journeys are usually three steps or more, and avoid other journeys' starts.
-- Players who join or step at the same moment, on a simulated network.
-- A six-player race on real sockets, with all 456,976 strings of four letters as the list (test/run.stet). On that list, starting a race holds up the server for about a second.
+- Players who join, step, ask for hints or pass at the same moment, on a simulated network.
+- A six-player race on real sockets, with all 456,976 strings of four letters as the list (test/run.stet). On that list, starting a race holds up the server for about a second, and each pass or hint, even a free one, for up to a third of a second.
 
-Tests also compare routes and coins with slow models, and play generated games beside twins that have other destinations.
+Tests also compare routes, hints and coins with slow models, follow hints to the end while another player moves, and play generated games beside twins that have other destinations.
