@@ -11,7 +11,6 @@ pub proof fn no_step_is_a_trap(word_list: WordList, from: Str, to: Str, goal: St
   require can_reach(word_list, from, goal), word_list.has(to), changes_one_letter(from, to)
   claim can_reach(word_list, to, goal)
 
-  prove changes_one_letter(to, from)
   prove every way: Walk {
     if joins(word_list, way.words, from, goal) { can_reach(word_list, to, goal) }
   } by {
@@ -29,10 +28,7 @@ proof fn cost_from_the_end(prices: Prices, ladder: [Text]) {
 
   decreases ladder.size
 
-  if ladder.size > 2 {
-    cost_from_the_end(prices, ladder[1..])
-    prove ladder[1..][..last - 1] == ladder[..last][1..]
-  }
+  if ladder.size > 2 { cost_from_the_end(prices, ladder[1..]) }
 }
 
 proof fn the_way_back_costs_the_same(prices: Prices, there: [Text], back: [Text]) {
@@ -44,7 +40,6 @@ proof fn the_way_back_costs_the_same(prices: Prices, there: [Text], back: [Text]
   if there.size >= 2 {
     the_way_back_costs_the_same(prices, there[..there.size - 1], back[1..])
     cost_from_the_end(prices, there)
-    a_step_can_be_reversed(prices, back[0], back[1])
   }
 }
 
@@ -66,7 +61,6 @@ proof fn a_route_can_be_reversed(
   } by {
     mirror = there.words.size - at
     prove changes_one_letter(there.words[mirror - 1], there.words[mirror])
-    a_step_can_be_reversed(prices, back.words[at], back.words[at - 1])
   }
 }
 
@@ -93,7 +87,6 @@ proof fn no_way_back_is_lighter(
     a_step_can_be_reversed(atlas.prices, ladder[0], ladder[1])
     prove cost_of(atlas.prices, ladder)
       == atlas.price(next, from) + cost_of(atlas.prices, ladder[1..])
-    prove if is_explored(atlas, ways, next) { is_offered(atlas, ways, next, from) }
   }
 }
 
@@ -122,7 +115,5 @@ proof fn a_tie_is_seen(atlas: Atlas, ways: [Way?], start: u32, goal: u32, ladder
   a_step_can_be_reversed(atlas.prices, ladder[0], ladder[1])
   prove cost_of(atlas.prices, ladder)
     == atlas.price(next, goal) + cost_of(atlas.prices, ladder[1..])
-  prove is_no_heavier(ways[next], atlas.prices, ladder[1..])
-  prove is_settled(ways[next]) and is_explored(atlas, ways, next)
   prove is_offered(atlas, ways, next, goal)
 }

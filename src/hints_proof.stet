@@ -38,7 +38,6 @@ pub fn following_a_hint_keeps_its_promise(
   spec goal = was.journey.destination()
 
   next = first.words[1]
-  prove changes_one_letter(was.at, next) and race.district.word_list.has(next)
   move = race.move(seat, next, edit rng) catch _ { return proof_only(false) }
   if move.finished is some(done) {
     prove first.words.size == 2
@@ -49,8 +48,6 @@ pub fn following_a_hint_keeps_its_promise(
   spec is_kept = later.players[seat].trip.will_total(second, steps, spent)
   prove if later.is_the_same_for(race, seat) { is_kept } by {
     prove every a: Text, b: Text { after.price(a, b) == later.price(seat, a, b) }
-    prove every a: Text, b: Text { before.price(a, b) == (old race).price(seat, a, b) }
-    prove routes.differ_only_between(before, after, was.at, next)
     routes.the_rest_is_still_the_best(
       race.district.word_list, before, after, first, second, was.at, next, goal,
     )

@@ -203,15 +203,11 @@ fn find_ways(atlas: Atlas, start: u32, goal: u32) -> List<Way?> {
       if is_settled(search.ways[word]) { is_explored(atlas, search.ways, word) }
     }
 
-    invariant not is_settled(search.ways[goal])
     decreases search.ways.size - settled_count(search.ways)
 
-    spec before = search.ways
     at = search.settle_next() else return search.ways
     spec reach = weight_of(search.ways[at])
-    prove settled_count(search.ways) == settled_count(before) + 1
     prove is_tree(atlas, search.ways, start)
-    prove is_settled_up_to(search.ways, reach)
     prove every word in 0..search.ways.size {
       if word != at and is_settled(search.ways[word]) { is_explored(atlas, search.ways, word) }
     }
