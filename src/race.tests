@@ -228,6 +228,7 @@ pub fn with_other_secret(race: Race, seat: Seat, choice: Int) -> Race {
   trip = race.players[seat].trip
   others = journeys.all_from(race.district, trip.journey.start())
     .filter(other => other.destination() != trip.journey.destination())
+    .filter(other => other.destination() != trip.at)  // They would have arrived already.
   journey = others[choice % others.size]
   cheapest = routes.cheapest(
     race.district.word_list,
