@@ -4,7 +4,7 @@
 - **What does a step cost?** The spec gives no prices. A new road costs 1 coin, a toll is 3, and your own road is free, so a detour can beat a toll.
 - **Cheapest as of when?** Roads change hands from nobody to somebody during a journey. The route shown is the cheapest at the moment of the deal. Waiting never lowers a price, and a road is only free again to someone who has already paid to cross it, so the finisher could not have paid less.
 - **How does a race end, and who wins?** It ends when someone has finished a set number of journeys, or time runs out. The richest player wins.
-- **Should repeated hints be slowed on a huge list?** Each is a fresh search, even when it's free. On 456,976 words, a player who floods `/hint` delays everyone's replies by up to a third of a second each. Only the usual limit on commands applies.
+- **May `/log NAME` show where a passed journey was bound?** The ticket lists another player's journeys as it does your own, but rule 5 says that nobody else is ever told a destination that was given up. The rule is kept. Others see `  1. ward to (secret): 1 step, spent 1, passed`, with neither the destination nor "cheapest", which depends on it. The passer sees the whole line.
 
 ### Settled by the owner
 - **Debt is unlimited.** A player who can't afford a toll goes into debt, so the owner is paid in full and nobody is cut off.
@@ -12,6 +12,7 @@
 - **Rooms are open to anyone,** with no passwords. The delay in starting a race on a huge list is acceptable.
 - **Case follows Unicode's default rules,** but for İ, which is i. So Turkish KIZ is read as kiz and not kız, and German FUSS isn't fuß.
 - **Lists of near-identical words load, with no limit,** since the host chooses the list. README.md gives the cost in memory.
+- **Repeated hints get no limit of their own,** even on a huge list, since the host chooses the list.
 
 ## Rules that must always hold
 1. I can always get from my starting word to my destination.
@@ -24,6 +25,8 @@
 8. What I've paid never changes the price for anyone else, or for my next journey.
 9. If I follow hints all the way, and nobody else builds a road meanwhile, I arrive in just the steps, and having spent just the coins, that the first hint said. No way was cheaper.
 10. My hint or pass changes no road, and nobody else's coins, prices, place or journey.
+11. My log has each journey that I've finished or passed in this race, once and in order, with the steps, coins and hints that it really took.
+12. Asking for a log costs nothing and changes nothing, and nobody else hears of it.
 
 ## Other rules that a player would notice
 - Words may be of any alphabet, and have two letters or more. Case doesn't matter, and accents do. An accent, a vowel sign or a tone mark is part of the letter before it, so ọ́ and का are each one letter. A line of the list is skipped if it has anything but letters, has just one, or is over 200 bytes. A player who types a one-letter word is answered as for any other unlisted word. A list with no step left is refused at startup.
@@ -33,8 +36,10 @@
 - A passer's fresh start avoids the word that they stood on, as a finisher's does. The destination that they gave up has no bearing on the deal.
 - Wherever steps are priced, the reader's paid roads have a line for each owner, just before the place of that owner's toll line.
 - Everyone in the room sees every step, and each finisher's cheapest route. Of equally cheap routes, a shortest is shown. When the race ends, the journeys that players were then on are shown too.
-- Each race begins with fresh coins and passes, and no roads. Players who are equally rich share the win.
+- Each race begins with fresh coins and passes, empty logs and no roads. Players who are equally rich share the win.
 - A player who leaves or is disconnected is out of that race, and can't win it, unless its time had already run out. Their roads still collect tolls. The race ends if only one player is left.
 - Someone who joins during a race watches it, even under the name of a player who left. They count toward the room's six.
+- `/log NAME` finds whoever was dealt into the race under that name, even if they've left. A watcher who has that name now sees what anyone else would. Any other NAME, even one that nobody could have, gets "Nobody of that name is in this race."
+- A watcher's bare `/log` is answered as their `/look` is. With no race on, or after the deadline, both forms are answered as `/scores` is.
 - A name or a room is up to 16 ASCII letters or digits, and is shown in lower case. Nobody can be named "you". Anyone who knows a room's name can join it. After a burst of 20, a room lets in one person a second, and asks the rest to try again.
 - A client is disconnected if it's silent for a minute before giving a name, sends a line of over 256 bytes, or stops reading. After a burst of 50, a player's commands are slowed to 10 a second, but their news isn't.
