@@ -1,4 +1,4 @@
-// The rules of one race: steps, tolls, prizes, hints, passes and who wins.
+// The rules of one race: steps, tolls, prizes, hints, passes, logs and who wins.
 part hints_proof
 
 import random { Rng }
@@ -51,6 +51,17 @@ spec fn Trip.cant_beat_cheapest(self, word_list: WordList, roads: Roads, seat: S
   routes.costs_at_least(word_list, @prices(roads, seat), @at, goal, left)
 }
 
+// Where a journey was bound, and the cost of the cheapest route there.
+pub data Goal { destination: Text, cheapest: Int }
+
+// A journey that has been finished or passed.
+pub data LogEntry { start: Text, goal: Goal, steps: Int, spent: Int, hints: Int, is_passed: Bool }
+
+fn Trip.log_entry(self, is_passed: Bool) -> LogEntry {
+  goal = Goal { destination: @journey.destination(), cheapest: @cheapest.cost }
+  LogEntry { start: @journey.start(), goal, steps: @steps, spent: @spent, hints: @hints, is_passed }
+}
+
 // A player who leaves keeps their seat, so that their roads still have an owner to pay.
 pub data Player {
   name: Text,
@@ -59,6 +70,9 @@ pub data Player {
   arrivals: Int = 0,
   passes_left: Size = max_passes,
   has_left: Bool = false,
+
+  // Oldest first. It's frozen so that each command's draft of the room doesn't copy it.
+  log: Frozen<List<LogEntry>> = Frozen.of(List<LogEntry>()),
 }
 
 // A race ends when a player has finished this many journeys, or else at the deadline.
@@ -514,6 +528,13 @@ fn Player.earn(edit self, amount: u32) { @coins = plus(@coins, amount) }
 fn Player.arrive(edit self, take fresh: Trip) -> Trip {
   @earn(prize)
   @arrivals = plus(@arrivals, 1)
+  @end_trip(fresh, is_passed: false)
+}
+
+// Logs the trip that the player is on, and returns it.
+fn Player.end_trip(edit self, take fresh: Trip, is_passed: Bool) -> Trip {
+  entry = @trip.log_entry(is_passed)
+  @log.edit_value(log => log.push(entry))
   replace(edit @trip, fresh)
 }
 
@@ -571,7 +592,12 @@ pub fn Race.pass(edit self, seat: Seat, edit rng: Rng) -> Trip? {
     player = @players[seat]
     identical(given_up, was.trip)
       and player.passes_left == was.passes_left - 1
-      and identical(player, Player { ..was, trip: player.trip, passes_left: player.passes_left })
+      and identical(player, Player {
+        ..was,
+        trip: player.trip,
+        passes_left: player.passes_left,
+        log: player.log,
+      })
       and player.trip.is_fresh(@district.word_list, @roads, seat)
   }
 
@@ -589,7 +615,7 @@ pub fn Race.pass(edit self, seat: Seat, edit rng: Rng) -> Trip? {
   if @players[seat].passes_left == 0 { return none }
   fresh = deal(@district, @roads, places_of(@players), seat, edit rng)
   @players[seat].passes_left -= 1
-  replace(edit @players[seat].trip, fresh)
+  @players[seat].end_trip(fresh, is_passed: true)
 }
 
 // This panics if a count goes past 64 bits, which would take more than a billion years of play.

@@ -193,6 +193,65 @@ test "everyone has the coins that a plain ledger gives them, after every step" (
   }
 }
 
+type Turn = step(u8) | hint | pass
+
+// A plain model of one player's log, which counts for itself what they do.
+type Diary {
+  start: Text,
+  steps: Int = 0,
+  spent: Int = 0,
+  hinted_after: Set<Int> = Set(),  // how many steps they had made, each time that they asked
+  entries: List<LogEntry> = [],
+}
+
+fn Diary.end_journey(edit self, goal: Goal, next_start: Text, is_passed: Bool) {
+  hints = @hinted_after.size
+  entry = LogEntry { start: @start, goal, steps: @steps, spent: @spent, hints, is_passed }
+  self = Diary { start: next_start, entries: @entries + [entry] }
+}
+
+test "everyone has the log that a plain diary gives them, after every step, hint and pass" (
+  count: PlayerCount,
+  turns: List<(u8, Turn)>,
+  seed: u8,
+) {
+  word_list = Frozen.of(words.parse("aa\nab\nac\nba\nbb\nbc"))
+  var rng = random.new(seed)
+  var race = Race(word_list, List.filled_by(count, i => "p{i}"), limits(), edit rng)
+  var diaries = race.players.map(player => Diary { start: player.trip.at })
+  for (player, turn) in turns + turns + turns {
+    seat = Int(player) % count
+    was = race.players[seat]
+    goal = Goal { destination: was.trip.journey.destination(), cheapest: was.trip.cheapest.cost }
+    edit diary = diaries[seat]
+    match turn {
+      :step(way) => {
+        ways = word_list.neighbors(was.trip.at)
+        to = ways[Int(way) % ways.size]
+        race.walk(seat, [to], edit rng)
+        diary.steps += 1
+        diary.spent += was.coins - race.players[seat].coins
+        if to == goal.destination {
+          diary.spent += 10  // The prize came with that step.
+          diary.end_journey(goal, race.players[seat].trip.at, is_passed: false)
+        }
+      }
+      :hint => {
+        _ = race.buy_hint(seat)
+        diary.hinted_after.add(diary.steps)
+      }
+      :pass => {
+        _ = race.pass(seat, edit rng)
+        if diary.entries.count(entry => entry.is_passed) < 2 {
+          diary.end_journey(goal, race.players[seat].trip.at, is_passed: true)
+        }
+      }
+    }
+
+    expect race.players.map(each => each.log.value) == diaries.map(each => each.entries)
+  }
+}
+
 // Takes the step that `way` picks. A player who may not build, and has no road, stays put.
 fn Race.wander(edit self, seat: Seat, way: u8, edit rng: Rng, may_build: Bool = true) {
   at = @players[seat].trip.at
@@ -243,6 +302,14 @@ pub fn with_secret_of(race: Race, seat: Seat, trip: Trip) -> Race {
   var twin = copy race
   twin.players[seat].trip.journey = trip.journey
   twin.players[seat].trip.cheapest = trip.cheapest
+  twin
+}
+
+// The same race, but the last entry in this player's log has the goal of `trip`.
+pub fn with_last_goal_of(race: Race, seat: Seat, trip: Trip) -> Race {
+  goal = Goal { destination: trip.journey.destination(), cheapest: trip.cheapest.cost }
+  var twin = copy race
+  twin.players[seat].log.edit_value(log => { log[log.size - 1].goal = goal })
   twin
 }
 

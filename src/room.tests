@@ -1,5 +1,5 @@
 import tasks
-import ./race { with_other_secret, with_secret_of }
+import ./race { with_last_goal_of, with_other_secret, with_secret_of }
 
 const ladder = "cold\ncord\ncard\nward\nwarm\nquiz"
 
@@ -609,9 +609,14 @@ fn expect_no_leak(before: Game, event: Event, choice: Int) {
     expect after.mail.letters.filter(letter => outsiders.has(letter.to))
       == twin.mail.letters.filter(letter => outsiders.has(letter.to))
 
-    // A pass leaves no trace of the journey that was given up.
+    // A pass leaves no trace of the journey that was given up, but for its goal in the log.
     has_passed = real_race.players[seat].passes_left < player.passes_left
-    restored = if has_passed { twin_race } else { with_secret_of(twin_race, seat, player.trip) }
+    restored = if has_passed {
+      with_last_goal_of(twin_race, seat, player.trip)
+    } else {
+      with_secret_of(twin_race, seat, player.trip)
+    }
+
     expect restored.players == real_race.players
   }
 }
