@@ -1,7 +1,7 @@
 // What the server says to players. Each message is whole lines, without the last line's ending.
 import unicode
 import ./commands { max_name_size }
-import ./race { BadStep, Board, Ending, Move, Race, Trip, hint_cost, prize }
+import ./race { BadStep, Board, Ending, LogEntry, Move, Race, Trip, hint_cost, prize }
 import ./roads { Passage, Seat, building_cost, toll }
 import ./routes { Route }
 
@@ -31,6 +31,7 @@ pub const help = """
     /hint       your best next step, for {coins(hint_cost)}
     /pass       give up this journey, twice a race at most
     /scores     everyone's coins and journeys, and the time left
+    /log        your journeys so far in this race
     /start      begin a race, with everyone in the room
     /quit       leave
   """
@@ -40,6 +41,8 @@ fn coins(amount: Int) -> Text { amount.with_noun("coin", "coins") }
 fn journeys(count: Int) -> Text { count.with_noun("journey", "journeys") }
 
 fn steps(count: Int) -> Text { count.with_noun("step", "steps") }
+
+fn hints(count: Int) -> Text { count.with_noun("hint", "hints") }
 
 fn minutes(time: Duration) -> Text {
   seconds = time.ms().ceil_div(1000)
@@ -136,7 +139,7 @@ pub fn arrived(name: Str, trip: Trip) -> Text {
   journey = "{trip.journey.start()} to {trip.journey.destination()}"
   verdict = match trip.hints {
     0 => if trip.spent == trip.cheapest.cost { " Perfect!" } else { "" }
-    else => " Took {trip.hints.with_noun("hint", "hints")}."
+    else => " Took {hints(trip.hints)}."
   }
 
   """
@@ -156,6 +159,22 @@ pub fn you_passed(given_up: Trip, passes_left: Int) -> Text {
 }
 
 pub fn passed(name: Str, start: Str) -> Text { "{name} passed, and starts again at {start}." }
+
+pub fn log(name: Str, entries: [LogEntry]) -> Text {
+  var text = "{name}'s journeys:"
+  if entries.is_empty() { text.add("\n  none yet") }
+  for at, entry in entries { text.add("\n  {at + 1}. {log_line(entry)}") }
+
+  text
+}
+
+fn log_line(entry: LogEntry) -> Text {
+  var line = "{entry.start} to {entry.goal.destination}: {steps(entry.steps)}, spent {entry.spent}"
+  line.add(", cheapest {entry.goal.cheapest}")
+  if entry.hints > 0 { line.add(", {hints(entry.hints)}") }
+  if entry.is_passed { line.add(", passed") }
+  line
+}
 
 pub fn scores(board: Board, now: MonotonicTime) -> Text {
   "{standings(board)}\nTime left: {minutes(board.limits.deadline - now)}"

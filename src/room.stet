@@ -112,6 +112,7 @@ pub fn Room.run(
     :hint => @hint(edit mail, name)
     :pass => @pass(edit mail, name, edit rng)
     :scores => mail.tell(name, @scores(now))
+    :log => mail.tell(name, @log(name))
     :start => @start(edit mail, setup, name, now, edit rng)
     :help => mail.tell(name, messages.help)
     :quit => mail.tell(name, "Goodbye.")
@@ -240,6 +241,12 @@ pub fn Room.end_race_if_over(edit self, edit mail: Mail, now: MonotonicTime) {
 
 fn Room.scores(self, now: MonotonicTime) -> Text {
   messages.scores(@race?.board() else return messages.no_race, now)
+}
+
+fn Room.log(self, name: Str) -> Text {
+  race = @race else return messages.no_race
+  seat = race.seat_of(name) else return messages.only_watching
+  messages.log(name, race.players[seat].log.value)
 }
 
 fn Room.position(self, name: Str) -> Text {

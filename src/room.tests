@@ -60,7 +60,8 @@ fn Game.start_with(edit self, wanted: [(Text, Text)]) {
 
 test "a race needs two players, and only one is on at a time" {
   var game = Game(["ann"])
-  expect game.say("ann", each("cord", "/look", "/scores", "/hint", "/pass")) == messages.no_race
+  expect game.say("ann", each("cord", "/look", "/scores", "/hint", "/pass", "/log"))
+    == messages.no_race
   expect game.say("ann", "/start") == messages.too_few_players
   expect game.say("ann", "/look quiz") == "No step leads from quiz."
 
@@ -237,7 +238,7 @@ test "a latecomer watches, and can't take over a seat by its name" {
   game.room.leave(edit game.mail, "ann", Clock.monotonic())
   game.room.join(edit game.mail, "ann")
   expect game.hear("ann").ends_with(messages.only_watching)
-  expect game.say("ann", each("cord", "/look", "/hint", "/pass")) == messages.only_watching
+  expect game.say("ann", each("cord", "/look", "/hint", "/pass", "/log")) == messages.only_watching
 
   route = game.players()[1].trip.cheapest.words
   game.say("bo", route[1])
@@ -464,6 +465,54 @@ expect messages.help.lines()[4..7] == [
   "  /look WORD  the steps from any word",
   "  /hint       your best next step, for 3 coins",
   "  /pass       give up this journey, twice a race at most",
+]
+
+const anns_log = "ann's journeys:\n  1. warm to cold: 4 steps, spent 4, cheapest 4"
+const bos_log = "bo's journeys:\n  1. ward to cold: 3 steps, spent 9, cheapest 3, 1 hint"
+
+test "a journey is in the log once it's over" {
+  var game = bound_for_cold()
+  expect game.say("ann", "ward\n/log") == "ann's journeys:\n  none yet"
+  expect game.say("ann", "card\ncord\ncold\n/log") == anns_log
+}
+
+// ann has built her way to cold, and bo has followed with a hint. Nobody has any mail.
+fn both_arrived() -> Game {
+  var game = bound_for_cold()
+  game.say("ann", "ward\ncard\ncord\ncold")
+  game.say("bo", "card\n/hint\n/hint\ncold\ncord\ncold")
+  game.mail = Mail {}
+  game
+}
+
+test "a log counts steps, spending and hints as an arrival does" {
+  var game = both_arrived()
+  expect game.say("bo", "/log") == bos_log and game.say("ann", "/log") == anns_log
+  expect game.coins() == [25, 8]
+}
+
+test "a log at the deadline is too late, and the next race's is empty" {
+  var game = both_arrived()
+  _ = tasks.sleep(90s)
+  reply = game.say("ann", "/log")
+  expect reply.starts_with("The race is over: time is up.") and reply.ends_with(messages.no_race)
+  expect game.say("ann", "/start\n/log") == "ann's journeys:\n  none yet"
+}
+
+test "a passer's log has each journey that they gave up, and nothing for a refused pass" {
+  var game = bound_for_cold()
+  expect game.say("bo", "card\n/pass").contains("Your secret journey: cold to warm.")
+  expect game.say("bo", "/hint\n/pass\n/pass") == messages.no_passes
+  expect game.say("bo", "/log") == """
+    bo's journeys:
+      1. ward to cold: 1 step, spent 1, cheapest 3, passed
+      2. cold to warm: 0 steps, spent 0, cheapest 3, 1 hint, passed
+    """
+}
+
+expect messages.help.lines()[7..9] == [
+  "  /scores     everyone's coins and journeys, and the time left",
+  "  /log        your journeys so far in this race",
 ]
 
 // Four begin with seats, so that the race goes on when one or two of them leave.
