@@ -7,7 +7,16 @@ const default_room = "main"
 // Who a connection is. No two connections have the same name in the same room.
 pub data Member { name: Text, room: Text }
 
-pub type Command = step(Text) | look(Text?) | hint | pass | scores | log | start | help | quit
+pub type Command =
+  | step(Text)
+  | look(Text?)
+  | hint
+  | pass
+  | scores
+  | log(Text?)
+  | start
+  | help
+  | quit
 
 // Reads a connection's first line, which is a name, and may have a room after it.
 pub fn parse_member(line: Str) -> Member? {
@@ -32,7 +41,8 @@ pub fn parse(line: Str) -> Command? {
     ["/hint"] => :hint
     ["/pass"] => :pass
     ["/scores"] => :scores
-    ["/log"] => :log
+    ["/log"] => :log(none)
+    ["/log", name] => :log(name)
     ["/start"] => :start
     ["/help"] => :help
     ["/quit"] => :quit
@@ -51,4 +61,5 @@ expect parse("/LOOK Cold") == :look("cold") and parse(" Look ") == :step("look")
 expect parse(each("/look c0ld", "/look a b", "/dance", "/quit now", "cold cord")) is none
 expect parse("/Hint") == :hint and parse("hint") == :step("hint") and parse("/hint cold") is none
 expect parse("/Pass") == :pass and parse("pass") == :step("pass") and parse("/pass now") is none
-expect parse("/Log") == :log and parse("log") == :step("log")
+expect parse("/Log") == :log(none) and parse("log") == :step("log")
+expect parse("/log ANN") == :log("ann") and parse("/log ann bo") is none

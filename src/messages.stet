@@ -21,6 +21,7 @@ pub const already_racing = "A race is on already."
 pub const no_race = "There's no race on. Type /start to begin one."
 pub const only_watching = "You're watching this race, and will be in the next."
 pub const no_passes = "You have no passes left."
+pub const no_such_player = "Nobody of that name is in this race."
 
 pub const help = """
   Reach your secret destination by changing one letter at a time, and win {prize} coins.
@@ -32,6 +33,7 @@ pub const help = """
     /pass       give up this journey, twice a race at most
     /scores     everyone's coins and journeys, and the time left
     /log        your journeys so far in this race
+    /log NAME   another player's
     /start      begin a race, with everyone in the room
     /quit       leave
   """
@@ -169,8 +171,9 @@ pub fn log(name: Str, entries: [LogEntry]) -> Text {
 }
 
 fn log_line(entry: LogEntry) -> Text {
-  var line = "{entry.start} to {entry.goal.destination}: {steps(entry.steps)}, spent {entry.spent}"
-  line.add(", cheapest {entry.goal.cheapest}")
+  destination = entry.goal?.destination else "(secret)"
+  var line = "{entry.start} to {destination}: {steps(entry.steps)}, spent {entry.spent}"
+  if entry.goal is some(goal) { line.add(", cheapest {goal.cheapest}") }
   if entry.hints > 0 { line.add(", {hints(entry.hints)}") }
   if entry.is_passed { line.add(", passed") }
   line

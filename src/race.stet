@@ -54,12 +54,18 @@ spec fn Trip.cant_beat_cheapest(self, word_list: WordList, roads: Roads, seat: S
 // Where a journey was bound, and the cost of the cheapest route there.
 pub data Goal { destination: Text, cheapest: Int }
 
-// A journey that has been finished or passed.
-pub data LogEntry { start: Text, goal: Goal, steps: Int, spent: Int, hints: Int, is_passed: Bool }
+// A journey that has been finished or passed. `goal` is none where it's kept from the reader.
+pub data LogEntry { start: Text, goal: Goal?, steps: Int, spent: Int, hints: Int, is_passed: Bool }
 
 fn Trip.log_entry(self, is_passed: Bool) -> LogEntry {
   goal = Goal { destination: @journey.destination(), cheapest: @cheapest.cost }
   LogEntry { start: @journey.start(), goal, steps: @steps, spent: @spent, hints: @hints, is_passed }
+}
+
+// What everyone may know of a journey. A destination that was given up stays secret, and so does
+// the cost of getting there.
+fn LogEntry.public(self) -> LogEntry {
+  if @is_passed { LogEntry { ..self, goal: none } } else { self }
 }
 
 // A player who leaves keeps their seat, so that their roads still have an owner to pay.
@@ -74,6 +80,8 @@ pub data Player {
   // Oldest first. It's frozen so that each command's draft of the room doesn't copy it.
   log: Frozen<List<LogEntry>> = Frozen.of(List<LogEntry>()),
 }
+
+pub fn Player.public_log(self) -> List<LogEntry> { @log.value.map(entry => entry.public()) }
 
 // A race ends when a player has finished this many journeys, or else at the deadline.
 pub data Limits { journeys: Int, deadline: MonotonicTime }

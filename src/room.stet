@@ -112,7 +112,7 @@ pub fn Room.run(
     :hint => @hint(edit mail, name)
     :pass => @pass(edit mail, name, edit rng)
     :scores => mail.tell(name, @scores(now))
-    :log => mail.tell(name, @log(name))
+    :log(whose) => mail.tell(name, @log(name, whose))
     :start => @start(edit mail, setup, name, now, edit rng)
     :help => mail.tell(name, messages.help)
     :quit => mail.tell(name, "Goodbye.")
@@ -243,10 +243,18 @@ fn Room.scores(self, now: MonotonicTime) -> Text {
   messages.scores(@race?.board() else return messages.no_race, now)
 }
 
-fn Room.log(self, name: Str) -> Text {
+fn Room.log(self, name: Str, whose: Text?) -> Text {
   race = @race else return messages.no_race
-  seat = race.seat_of(name) else return messages.only_watching
-  messages.log(name, race.players[seat].log.value)
+  viewer = race.seat_of(name)
+  seat = match whose {
+    none => viewer else return messages.only_watching
+    some(wanted) =>
+      race.players.find_where(player => player.name == wanted) else return messages.no_such_player
+  }
+
+  // This goes by seat, since a watcher may have the name of a player who has left.
+  player = race.players[seat]
+  messages.log(player.name, if seat == viewer { player.log.value } else { player.public_log() })
 }
 
 fn Room.position(self, name: Str) -> Text {

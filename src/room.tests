@@ -60,7 +60,7 @@ fn Game.start_with(edit self, wanted: [(Text, Text)]) {
 
 test "a race needs two players, and only one is on at a time" {
   var game = Game(["ann"])
-  expect game.say("ann", each("cord", "/look", "/scores", "/hint", "/pass", "/log"))
+  expect game.say("ann", each("cord", "/look", "/scores", "/hint", "/pass", "/log", "/log ann"))
     == messages.no_race
   expect game.say("ann", "/start") == messages.too_few_players
   expect game.say("ann", "/look quiz") == "No step leads from quiz."
@@ -494,25 +494,79 @@ test "a log counts steps, spending and hints as an arrival does" {
 test "a log at the deadline is too late, and the next race's is empty" {
   var game = both_arrived()
   _ = tasks.sleep(90s)
-  reply = game.say("ann", "/log")
+  reply = game.say("ann", each("/log", "/log bo", "/log zed"))
   expect reply.starts_with("The race is over: time is up.") and reply.ends_with(messages.no_race)
   expect game.say("ann", "/start\n/log") == "ann's journeys:\n  none yet"
 }
 
-test "a passer's log has each journey that they gave up, and nothing for a refused pass" {
+fn after_two_passes() -> Game {
   var game = bound_for_cold()
   expect game.say("bo", "card\n/pass").contains("Your secret journey: cold to warm.")
   expect game.say("bo", "/hint\n/pass\n/pass") == messages.no_passes
-  expect game.say("bo", "/log") == """
+  game
+}
+
+test "a passer's log has each journey that they gave up, and nothing for a refused pass" {
+  var game = after_two_passes()
+  expect game.say("bo", each("/log", "/log Bo")) == """
     bo's journeys:
       1. ward to cold: 1 step, spent 1, cheapest 3, passed
       2. cold to warm: 0 steps, spent 0, cheapest 3, 1 hint, passed
     """
 }
 
-expect messages.help.lines()[7..9] == [
+test "others see a passed journey without its destination or its cheapest cost" {
+  var game = after_two_passes()
+  expect game.say(each("ann", "watcher"), "/log bo") == """
+    bo's journeys:
+      1. ward to (secret): 1 step, spent 1, passed
+      2. cold to (secret): 0 steps, spent 0, 1 hint, passed
+    """
+}
+
+test "anyone can ask for a log by name, which changes nothing and is told to them alone" {
+  var game = both_arrived()
+  before = game.players()
+  asker = each("ann", "bo", "watcher")
+  expect game.say(asker, each("/log ann", "/log ANN")) == anns_log
+  expect game.say(asker, "/log bo") == bos_log and game.say("ann", "/log") == anns_log
+  expect game.mail.letters.is_empty() and game.players() == before
+}
+
+test "only those who were dealt into the race have a log" {
+  var game = both_arrived()
+  name = each("zed", "watcher", "an", "you", "a:b", "é", "seventeenletterss")
+  expect game.say(each("ann", "watcher"), "/log {name}") == "Nobody of that name is in this race."
+}
+
+// ann has finished a journey, in a race that can go on without her.
+fn first_of_three() -> Game {
+  var game = Game(["ann", "bo", "di"])
+  game.start_with([("warm", "cold"), ("ward", "cold"), ("cold", "warm")])
+  game.say("ann", "ward\ncard\ncord\ncold")
+  game
+}
+
+test "a player who has left can still be looked up" {
+  var game = first_of_three()
+  game.room.leave(edit game.mail, "ann", Clock.monotonic())
+  expect game.say("bo", "/log ann") == anns_log
+}
+
+test "whoever takes a passer's name isn't told what they gave up" {
+  var game = first_of_three()
+  start = game.players()[0].trip.at
+  game.say("ann", "/pass")
+  game.room.leave(edit game.mail, "ann", Clock.monotonic())
+  game.room.join(edit game.mail, "ann")
+  expect game.say(each("ann", "bo"), "/log ann")
+    == "{anns_log}\n  2. {start} to (secret): 0 steps, spent 0, passed"
+}
+
+expect messages.help.lines()[7..10] == [
   "  /scores     everyone's coins and journeys, and the time left",
   "  /log        your journeys so far in this race",
+  "  /log NAME   another player's",
 ]
 
 // Four begin with seats, so that the race goes on when one or two of them leave.
