@@ -7,13 +7,9 @@ import ./messages
 
 with scenarios
 
-fn with_server(list: Str = "cold\ncord\ncard\nward\nwarm\n", scenario: fn()) {
-  scenarios.run(
-    main,
-    settings: ["--listen", "127.0.0.1:8090", "--words", "words.txt"],
-    files: [("words.txt", list)],
-    scenario,
-  )
+fn with_server(list: Str = "cold\ncord\ncard\nward\nwarm\n", options: [Str] = [], scenario: fn()) {
+  usual: List<Str> = ["--listen", "127.0.0.1:8090", "--words", "words.txt"]
+  scenarios.run(main, settings: usual + options, files: [("words.txt", list)], scenario)
 }
 
 // Sends text on the named connection, which stays open, and returns what arrives within a second.
@@ -84,6 +80,7 @@ test "a mistyped line is forgiven, but an endless one isn't" {
     gather(["ann"])
     expect send("ann", "\n/dance\n") == "{messages.bad_command}\n"
     expect send("ann", "/hint cold\n/pass now\n") == "{messages.bad_command}\n".repeat(2)
+    expect send("ann", "/log ann bo\n") == "{messages.bad_command}\n"
     expect send("ann", "a".repeat(1000)) == "That line is too long. Goodbye.\n"
   })
 }
@@ -155,6 +152,43 @@ test "players who ask for hints and pass at once each pay for their own, and hea
 
       expect send(names[i], "/look\n").contains(" with 4 coins.")
     }
+  })
+}
+
+test "players who pass and read logs at once see whole entries, and just their own goals" {
+  with_server(() => {
+    names: List<Text> = ["ann", "bo", "cy"]
+    gather(names)
+    _ = send("ann", "/start\n")
+    for name in names { _ = receive(name) }
+
+    lines = "/pass\n/log ann\n/log bo\n/log cy\n".repeat(2)
+    heard = simulate(only: [], () => tasks.map(names, name => send(name, lines)))
+    for text in heard {
+      expect names.all(name => text.count("{name}'s journeys:") == 2)
+
+      // A player's own log has one entry, and then two.
+      expect text.count(", cheapest ") == 3
+      expect text.count(", passed\n") == 3 + text.count(" to (secret): 0 steps, spent 0, passed\n")
+    }
+  })
+}
+
+test "a log that's larger than an outbox arrives whole, and its reader stays connected" {
+  with_server("at\nit", ["--journeys", "2000"], () => {
+    gather(["ann", "bo"])
+
+    // bo stays on one word, so ann is always dealt a journey to it from the other.
+    goal = if send("ann", "/start\n").contains("bound for at") { "at" } else { "it" }
+    for _ in 0..30 {
+      _ = send("ann", "{goal}\n".repeat(50))
+      _ = receive("bo")
+      wait(5s)
+    }
+
+    heard = send("bo", "/log ann\n/log ann\n")
+    expect heard.size > 2 * (64 << 10) and heard.lines().size == 2 * 1501
+    expect send("bo", "/log\n") == "bo's journeys:\n  none yet\n"
   })
 }
 

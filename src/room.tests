@@ -582,6 +582,7 @@ type Act =
   | hint
   | pass
   | scores
+  | log(Actor?)
   | start
   | help
   | mistype
@@ -612,6 +613,7 @@ fn Game.events_for(self, name: Text, act: Act) -> List<Event> {
     :hint => [:types(name, :hint)]
     :pass => [:types(name, :pass)]
     :scores => [:types(name, :scores)]
+    :log(whose) => [:types(name, :log(whose.map(actor => cast[actor])))]
     :start => [:types(name, :start)]
     :help => [:types(name, :help)]
     :mistype => [:types(name, :step("bbbb")), :types(name, :step("bbz"))]
@@ -655,11 +657,28 @@ fn play(script: [(Actor, Act)], seed: u8, check: fn(Game, Event)) {
   }
 }
 
+fn is_price_list(line: Str) -> Bool {
+  line.starts_with("  ") and line.contains(":") and not line.contains(", spent ")
+}
+
 // The listed words in some text, but for its price lists, which have every step from a word.
 fn words_named(word_list: WordList, text: Str) -> List<Text> {
-  lines = text.lines().filter(line => not (line.starts_with("  ") and line.contains(":")))
+  lines = text.lines().filter(line => not is_price_list(line))
   tokens = lines.join(" ").words().map(token => copy token.trim_chars(ascii_set(".,:!")))
   tokens.filter(token => word_list.has(token))
+}
+
+// A log names where each journey began, and where it was bound unless someone else gave it up.
+fn words_in_log(race: Race, whose: Str, reader: Str) -> List<Text> {
+  player = race.players.first_where(each => each.name == whose) else return []
+  is_own = whose == reader and not player.has_left
+  var named = List<Text>()
+  for entry in player.log.value {
+    named.push(entry.start)
+    if entry.goal is some(goal) and (is_own or not entry.is_passed) { named.push(goal.destination) }
+  }
+
+  named
 }
 
 // This sees a destination that's named as it's dealt, which `expect_no_leak` can't.
@@ -679,6 +698,12 @@ fn expect_no_destination_named(before: Game, event: Event) {
     named = words_named(before.setup.word_list, after.hear(name))
     if event == :types(name, :hint) and race.seat_of(name) is some(seat) {
       expect named == [race.best_way(seat).words[1]]
+      continue
+    }
+
+    if event is :types(asker, :log(whose)) and asker == name {
+      is_refused = whose is none and race.seat_of(name) is none
+      expect named == if is_refused { [] } else { words_in_log(race, whose else name, name) }
       continue
     }
 
@@ -711,6 +736,10 @@ fn expect_no_leak(before: Game, event: Event, choice: Int) {
     outsiders = cast.filter(name => player.has_left or name != player.name)
     expect after.mail.letters.filter(letter => outsiders.has(letter.to))
       == twin.mail.letters.filter(letter => outsiders.has(letter.to))
+
+    for name in outsiders {
+      expect after.room.log(name, player.name) == twin.room.log(name, player.name)
+    }
 
     // A pass leaves no trace of the journey that was given up, but for its goal in the log.
     has_passed = real_race.players[seat].passes_left < player.passes_left
@@ -764,6 +793,7 @@ test "no command leaks a destination, once players have finished journeys, left 
     (1, :finish),
     (1, :finish),
     (2, :wander(0)),
+    (3, :pass),
     (3, :leave),
     (3, :look),
   ]
@@ -772,7 +802,9 @@ test "no command leaks a destination, once players have finished journeys, left 
 
   for act in [Act.hint, :hint, :pass, :pass, :pass] { script.push((asker, act)) }
 
-  for act in [Act.look, :scores, :start, :help, :mistype, :wait, :wander(1), :leave] {
+  for whose in 0..=4 { script.push((asker, :log(Actor(whose)))) }
+
+  for act in [Act.look, :scores, :log(none), :start, :help, :mistype, :wait, :wander(1), :leave] {
     script.push((asker, act))
   }
 

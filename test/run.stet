@@ -43,10 +43,21 @@ fn get_stuck(players: [net.Conn]) {
   }
 }
 
+// Everyone reads of the journey that the first player gave up.
+fn read_log(players: [net.Conn]) {
+  for seat, player in players {
+    heard = say(player, "/log p0")
+    if not heard.contains(", 1 hint, passed\n") or heard.contains("(secret)") == (seat == 0) {
+      panic("the wrong log for p{seat}: {heard}")
+    }
+  }
+}
+
 // The players take turns. Returns what the last to move is told.
 fn race(players: [net.Conn]) -> Text {
   _ = say(players[0], "/start")
   get_stuck(players)
+  read_log(players)
   for _ in 0..8 {
     for player in players {
       heard = say(player, next_step(say(player, "/look")))
