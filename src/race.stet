@@ -83,6 +83,18 @@ pub data Player {
 
 pub fn Player.public_log(self) -> List<LogEntry> { @log.value.map(entry => entry.public()) }
 
+// The log has gained one entry, at its end, which has the ends and the counts of `trip`.
+spec fn Player.has_logged(self, before: Player, trip: Trip, is_passed: Bool) -> Bool {
+  entry = @log.value.last() else return false
+  goal = entry.goal else return false
+  @log.value == before.log.value + [entry]
+    and entry.start == trip.journey.start()
+    and goal.destination == trip.journey.destination()
+    and goal.cheapest == trip.cheapest.cost
+    and (entry.steps, entry.spent, entry.hints) == (trip.steps, trip.spent, trip.hints)
+    and entry.is_passed == is_passed
+}
+
 // A race ends when a player has finished this many journeys, or else at the deadline.
 pub data Limits { journeys: Int, deadline: MonotonicTime }
 
@@ -113,6 +125,12 @@ pub type Race {
         @roads.owner(from, to) is some(owner) and owner != seat
       }
     }
+  }
+
+  // No journey is missing from a log, or is there twice.
+  claim every player in @players {
+    player.log.value.count(entry => not entry.is_passed) == player.arrivals
+      and player.log.value.count(entry => entry.is_passed) == 2 - player.passes_left
   }
 
   claim every method { @keeps_roads_of(old self) }
@@ -193,6 +211,7 @@ pub fn Race.new(word_list: Frozen<WordList>, names: [Text], limits: Limits, edit
   }
 
   claim every player in result.players { player.passes_left == 2 }
+  claim every player in result.players { player.log.value.is_empty() }
   claim every player in result.players { player.trip.at == player.trip.journey.start() }
   claim every seat, player in result.players { player.trip.is_fresh(word_list, result.roads, seat) }
 
@@ -388,6 +407,14 @@ pub fn Race.move(edit self, seat: Seat, to: Text, edit rng: Rng) -> Move fails B
       and @players[seat].has_left == was.has_left
       and @players[seat].passes_left == was.passes_left
       and @players[seat].arrivals == was.arrivals + Int(has_arrived)
+  }
+
+  // A step adds to the mover's log just when it arrives.
+  claim if succeeds {
+    match result.finished {
+      some(done) => @players[seat].has_logged(before.players[seat], done, is_passed: false)
+      none => identical(@players[seat].log, before.players[seat].log)
+    }
   }
 
   // A finisher is never shown a "cheapest" route that costs more than they paid.
@@ -608,6 +635,8 @@ pub fn Race.pass(edit self, seat: Seat, edit rng: Rng) -> Trip? {
       })
       and player.trip.is_fresh(@district.word_list, @roads, seat)
   }
+
+  claim if result is not none { @players[seat].has_logged(was, was.trip, is_passed: true) }
 
   // The deal is a finisher's, so no destination has any bearing on it, not even the one given up.
   claim if result is not none {

@@ -5,7 +5,9 @@ import random { Rng }
 import shared_state { Visitor }
 import ./commands { Command }
 import ./messages
-import ./race { BadStep, Board, Limits, Move, Player, Race, Trip, max_players, min_players, plus }
+import ./race {
+  BadStep, Board, Limits, LogEntry, Move, Player, Race, Trip, max_players, min_players, plus,
+}
 import ./roads { Seat }
 import ./words { WordList, changes_one_letter }
 
@@ -102,6 +104,14 @@ pub fn Room.run(
       some(seat) => after.differs_only_in(before, seat)
       none => identical(after, before)
     }
+  }
+
+  // Unless the race was already over, asking for a log changes nothing, and only the asker is told.
+  claim if command is :log(_) and not (old self).is_race_over(now) {
+    identical(self, old self)
+      and mail.letters.last() is some(reply)
+      and reply.to == name
+      and mail.letters == old mail.letters + [reply]
   }
 
   @end_race_if_over(edit mail, now)  // A step after the deadline is too late, even by a moment.
@@ -215,13 +225,30 @@ fn Room.hint(edit self, edit mail: Mail, name: Str) {
 }
 
 fn Room.pass(edit self, edit mail: Mail, name: Str, edit rng: Rng) {
+  // A pass tells players nothing but its report. secrecy.stet relies on this.
+  claim if (old @race) is some(before)
+      and before.seat_of(name) is some(seat)
+      and attempt_pass(before, seat, old rng) returns pass
+      and report_pass(pass.race, @names, seat, pass.given_up) returns letters {
+    identical(self, Room { ..old self, race: pass.race })
+      and mail.letters == old mail.letters + letters
+  }
+
   edit race = @race else return mail.tell(name, messages.no_race)
   seat = race.seat_of(name) else return mail.tell(name, messages.only_watching)
-  given_up = race.pass(seat, edit rng) else return mail.tell(name, messages.no_passes)
-  player = race.players[seat]
-  mail.tell_others(@names, name, messages.passed(name, player.trip.at))
-  mail.tell(name, messages.you_passed(given_up, player.passes_left))
-  mail.letters.push(journey_letter(race, seat))
+  given_up = race.pass(seat, edit rng)
+  mail.letters.append(report_pass(race, @names, seat, given_up))
+}
+
+// The others in `names` hear only where the passer starts again.
+fn report_pass(race: Race, names: [Text], seat: Seat, given_up: Trip?) -> List<Letter> {
+  require seat < race.players.size
+
+  Player { name: passer, trip, passes_left, .. } = race.players[seat]
+  ended = given_up else return [Letter { to: passer, text: messages.no_passes }]
+  news = letters_to_all(names.filter(other => other != passer), messages.passed(passer, trip.at))
+  reply = Letter { to: passer, text: messages.you_passed(ended, passes_left) }
+  news + [reply, journey_letter(race, seat)]
 }
 
 pub fn Room.is_race_over(self, now: MonotonicTime) -> Bool { @race?.ending(now) is not none }

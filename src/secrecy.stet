@@ -17,10 +17,20 @@ spec fn races_look_alike(a: Race, b: Race, viewer: Str) -> Bool {
 // Someone who takes the name of a player who has left isn't that player.
 spec fn players_look_alike(a: Player, b: Player, viewer: Str) -> Bool {
   if a.name == viewer and not a.has_left { return identical(a, b) }
-  a.trip.journey.start() == b.trip.journey.start() and identical(a, Player {
-    ..b,
-    trip: Trip { ..b.trip, journey: a.trip.journey, cheapest: a.trip.cheapest },
-  })
+  a.trip.journey.start() == b.trip.journey.start()
+    and logs_look_alike(a.log.value, b.log.value)
+    and identical(a, Player {
+      ..b,
+      log: a.log,
+      trip: Trip { ..b.trip, journey: a.trip.journey, cheapest: a.trip.cheapest },
+    })
+}
+
+// The journeys that were given up may have been bound for different words.
+spec fn logs_look_alike(a: [LogEntry], b: [LogEntry]) -> Bool {
+  a.size == b.size and every at in 0..a.size {
+    a[at] == if b[at].is_passed { LogEntry { ..b[at], goal: a[at].goal } } else { b[at] }
+  }
 }
 
 spec fn look_alike(a: Room, b: Room, viewer: Str) -> Bool {
@@ -106,12 +116,23 @@ pub fn asking_leaks_nothing(
 
   if a.race is some(x) and b.race is some(y) {
     proof boards_are_the_same(x, y, viewer, name, now)
+    prove every seat in 0..x.players.size {
+      x.players[seat].public_log() == y.players[seat].public_log()
+    }
   }
 
+  prove if command is :log(whose) { a.log(viewer, whose) == b.log(viewer, whose) }
   var mail_a = Mail {}, mail_b = Mail {}, rng_a = copy rng, rng_b = copy rng
   a.run(edit mail_a, setup, name, command, now, edit rng_a)
   b.run(edit mail_b, setup, name, command, now, edit rng_b)
-  prove read_alike(mail_a.letters, mail_b.letters, viewer) by { cases command }
+  prove mail_a.letters.size == 1 and mail_a.letters[0].to == name
+  prove mail_b.letters.size == 1 and mail_b.letters[0].to == name
+  prove if name == viewer and command is :log(whose) {
+    mail_a.letters[0].text == (old a).log(viewer, whose)
+      and mail_b.letters[0].text == (old b).log(viewer, whose)
+  }
+
+  prove if name == viewer { mail_a.letters[0].text == mail_b.letters[0].text } by { cases command }
   proof_only(look_alike(a, b, viewer) and read_alike(mail_a.letters, mail_b.letters, viewer))
 }
 
@@ -133,8 +154,27 @@ pub fn hinting_leaks_nothing(
 
   var mail_a = Mail {}, mail_b = Mail {}, rng_a = copy rng, rng_b = copy rng
   a.run(edit mail_a, setup, name, :hint, now, edit rng_a)
+  prove every letter in mail_a.letters {
+    letter.to == name or letter.text == messages.took_hint(name)
+  }
+
   b.run(edit mail_b, setup, name, :hint, now, edit rng_b)
+  prove every letter in mail_b.letters {
+    letter.to == name or letter.text == messages.took_hint(name)
+  }
+
+  prove mail_a.letters.size == mail_b.letters.size
   prove look_alike(a, b, viewer)
+  prove every at, letter in mail_a.letters { letter.to == mail_b.letters[at].to }
+  prove if name == viewer
+      and (old a).race is some(was)
+      and was.seat_of(name) is some(seat)
+      and a.race is some(x)
+      and b.race is some(y) {
+    identical(x.players[seat], y.players[seat]) and x.best_way(seat) == y.best_way(seat)
+  }
+
+  prove if name == viewer { mail_a.letters == mail_b.letters }
   proof_only(look_alike(a, b, viewer) and read_alike(mail_a.letters, mail_b.letters, viewer))
 }
 
@@ -153,38 +193,17 @@ pub fn passing_leaks_nothing(
   claim result
 
   spec is_same_luck = identical(rng_a, rng_b)
+  var mail_a = Mail {}, mail_b = Mail {}
   if a.race is some(x) and b.race is some(y) {
     proof boards_are_the_same(x, y, viewer, name, now)
-    prove race.places_of(x.players) == race.places_of(y.players)
+    if x.seat_of(name) is some(seat) {
+      (pass_x, pass_y) = pass_in_both(x, y, viewer, seat, rng_a, rng_b)
+      _ = report_pass_in_both(pass_x, pass_y, viewer, a.names, seat)
+    }
   }
 
-  var mail_a = Mail {}, mail_b = Mail {}
   a.run(edit mail_a, setup, name, :pass, now, edit rng_a)
   b.run(edit mail_b, setup, name, :pass, now, edit rng_b)
-  if a.race is some(x) and b.race is some(y) {
-    prove if races_look_alike(x, y, viewer) { identical(x.board(), y.board()) } by {
-      boards_are_the_same(x, y, viewer, name, now)
-    }
-
-    prove every seat in 0..x.players.size {
-      if races_look_alike(x, y, viewer)
-          and x.players[seat].name == viewer
-          and not x.players[seat].has_left {
-        journey_letter(x, seat) == journey_letter(y, seat)
-      }
-    }
-  }
-
-  prove if is_same_luck { look_alike(a, b, viewer) }
-  prove mail_a.letters.size == mail_b.letters.size
-  prove if look_alike(a, b, viewer) and name != viewer {
-    read_alike(mail_a.letters, mail_b.letters, viewer)
-  }
-
-  prove if look_alike(a, b, viewer) and name == viewer {
-    read_alike(mail_a.letters, mail_b.letters, viewer)
-  }
-
   proof_only(
     if look_alike(a, b, viewer) {
       read_alike(mail_a.letters, mail_b.letters, viewer)

@@ -101,3 +101,71 @@ fn report_in_both(
 
   (report(a, names, seat, outcome, now), report(b, names, seat, outcome, now))
 }
+
+data PassAttempt { race: Race, given_up: Trip? }
+
+// `Race.pass`, in a form that a claim can name.
+fn attempt_pass(race: Race, seat: Seat, rng: Rng) -> PassAttempt {
+  var after = copy race, luck = copy rng
+  given_up = after.pass(seat, edit luck)
+  PassAttempt { race: after, given_up }
+}
+
+// Two passes are both refused or both made, and the viewer's own gives up the same trip in both.
+spec fn pass_alike(a: PassAttempt, b: PassAttempt, viewer: Str, seat: Seat) -> Bool {
+  seat < a.race.players.size
+    and not a.race.players[seat].has_left
+    and (a.given_up is none) == (b.given_up is none)
+    and (a.race.players[seat].name != viewer or identical(a.given_up, b.given_up))
+}
+
+fn pass_in_both(
+  a: Race,
+  b: Race,
+  viewer: Str,
+  seat: Seat,
+  rng_a: Rng,
+  rng_b: Rng,
+) -> (PassAttempt, PassAttempt) {
+  proved require races_look_alike(a, b, viewer)
+    and seat < a.players.size
+    and not a.players[seat].has_left
+  claim attempt_pass(a, seat, rng_a) returns _ and identical(attempt_pass(a, seat, rng_a), result.0)
+  claim attempt_pass(b, seat, rng_b) returns _ and identical(attempt_pass(b, seat, rng_b), result.1)
+  claim pass_alike(result.0, result.1, viewer, seat)
+  claim if identical(rng_a, rng_b) { races_look_alike(result.0.race, result.1.race, viewer) }
+
+  prove race.places_of(a.players) == race.places_of(b.players)
+  prove a.players[seat].passes_left == b.players[seat].passes_left
+  x = attempt_pass(a, seat, rng_a)
+  y = attempt_pass(b, seat, rng_b)
+  prove logs_look_alike(x.race.players[seat].log.value, y.race.players[seat].log.value)
+  prove if identical(rng_a, rng_b) {
+    players_look_alike(x.race.players[seat], y.race.players[seat], viewer)
+  }
+
+  prove every other in 0..a.players.size {
+    other == seat or players_look_alike(x.race.players[other], y.race.players[other], viewer)
+  }
+
+  (x, y)
+}
+
+// If the races look alike afterward, the viewer gets the same report of the pass.
+fn report_pass_in_both(
+  a: PassAttempt,
+  b: PassAttempt,
+  viewer: Str,
+  names: [Text],
+  seat: Seat,
+) -> (List<Letter>, List<Letter>) {
+  proved require pass_alike(a, b, viewer, seat)
+  claim report_pass(a.race, names, seat, a.given_up) returns _
+    and report_pass(a.race, names, seat, a.given_up) == result.0
+  claim report_pass(b.race, names, seat, b.given_up) returns _
+    and report_pass(b.race, names, seat, b.given_up) == result.1
+  claim if races_look_alike(a.race, b.race, viewer) { read_alike(result.0, result.1, viewer) }
+
+  prove if races_look_alike(a.race, b.race, viewer) { identical(a.race.board(), b.race.board()) }
+  (report_pass(a.race, names, seat, a.given_up), report_pass(b.race, names, seat, b.given_up))
+}
