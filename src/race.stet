@@ -674,7 +674,7 @@ pub fn Race.ending(self, now: MonotonicTime) -> Ending? {
 
 // The richest of those who stayed. Nobody can win by walking out while they're ahead.
 pub fn Race.winners(self) -> List<Text> {
-  stayed = @players.filter(player => not player.has_left)
+  stayed = @board().players.filter(player => not player.has_left)
   most = stayed.map(player => player.coins).max()
   stayed.filter(player => player.coins == most).map(player => player.name)
 }

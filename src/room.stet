@@ -6,7 +6,8 @@ import shared_state { Visitor }
 import ./commands { Command }
 import ./messages
 import ./race {
-  BadStep, Board, Limits, LogEntry, Move, Player, Race, Trip, max_players, min_players, plus,
+  BadStep, Board, Ending, Limits, LogEntry, Move, Player, Race, Trip, max_players, min_players,
+  plus,
 }
 import ./roads { Seat }
 import ./words { WordList, changes_one_letter }

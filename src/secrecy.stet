@@ -213,6 +213,20 @@ pub fn passing_leaks_nothing(
   )
 }
 
+// The end of a race shows the journeys that players were then on, but nothing from their logs,
+// which is all that's left of a journey that they gave up.
+pub proof fn ending_ignores_logs(a: Race, b: Race, ending: Ending) {
+  require identical((a.district, a.roads, a.limits), (b.district, b.roads, b.limits))
+  require a.players.size == b.players.size and every seat, player in a.players {
+    identical(player, Player { ..b.players[seat], log: player.log })
+  }
+
+  require ending is not :finished(seat) or seat < a.players.size
+  claim messages.ended(a, ending) == messages.ended(b, ending)
+
+  prove identical(a.board(), b.board())
+}
+
 // Two deals may give the others different destinations, and still look alike.
 pub fn starting_leaks_nothing(
   room: Room,
