@@ -86,7 +86,7 @@ pub proof fn letters_make_the_word(a: Str, b: Str) {
 
   // Each is the encoding of its own characters.
   unfold letters_of(a)
-  unfold letters_of(b)
+  unfold letters_of(b)  // as for a
   unicode.utf8_round_trips_text(a)
-  unicode.utf8_round_trips_text(b)
+  unicode.utf8_round_trips_text(b)  // as for a
 }

@@ -220,6 +220,8 @@ pub fn Race.new(word_list: Frozen<WordList>, names: [Text], limits: Limits, edit
   var players = List<Player>()
   for seat, name in names {
     invariant players.size == seat
+
+    // Each deal gives its player what a Race claims of everyone.
     invariant every each, player in players {
       player.trip.is_fresh(word_list, network, each)
         and player.trip.cant_beat_cheapest(word_list, network, each)

@@ -207,7 +207,6 @@ fn find_ways(atlas: Atlas, start: u32, goal: u32) -> List<Way?> {
 
     at = search.settle_next() else return search.ways
     spec reach = weight_of(search.ways[at])
-    prove is_tree(atlas, search.ways, start)
     prove every word in 0..search.ways.size {
       if word != at and is_settled(search.ways[word]) { is_explored(atlas, search.ways, word) }
     }

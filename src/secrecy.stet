@@ -91,7 +91,6 @@ pub fn leaving_leaks_nothing(
   b.leave(edit mail_b, name, now)
   is_over = was_racing and a.race is none
   prove (a.race is none) == (b.race is none)
-  prove look_alike(a, b, viewer)
   proof_only(
     look_alike(a, b, viewer) and (is_over or read_alike(mail_a.letters, mail_b.letters, viewer))
   )
@@ -132,6 +131,7 @@ pub fn asking_leaks_nothing(
       and mail_b.letters[0].text == (old b).log(viewer, whose)
   }
 
+  // The one reply is made from the board, the logs or the viewer's own journey.
   prove if name == viewer { mail_a.letters[0].text == mail_b.letters[0].text } by { cases command }
   proof_only(look_alike(a, b, viewer) and read_alike(mail_a.letters, mail_b.letters, viewer))
 }
@@ -154,15 +154,7 @@ pub fn hinting_leaks_nothing(
 
   var mail_a = Mail {}, mail_b = Mail {}, rng_a = copy rng, rng_b = copy rng
   a.run(edit mail_a, setup, name, :hint, now, edit rng_a)
-  prove every letter in mail_a.letters {
-    letter.to == name or letter.text == messages.took_hint(name)
-  }
-
   b.run(edit mail_b, setup, name, :hint, now, edit rng_b)
-  prove every letter in mail_b.letters {
-    letter.to == name or letter.text == messages.took_hint(name)
-  }
-
   prove mail_a.letters.size == mail_b.letters.size
   prove look_alike(a, b, viewer)
   prove every at, letter in mail_a.letters { letter.to == mail_b.letters[at].to }

@@ -140,14 +140,6 @@ fn pass_in_both(
   x = attempt_pass(a, seat, rng_a)
   y = attempt_pass(b, seat, rng_b)
   prove logs_look_alike(x.race.players[seat].log.value, y.race.players[seat].log.value)
-  prove if identical(rng_a, rng_b) {
-    players_look_alike(x.race.players[seat], y.race.players[seat], viewer)
-  }
-
-  prove every other in 0..a.players.size {
-    other == seat or players_look_alike(x.race.players[other], y.race.players[other], viewer)
-  }
-
   (x, y)
 }
 
