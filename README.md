@@ -55,31 +55,33 @@ It costs 3 coins, which go to nobody and may put you in debt. The others hear on
       2. warm to (secret): 1 step, spent 3, 2 hints, passed
 
 ## How it's checked
-**Proved,** under the numbers of the rules in NOTES.md:
-1. Dealing always finds a journey. Its two ends differ, and at most five legal steps join them. No step leaves a player unable to reach their destination. A finisher's or a passer's next journey starts on a word that nobody stands on, if the district has one (src/journeys.stet, src/race.stet).
+**Proved,** under the numbers of the rules in NOTES.md. A race's *district* is the group of up to 24 connected words where all its journeys begin and end.
+1. Dealing always finds a journey. Its two ends differ, and at most five legal steps join them. No step leaves you unable to reach your destination. After you finish or pass, you start on a word that nobody stands on, if the district has one (src/journeys.stet, src/race.stet).
 2. A step is accepted exactly when it changes one letter and lands on a listed word. A refused step changes nothing. Every step between listed words keeps at least one letter (src/race.stet, src/words.stet).
 3. A race begins with no roads. A new step becomes the mover's, has the same owner in both directions, and never changes hands (src/roads.stet, src/race.stet).
-4. The first use of someone else's road in a journey costs one toll, which goes to the owner in full. For the rest of that journey, the road is free to that player in both directions. During a race, only a step or a hint changes anyone's coins. Nobody's command, joining or leaving takes a coin from another player, moves them or changes their journey (src/race.stet, src/room.stet).
-5. While a race goes on, nothing that a room tells someone depends on a destination that another player has yet to reach, or gave up. That covers joining, leaving, each command (hints, passes and logs too), each refusal and the deal itself, and those who only watch. After a pass, only the passer's log depends on the destination that was given up, and the announcement that ends a race depends on no log (src/race.stet, src/secrecy.stet).
-6. The route that's kept for a finisher or a passer is made of legal steps, joins their journey's two ends, has no word twice and costs what it says. At the prices of the deal, no route in the whole list was cheaper, and none as cheap was shorter. The finisher never paid less, even by going back over roads that they'd paid for (src/links.stet, src/routes.stet, src/race.stet).
-7. A race has two to six seats, and a room has at most six people.
+4. The first time that you use someone else's road in a journey, you pay one toll, which goes to the owner in full. For the rest of that journey, the road is free to you in both directions. During a race, only a step or a hint changes anyone's coins. Nobody else can take a coin from you, move you or change your journey, by a command or by joining or leaving (src/race.stet, src/room.stet).
+5. While a race goes on, nothing that another player or a watcher is told depends on where you're bound, or on a destination that you gave up. That covers the deal, joining, leaving, and every command and refusal. After a pass, only your log remembers that destination, and the announcement that ends a race uses nothing from the logs (src/race.stet, src/secrecy.stet).
+6. The cheapest route for a journey that you finish or pass joins its two ends by legal steps, has no word twice and costs what it says. At the prices when you were dealt it, no route in the whole list was cheaper, and none as cheap was shorter. You can't finish for less, even by going back over roads that you've paid for (src/links.stet, src/routes.stet, src/race.stet).
+7. A race begins with two to six players, and a room has at most six people.
 8. Paying a toll changes no price for anyone else. A race, and each fresh journey, begins with nothing paid (src/race.stet).
-9. A hint always finds a way of legal steps, which costs what it says. At the asker's prices then, none in the whole list is cheaper, none as cheap is shorter, and none as good has an earlier next word. That step is accepted. Either it arrives with just the steps and spending foretold, or the next hint foretells the same totals, so long as the player's prices haven't changed since the step (src/routes.stet, src/race.stet, src/hints_proof.stet).
-10. A hint or a pass changes no road, and nothing of another player's. A hint costs 3 coins and is counted, unless one was bought since the last step or deal, and adds nothing to what was spent. A player begins a race with two passes. A pass uses one, and changes neither coins nor finished journeys. With none left, it changes nothing (src/race.stet, src/room.stet).
-11. A race begins with empty logs. Each arrival or pass adds one entry to the end of that player's log, with the journey's two ends, its cheapest cost, and the steps, spending and hints that were counted on the way. Nothing else changes a log, so it has just as many finished and passed journeys as the player has made (src/race.stet).
-12. Asking for a log changes nothing in the room, and sends one letter, to the asker. The exception is a race whose time has already run out, which any command ends (src/room.stet).
+9. A hint always finds a way of legal steps, which costs what it says. At your prices then, no way is cheaper, none as cheap is shorter, and ties go to the next word that's first by code point. Its step is accepted. If you follow hints to the end, and nobody else changes your prices, you arrive in just the steps, and for just the coins, that the first one said (src/routes.stet, src/race.stet, src/hints_proof.stet).
+10. Your hint or pass changes no road, and nothing of another player's. Buying a hint costs 3 coins and is counted, unless you've bought one since your last step or deal. It adds nothing to what the journey spent. You begin a race with two passes. A pass uses one, and changes neither your coins nor your finished journeys. With none left, it changes nothing (src/race.stet, src/room.stet).
+11. A race begins with empty logs. Each time that you finish or pass a journey, one entry is added to the end of your log. It has the journey's two ends, its cheapest cost, and the steps, spending and hints that were counted on the way. Nothing else changes a log (src/race.stet).
+12. Asking for a log changes nothing in the room, and only the asker is told anything. The exception is a race whose time has already run out, which any command ends (src/room.stet).
 
-A room also finishes every command without a panic, including a step that ends in a fresh deal. The exceptions are running out of memory, overflowing a player's 64-bit counts, and a panic inside the library's `Table.put`, which stores a road or a paid toll.
+A room also finishes every command without a panic. The exceptions are running out of memory, overflowing a player's 64-bit counts, and a panic inside the library's `Table.put`, which stores a road or a paid toll.
 
 **Where the proofs stop:**
-- They cover one room, from the parsed word list and a parsed command to the letters that it addresses by name. They assume the claims of Stet's libraries.
-- They share the code's prices, and its test of which characters are marks on a letter (src/letters.stet). A mistake in those is left to the tests.
-- They say nothing of what a message's words mean, such as that the line about the cheapest route prints the route that was kept, that a hint prints the way that was found, or that `/log` prints the log of the player who was named.
-- The proof of secrecy leaves out how long a reply takes, and the letters of an event that ends the race or comes just after its deadline, but for what rule 5 says above of the announcement. It treats the district and everyone's starting words as public, and doesn't say that a destination is hard to guess. Each is a word of the district that has few letters in common with its start, and a small list may have only one. On words.txt, someone who keeps track of a long race can guess about one in three.
+- They cover one room, after the word list and a player's line have been read, and before its messages are sent. They assume the claims of Stet's libraries.
+- They say what buying a hint or making a pass does, but not that typing `/hint` or `/pass` does it. So it's only tested that you're charged for `/hint`, and that it's counted in your arrival and your log. That neither command touches a road or another player, or gives a destination away, is proved.
+- They don't say that a message shows the right thing. It's only tested that an arrival prints the cheapest route, that `/hint` prints the way that was found, and that `/log` prints the named player's entries.
+- They take from the code the price of a road and a toll, the prize, the starting coins, and which characters are marks on a letter (src/letters.stet). A mistake in those is left to the tests.
+- The proof of secrecy leaves out how long a reply takes. It also leaves out what's said as a race ends, except that the announcement uses no log.
+- A secret destination may still be easy to guess. The proof treats the district and everyone's starting words as public. A destination is a word of the district that has few letters in common with its start, and a small list may have only one. On words.txt, someone who keeps track of a long race can guess about one in three.
 
 **Only tested:**
 - Reading the word list and players' lines, the wording of messages, the prices that `/look` lists, and how a race ends and who wins.
-- That a connection acts under its own name and from its own seat, and gets just the letters for that name in its room.
+- That a connection acts under its own name and from its own seat, and gets just the messages for that name in its room.
 - That a player who keeps reading stays connected whatever the others do, and how fast a room lets people in.
 - That journeys are usually three steps or more, and avoid other journeys' starts.
 - Players who join, step, ask for hints, pass or read logs at the same moment, on a simulated network.
