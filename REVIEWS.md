@@ -27,3 +27,32 @@ Two bugs, both on unusual word lists. None was found in `/log`, or on words.txt.
 
 ### What's called proved
 README.md said that the proofs reach from a parsed command to its messages, and that a hint's price is proved. But no claim says that `/hint` charges anyone: in a scratch copy whose `/hint` was free and never counted, all 265 claims were still proved. The committed program does charge. README.md now lists that link, and the same one for `/pass`, as only tested.
+
+## 2027-01-07, second review, at 6f4a766
+One small new bug, which shows in ordinary play, and a second way to meet bug 1 above. The code hasn't changed since that review, so both of its bugs are still open.
+
+### Bugs, worst first
+**3. The closing table puts the finisher on the wrong word.**
+- **Input:** the list cold, cord, card, ward, warm, with `--journeys 1`. ann and bo join, and ann types `/start`. She's dealt warm to cold, and types ward, card, cord and cold.
+- **Right answer:** her row says that she's at cold. That's her last step, as the arrival just above the table says. The race is over, so she's told of no fresh journey.
+- **What it did:** everyone is shown `  ann        16         1  ward`, or cord in other tries. The word was wrong in 20 races of 20. It was also wrong in 10 of 10 on words.txt with the default options, as when ann arrived at veto and was shown at bits. Her coins and the winner were right.
+
+**Bug 1 again: a burst of ordinary commands also throws out a player who's reading.** This takes words far longer than any language's, so it matters mainly as a second check for whoever fixes bug 1.
+- **Input:** a list of two words, which are 200 a's, and 199 a's and a b, with `--journeys 1`. Six players join, and read everything as it arrives. Two of them each send `/start`, the first word and the second, 16 times over, at once. That's 48 lines each, within the burst of 50.
+- **Right answer:** everyone stays connected, as README.md says of a player who keeps reading.
+- **What it did:** someone got "You fell too far behind." in 4 tries of 10. With five senders and words of 100 letters it was 3 of 10, and with 60 letters or fewer, none.
+
+### For the owner to decide
+- **One stranger can keep people out of a room that has free seats.** NOTES.md lets in one person a second. A script that kept joining ann's room and leaving took nearly every turn, and bo was told "Too many have just joined that room. Try again in a second." in 11 tries of 12. They can move to another room, but anyone can do this to the default one.
+- **One accidental paste loses the race.** As NOTES.md says, a line of 257 bytes disconnects its sender, and nobody gets a seat back. With two players, the other won at once. Any shorter mistake is forgiven.
+
+### What was tried, on the built server
+- 12,000 six-player races dealt on words.txt. Every destination was two to five steps away, and 99.5% were three or more. No two players began on the same word, no seat was noticeably favored, and memory stayed at 4 MB.
+- 7,000 rooms racing at once, in 328 MB. Every race ended when its time ran out.
+- An eight-minute race of 24,254 journeys among five players. A sixth never read, and was dropped without harm to the others.
+- A client that closes its sending side or hangs up with commands waiting, `/quit` and an instant return under the same name, a full server, and 100 nameless clients flooding it during play.
+- Telnet's control bytes, Unicode spaces, HTTP and TLS openings in mid-session, and Thai and Greek words.
+- A list of 2.4 million words, which loaded in 25 seconds and 1 GB, and one of 20,902 near-identical words. A list reached through a link or a pipe, and one overwritten while in use.
+- SIGTERM while a player was being slowed, SIGINT, SIGHUP and SIGKILL during a race, a restart on the same port, a port in use, and listening on IPv6.
+
+As its issue asked, this review didn't check what README.md calls proved.
