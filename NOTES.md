@@ -4,7 +4,6 @@
 - **What does a step cost?** The spec gives no prices. A new road costs 1 coin, a toll is 3, and your own road is free, so a detour can beat a toll.
 - **Cheapest as of when?** Roads change hands from nobody to somebody during a journey. The route shown is the cheapest at the moment of the deal. Waiting never lowers a price, and a road is only free again to someone who has already paid to cross it, so the finisher could not have paid less.
 - **How does a race end, and who wins?** It ends when someone has finished a set number of journeys, or time runs out. The richest player wins.
-- **May `/log NAME` show where a passed journey was bound?** The ticket lists another player's journeys as it does your own, but rule 5 says that nobody else is ever told a destination that was given up. The rule is kept. Others see `  1. ward to (secret): 1 step, spent 1, passed`, with neither the destination nor "cheapest", which depends on it. The passer sees the whole line.
 
 ### Settled by the owner
 - **Debt is unlimited.** A player who can't afford a toll goes into debt, so the owner is paid in full and nobody is cut off.
@@ -13,6 +12,9 @@
 - **Case follows Unicode's default rules,** but for İ, which is i. So Turkish KIZ is read as kiz and not kız, and German FUSS isn't fuß.
 - **Lists of near-identical words load, with no limit,** since the host chooses the list. README.md gives the cost in memory.
 - **Repeated hints get no limit of their own,** even on a huge list, since the host chooses the list.
+- **`/log NAME` keeps a passed journey's destination and cheapest cost for the passer alone.** Others see `  1. ward to (secret): 1 step, spent 1, passed`.
+- **A friend can still hand over tolls, and a stranger can still crowd a room,** since rooms are open. Players can move to a room whose name they keep to themselves.
+- **A last line with no line ending is ignored,** since it may be half typed.
 
 ## Rules that must always hold
 1. I can always get from my starting word to my destination.

@@ -85,6 +85,15 @@ test "a mistyped line is forgiven, but an endless one isn't" {
   })
 }
 
+test "a last line with no line ending is ignored" {
+  with_server(() => {
+    gather(["ann", "bo"])
+    expect send("bo", "/start") == ""
+    close("bo")
+    expect receive("ann") == "bo left.\n"
+  })
+}
+
 test "a player can look up the steps from a word" {
   with_server(() => {
     gather(["ann"])
