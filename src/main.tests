@@ -277,6 +277,69 @@ test "a player who's being slowed isn't cut off by the news of others" {
   })
 }
 
+// Sends text, and reads everything as it arrives until `time` has passed.
+fn listen(connection: Str, time: Duration, text: Str = "") -> Text {
+  write_bytes_until(connection, text, time, _ => false).bytes().utf8_lossy()
+}
+
+// Each of these words is a step from all of the others, and a list of those steps is 80 KB.
+fn crowded_words() -> List<Text> {
+  List.filled_by(400, i => "{"𠀀".repeat(49)}{Char.of(u32(0x4e00 + i)) else panic("it's Chinese")}")
+}
+
+fn count_full_price_lists(heard: Str) -> Int {
+  heard.lines().count(line => line.strip_prefix("  new, 1 coin: ")?.words().count() == 399)
+}
+
+test "players who are sent long lists of steps at once get them all, and play on" {
+  with_server(crowded_words().join("\n"), () => {
+    names: List<Text> = ["ann", "bo", "cy"]
+    gather(names)
+    lines: List<Text> = ["/start\n", "/start\n/pass\n/pass\n", ""]
+    heard = tasks.map_index(3, i => listen(names[i], 1s, lines[i]))
+    expect heard.map(text => count_full_price_lists(text)) == [1, 3, 1]
+    expect heard.sum(text => text.count(messages.already_racing)) == 1
+    for name in names { expect send(name, "/scores\n").count(" 10 ") == 3 }
+  })
+}
+
+const long_words: List<Text> = ["a".repeat(200), "{"a".repeat(199)}b"]
+
+// With `--journeys 1` on `long_words`, each of these lines' races is over in one step.
+fn quick_races(count: Size) -> Text { "/start\n{long_words.join("\n")}\n".repeat(count) }
+
+test "a burst of races on long words throws nobody out" {
+  with_server(long_words.join("\n"), ["--journeys", "1"], () => {
+    names: List<Text> = ["ann", "bo", "cy", "di", "ed", "flo"]
+    gather(names)
+    heard = tasks.map_index(6, i => listen(names[i], 1s, quick_races(if i < 2 { 16 } else { 0 })))
+    endings = heard.map(text => text.lines().filter(line => line.starts_with("The race is over")))
+    expect endings[0].size >= 16 and endings.all(each => each == endings[0])
+    for name in names { expect send(name, "/scores\n") == "{messages.no_race}\n" }
+  })
+}
+
+test "a watcher who stops reading is dropped, and holds nobody up" {
+  list = crowded_words()
+  with_server(list.join("\n"), () => {
+    gather(["ann", "bo"])
+    _ = tasks.all(() => send("ann", "/start\n"), () => receive("bo"))
+    gather(["cy"])
+    _ = write_bytes_until("cy", "/look {list[0]}\n".repeat(100), 0s, _ => true)
+
+    var heard: List<Text> = ["", ""]
+    for _ in 0..65 {
+      replies = tasks.map(["ann", "bo"], name => listen(name, 1s, "/scores\n"))
+      for i, reply in replies {
+        expect reply.count("Time left: ") == 1
+        heard[i].add(reply)
+      }
+    }
+
+    expect heard.all(text => text.count("cy left.\n") == 1)
+  })
+}
+
 test "news reaches a player at once, however many commands they have waiting" {
   pasted = each(0, 49, 50, 51, 80)
   delay = each(5ms, 95ms, 150ms)
