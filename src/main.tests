@@ -319,6 +319,47 @@ test "a burst of races on long words throws nobody out" {
   })
 }
 
+type Races = Int where 0 <= it <= 50
+type Pause = Int where 0 <= it <= 55
+
+// What ann and bo each send at once, and how many seconds di then takes before she reads it.
+data Flood { from_ann: Races, from_bo: Races, has_visitor: Bool, pause: Pause }
+
+type Floods = List<Flood> where it.size <= 2
+
+// The lines that are the same for everyone who only looks on.
+fn public_lines(heard: Str) -> List<Text> {
+  private: List<Str> = ["Your secret journey", "You're at ", "  new, "]
+  heard.lines().filter(line => not private.any(start => line.starts_with(start))).map(line => line)
+}
+
+test "whatever the others send, a player who reads it late hears all that a prompt reader does" (
+  floods: Floods,
+) {
+  with_server(long_words.join("\n"), ["--journeys", "1"], () => {
+    gather(["ann", "bo", "cy", "di"])
+    for Flood { from_ann, from_bo, has_visitor, pause } in floods {
+      time = 1s * (pause + 1)
+      (_, _, prompt, _) = tasks.all(
+        () => listen("ann", time, quick_races(min(from_ann, 16 + 3 * pause))),
+        () => listen("bo", time, quick_races(min(from_bo, 16 + 3 * pause))),
+        () => listen("cy", time),
+        () => if has_visitor { listen("ed", time, "ed\n{quick_races(16)}/quit\n") } else { "" },
+      )
+      late = listen("di", 1s)
+      expect public_lines(late) == public_lines(prompt)
+      for heard in [prompt, late] {
+        races = heard.count(" starts a race")
+        expect heard.count("Your secret journey") == races and heard.count("  new, ") == races
+      }
+    }
+
+    for name in ["ann", "bo", "cy", "di"] {
+      expect send(name, "/look x\n") == "{messages.not_listed}\n"
+    }
+  })
+}
+
 test "a watcher who stops reading is dropped, and holds nobody up" {
   list = crowded_words()
   with_server(list.join("\n"), () => {
