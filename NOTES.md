@@ -29,6 +29,7 @@
 10. My hint or pass changes no road, and nobody else's coins, prices, place or journey.
 11. My log has each journey that I've finished or passed in this race, once and in order, with the steps, coins and hints that it really took.
 12. Asking for a log costs nothing and changes nothing, and nobody else hears of it.
+13. If I keep reading, nothing that another player does gets me disconnected or makes me miss a message.
 
 ## Other rules that a player would notice
 - Words may be of any alphabet, and have two letters or more. Case doesn't matter, and accents do. An accent, a vowel sign or a tone mark is part of the letter before it, so ọ́ and का are each one letter. A line of the list is skipped if it has anything but letters, has just one, or is over 200 bytes. A player who types a one-letter word is answered as for any other unlisted word. A list with no step left is refused at startup.
@@ -44,4 +45,4 @@
 - `/log NAME` finds whoever was dealt into the race under that name, even if they've left. A watcher who has that name now sees what anyone else would. Any other NAME, even one that nobody could have, gets "Nobody of that name is in this race."
 - A watcher's bare `/log` is answered as their `/look` is. With no race on, or after the deadline, both forms are answered as `/scores` is.
 - A name or a room is up to 16 ASCII letters or digits, and is shown in lower case. Nobody can be named "you". Anyone who knows a room's name can join it. After a burst of 20, a room lets in one person a second, and asks the rest to try again.
-- A client is disconnected if it's silent for a minute before giving a name, sends a line of over 256 bytes, or stops reading. After a burst of 50, a player's commands are slowed to 10 a second, but their news isn't.
+- A client is disconnected if it's silent for a minute before giving a name, sends a line of over 256 bytes, or takes none of what's waiting for it for a minute. A client's system reports its reading in steps of up to 360 KB, so one that's far behind and reads under 6 KB a second may look as if it has stopped. After a burst of 50, a player's commands are slowed to 10 a second, but their news isn't.

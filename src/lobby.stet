@@ -2,19 +2,21 @@
 // change runs on a draft, so if it fails or panics, the state stays as it was.
 import random
 import rate_limit { Bucket, BucketLimit }
-import shared_state { SharedState, Table, Tx, Visitor }
+import shared_state { Queue, SharedState, Table, Tx, Visitor }
 import tasks
 import ./commands { Command, Member }
 import ./room { JoinRefusal, Mail, Room, Setup }
 
-const max_outbox_size = 64 << 10  // A member who falls further behind than this is disconnected.
 const mail_arrived = tasks.Notify.new()
 
 // Everyone in a room hears of each arrival, and a new connection has a fresh burst of commands.
 const join_pace = BucketLimit { n: 1, per: 1s, burst: 20 }
 
-// If `is_last` is set, the member's connection ends once the text has been sent.
-pub data Outbox { text: Text = "", is_last: Bool = false }
+// It has no limit, since how much is waiting says nothing of whether the member is reading. If
+// `is_last` is set, their connection ends once these have been sent.
+pub data Outbox { messages: Queue<Text> = Queue(), is_last: Bool = false }
+
+fn Outbox.visit_tables(edit self, edit visitor: Visitor) { @messages.visit(edit visitor) }
 
 pub shared port Shared = SharedState<Lobby>
 
@@ -27,7 +29,7 @@ pub type Lobby {
 fn Lobby.visit_tables(edit self, edit visitor: Visitor) {
   @rooms.visit_with_rows(edit visitor, Room.visit_tables)
   @joins_allowed.visit(edit visitor)
-  @outboxes.visit(edit visitor)
+  @outboxes.visit_with_rows(edit visitor, Outbox.visit_tables)
 }
 
 pub fn new() -> SharedState<Lobby> { shared_state.new(Lobby {}, Lobby.visit_tables) }
@@ -95,13 +97,12 @@ fn Lobby.deliver(edit self, edit tx: Tx, room_title: Str, mail: Mail) {
     member = Member { name: letter.to, room: room_title }
     edit outbox = @outboxes.at_to_edit(member)
     if outbox.is_last { continue }
-    outbox.is_last = outbox.text.size > max_outbox_size
-    outbox.text.add(if outbox.is_last { "You fell too far behind.\n" } else { "{letter.text}\n" })
+    outbox.messages.push_back(letter.text)
     tx.wake_all(mail_notice(member))
   }
 }
 
-pub fn Lobby.has_mail(self, member: Member) -> Bool { not @outboxes.at(member).text.is_empty() }
+pub fn Lobby.has_mail(self, member: Member) -> Bool { not @outboxes.at(member).messages.is_empty() }
 
 pub fn Lobby.take_outbox(edit self, member: Member) -> Outbox {
   replace(edit @outboxes.at_to_edit(member), Outbox {})

@@ -9,9 +9,10 @@ test "nothing is kept of a room once its last member has left" {
   expect lobby.rooms.is_empty() and lobby.joins_allowed.is_empty() and lobby.outboxes.is_empty()
 }
 
-test "a member who doesn't read is cut off, and their outbox stops growing" {
+test "a member's mail is all kept until it's taken, and in order" {
   var lobby = Lobby {}, tx = Tx.for_test()
   lobby.join(edit tx, ann)
+  _ = lobby.take_outbox(ann)
   for _ in 0..3000 {
     _ = tasks.sleep(1s)
     lobby.join(edit tx, bo)
@@ -19,11 +20,14 @@ test "a member who doesn't read is cut off, and their outbox stops growing" {
   }
 
   outbox = lobby.take_outbox(ann)
-  expect outbox.is_last and outbox.text.ends_with("You fell too far behind.\n")
-  expect outbox.text.size < max_outbox_size + 100
+  expect not outbox.is_last and outbox.messages.size() == 6000 and not lobby.has_mail(ann)
+  for at in 0..6000 {
+    expect outbox.messages.get(at)?.starts_with(if at % 2 == 0 { "bo joined" } else { "bo left" })
+      == true
+  }
 }
 
-test "a stranger who keeps coming and going can't throw out a member whose network stalls" {
+test "a stranger who keeps coming and going can't bury a member in news" {
   var lobby = Lobby {}, tx = Tx.for_test()
   lobby.join(edit tx, ann)
   for _ in 0..3000 {
@@ -32,7 +36,8 @@ test "a stranger who keeps coming and going can't throw out a member whose netwo
     lobby.leave(edit tx, bo)
   }
 
-  expect not lobby.take_outbox(ann).is_last
+  outbox = lobby.take_outbox(ann)
+  expect not outbox.is_last and outbox.messages.size() <= 2 + 2 * (19 + 3)
 }
 
 data Visits { pause_ms: u16, tries: u8, visitor: u8 }

@@ -183,7 +183,7 @@ test "players who pass and read logs at once see whole entries, and just their o
   })
 }
 
-test "a log that's larger than an outbox arrives whole, and its reader stays connected" {
+test "a log that's larger than a write arrives whole, and its reader stays connected" {
   with_server("at\nit", ["--journeys", "2000"], () => {
     gather(["ann", "bo"])
 
@@ -273,7 +273,7 @@ test "a player who's being slowed isn't cut off by the news of others" {
       () => send("ann", "/help\n".repeat(55)),
       () => crowd(15, "/start\nat\nit\nat\nit\nat\nit\n".repeat(7)),
     )
-    expect (heard + receive("ann")).count("You fell too far behind.") == 0
+    expect (heard + listen("ann", 1s)).count(messages.help) == 55
   })
 }
 
@@ -339,6 +339,7 @@ test "whatever the others send, a player who reads it late hears all that a prom
   with_server(long_words.join("\n"), ["--journeys", "1"], () => {
     gather(["ann", "bo", "cy", "di"])
     for Flood { from_ann, from_bo, has_visitor, pause } in floods {
+      wait(5s)  // With a whole burst to spend, the senders finish while cy is still listening.
       time = 1s * (pause + 1)
       (_, _, prompt, _) = tasks.all(
         () => listen("ann", time, quick_races(min(from_ann, 16 + 3 * pause))),

@@ -5,17 +5,19 @@ import shared_state
 import tasks
 import server/listener
 import ./commands { Member }
-import ./lobby { Shared }
+import ./lobby { Outbox, Shared }
 import ./messages
 import ./room { Setup }
 import ./words
 
 const max_line_size = words.max_word_size + 56
+const write_size = 64 << 10  // Messages are joined into writes of about this size.
 
 // Far faster than anyone types. A flood of steps would bury the room's other players in news.
 const pace = BucketLimit { n: 10, per: 1s, burst: 50 }
 
 pub const options: listener.Options = listener.Options {
+  write_timeout: 60s,  // A client that takes none of its mail for this long has stopped reading.
   shutdown_timeout: 4s,
   files_per_connection: 0,
   limits: tasks.Limits { cpu: :per_slice(10s), memory: 256 << 20 },
@@ -39,7 +41,7 @@ pub fn handle_connection(edit connection: listener.Connection, setup: Setup) {
   var allowance = Bucket.full(pace, Clock.monotonic())
   loop {
     outbox = shared_state.change(Shared, (state, _) => state.take_outbox(presence.member))
-    connection.send(outbox.text)
+    send_mail(edit connection, outbox)
     if outbox.is_last { return }
 
     // A player who has to wait for their turn is still sent their mail.
@@ -64,6 +66,16 @@ pub fn handle_connection(edit connection: listener.Connection, setup: Setup) {
       connection.send("{messages.bad_command}\n")
     }
   }
+}
+
+fn send_mail(edit connection: listener.Connection, outbox: Outbox) {
+  var text = ""
+  outbox.messages.each(message => {
+    text.add("{message}\n")
+    if text.size >= write_size { connection.send(replace(edit text, "")) }
+  })
+
+  connection.send(text)
 }
 
 // Asks for a name and a room until the client gives a pair that's free.
