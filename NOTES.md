@@ -4,6 +4,7 @@
 - **What does a step cost?** The spec gives no prices. A new road costs 1 coin, a toll is 3, and your own road is free, so a detour can beat a toll.
 - **Cheapest as of when?** Roads change hands from nobody to somebody during a journey. The route shown is the cheapest at the moment of the deal. Waiting never lowers a price, and a road is only free again to someone who has already paid to cross it, so the finisher could not have paid less.
 - **How does a race end, and who wins?** It ends when someone has finished a set number of journeys, or time runs out. The richest player wins.
+- **What gives way when someone reads, but more slowly than their room makes news?** They can't be dropped (rule 13), so either their mail piles up or the others wait. It piles up until the server has used about 70% of its memory. From then on, a room's commands wait while anyone in it has mail unsent. Only then can a client that has stopped reading hold up its room, for the minute until it's dropped.
 
 ### Settled by the owner
 - **Debt is unlimited.** A player who can't afford a toll goes into debt, so the owner is paid in full and nobody is cut off.

@@ -7,6 +7,7 @@ import tasks
 import ./commands { Command, Member }
 import ./room { JoinRefusal, Mail, Room, Setup }
 
+const batch_size = 64 << 10  // Messages are joined into writes of about this many bytes.
 const mail_arrived = tasks.Notify.new()
 
 // Everyone in a room hears of each arrival, and a new connection has a fresh burst of commands.
@@ -14,9 +15,12 @@ const join_pace = BucketLimit { n: 1, per: 1s, burst: 20 }
 
 // It has no limit, since how much is waiting says nothing of whether the member is reading. If
 // `is_last` is set, their connection ends once these have been sent.
-pub data Outbox { messages: Queue<Text> = Queue(), is_last: Bool = false }
+data Outbox { messages: Queue<Frozen<Text>> = Queue(), is_last: Bool = false }
 
 fn Outbox.visit_tables(edit self, edit visitor: Visitor) { @messages.visit(edit visitor) }
+
+// The lines of `count` messages.
+pub data Batch { text: Text, count: Int, is_last: Bool }
 
 pub shared port Shared = SharedState<Lobby>
 
@@ -97,13 +101,27 @@ fn Lobby.deliver(edit self, edit tx: Tx, room_title: Str, mail: Mail) {
     member = Member { name: letter.to, room: room_title }
     edit outbox = @outboxes.at_to_edit(member)
     if outbox.is_last { continue }
-    outbox.messages.push_back(letter.text)
+    outbox.messages.push_back(Frozen.of(letter.text))
     tx.wake_all(mail_notice(member))
   }
 }
 
-pub fn Lobby.has_mail(self, member: Member) -> Bool { not @outboxes.at(member).messages.is_empty() }
+pub fn Lobby.has_mail(self, member: Member) -> Bool { @count_mail(member) > 0 }
 
-pub fn Lobby.take_outbox(edit self, member: Member) -> Outbox {
-  replace(edit @outboxes.at_to_edit(member), Outbox {})
+pub fn Lobby.has_mail_in(self, room_title: Str) -> Bool {
+  @rooms.at(room_title).names.any(name => @has_mail(Member { name, room: room_title }))
+}
+
+pub fn Lobby.count_mail(self, member: Member) -> Size { @outboxes.at(member).messages.size() }
+
+// Takes the oldest messages. A little at a time, so that memory comes back as a slow reader reads.
+pub fn Lobby.take_mail(edit self, member: Member) -> Batch {
+  edit outbox = @outboxes.at_to_edit(member)
+  var text = "", count = 0
+  while text.size < batch_size and outbox.messages.pop_front() is some(message) {
+    text.add("{message.value}\n")
+    count += 1
+  }
+
+  Batch { text, count, is_last: outbox.is_last and outbox.messages.is_empty() }
 }

@@ -12,19 +12,21 @@ test "nothing is kept of a room once its last member has left" {
 test "a member's mail is all kept until it's taken, and in order" {
   var lobby = Lobby {}, tx = Tx.for_test()
   lobby.join(edit tx, ann)
-  _ = lobby.take_outbox(ann)
+  _ = lobby.take_mail(ann)
   for _ in 0..3000 {
     _ = tasks.sleep(1s)
     lobby.join(edit tx, bo)
     lobby.leave(edit tx, bo)
   }
 
-  outbox = lobby.take_outbox(ann)
-  expect not outbox.is_last and outbox.messages.size() == 6000 and not lobby.has_mail(ann)
-  for at in 0..6000 {
-    expect outbox.messages.get(at)?.starts_with(if at % 2 == 0 { "bo joined" } else { "bo left" })
-      == true
+  var heard = ""
+  while lobby.has_mail(ann) {
+    batch = lobby.take_mail(ann)
+    expect not batch.is_last and batch.text.size < batch_size + 100
+    heard.add(batch.text)
   }
+
+  expect heard == "bo joined room main. Here now: ann, bo.\nbo left.\n".repeat(3000)
 }
 
 test "a stranger who keeps coming and going can't bury a member in news" {
@@ -36,8 +38,7 @@ test "a stranger who keeps coming and going can't bury a member in news" {
     lobby.leave(edit tx, bo)
   }
 
-  outbox = lobby.take_outbox(ann)
-  expect not outbox.is_last and outbox.messages.size() <= 2 + 2 * (19 + 3)
+  expect lobby.count_mail(ann) <= 2 + 2 * (19 + 3) and not lobby.take_mail(ann).is_last
 }
 
 data Visits { pause_ms: u16, tries: u8, visitor: u8 }

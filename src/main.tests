@@ -361,6 +361,17 @@ test "whatever the others send, a player who reads it late hears all that a prom
   })
 }
 
+test "a player who quits while they're behind is sent all of their mail, and then Goodbye" {
+  with_server(long_words.join("\n"), ["--journeys", "1"], () => {
+    gather(["ann", "bo", "cy"])
+    _ = tasks.map(["ann", "cy"], name => listen(name, 30s, quick_races(50)))
+    races = send("bo", "/quit\n")
+    expect races.size > 3 * (64 << 10) and races.ends_with("\nGoodbye.\n")
+    expect races.count(" starts a race") >= 50
+    expect races.count(" starts a race") == races.count("for another race.")
+  })
+}
+
 test "a watcher who stops reading is dropped, and holds nobody up" {
   list = crowded_words()
   with_server(list.join("\n"), () => {

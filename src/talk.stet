@@ -3,18 +3,20 @@ import net
 import rate_limit { Bucket, BucketLimit }
 import shared_state
 import tasks
+import server/config
 import server/listener
 import ./commands { Member }
-import ./lobby { Outbox, Shared }
+import ./lobby { Shared }
 import ./messages
 import ./room { Setup }
 import ./words
 
 const max_line_size = words.max_word_size + 56
-const write_size = 64 << 10  // Messages are joined into writes of about this size.
 
 // Far faster than anyone types. A flood of steps would bury the room's other players in news.
 const pace = BucketLimit { n: 10, per: 1s, burst: 50 }
+
+const spare_memory = 8 << 20  // for the mail of commands that have already been let through
 
 pub const options: listener.Options = listener.Options {
   write_timeout: 60s,  // A client that takes none of its mail for this long has stopped reading.
@@ -40,19 +42,13 @@ pub fn handle_connection(edit connection: listener.Connection, setup: Setup) {
   connection.idle_timeout = forever  // A player may wait for friends, or think for a long time.
   var allowance = Bucket.full(pace, Clock.monotonic())
   loop {
-    outbox = shared_state.change(Shared, (state, _) => state.take_outbox(presence.member))
-    send_mail(edit connection, outbox)
-    if outbox.is_last { return }
+    was_last = send_mail(edit connection, presence.member)
+    if was_last { return }
 
     // A player who has to wait for their turn is still sent their mail.
-    now = Clock.monotonic()
-    if allowance.remaining(pace, now) == 0 {
+    if time_until_turn(member, allowance) is some(delay) {
       connection.flush()
-      _ = connection.wait_for(
-        notice,
-        allowance.time_until_refill(pace, now),
-        () => has_mail(member),
-      )
+      _ = connection.wait_for(notice, delay, () => has_mail(member))
       continue
     }
 
@@ -68,14 +64,30 @@ pub fn handle_connection(edit connection: listener.Connection, setup: Setup) {
   }
 }
 
-fn send_mail(edit connection: listener.Connection, outbox: Outbox) {
-  var text = ""
-  outbox.messages.each(message => {
-    text.add("{message}\n")
-    if text.size >= write_size { connection.send(replace(edit text, "")) }
-  })
+// How long to wait before asking again, if the member's next command can't be read yet.
+fn time_until_turn(member: Member, allowance: Bucket) -> Duration? {
+  now = Clock.monotonic()
+  if allowance.remaining(pace, now) == 0 { return allowance.time_until_refill(pace, now) }
 
-  connection.send(text)
+  // If mail filled the memory, anyone might be cut off. So when it's short, a room goes at the
+  // speed of its slowest reader.
+  if config.has_memory_for_growth(spare_memory) { return none }
+  is_behind = shared_state.read(Shared, state => state.has_mail_in(member.room))
+  if is_behind { pace.per / pace.n } else { none }
+}
+
+// Sends the mail that's waiting, and returns whether that was the member's last. It doesn't go on
+// to what arrives meanwhile, or a slow reader's commands might never be read.
+fn send_mail(edit connection: listener.Connection, member: Member) -> Bool {
+  var left: Int = shared_state.read(Shared, state => state.count_mail(member))
+  while left > 0 {
+    batch = shared_state.change(Shared, (state, _) => state.take_mail(member))
+    connection.send(batch.text)
+    if batch.is_last { return true }
+    left -= batch.count
+  }
+
+  false
 }
 
 // Asks for a name and a room until the client gives a pair that's free.
