@@ -304,13 +304,35 @@ test "a player who leaves just after the deadline has already won" {
 }
 
 // ann is bound from warm to cold, and bo from ward to cold. Nobody has any mail.
-fn bound_for_cold(more_words: Str = "") -> Game {
+fn bound_for_cold(more_words: Str = "", journeys: Int = 2) -> Game {
   var game = Game(["ann", "bo"])
+  game.setup.journeys = journeys
   game.setup.word_list = Frozen.of(words.parse("cold\ncord\ncard\nward\nwarm\n{more_words}"))
   game.start_with([("warm", "cold"), ("ward", "cold")])
   game.room.join(edit game.mail, "watcher")
   game.mail = Mail {}
   game
+}
+
+test "the closing table has the finisher at the destination that they reached" {
+  var game = bound_for_cold(journeys: 1)
+  closing = """
+      player  coins  journeys  at
+      ann        16         1  cold
+      bo         10         0  ward
+    ann wins!
+    """
+  expect game.say("ann", "ward\ncard\ncord\ncold").contains("\n{closing}\n")
+  expect game.hear(each("bo", "watcher")).contains("\n{closing}\n")
+}
+
+test "the closing table has an earlier finisher at the start of their fresh journey" {
+  var game = bound_for_cold()
+  told = game.say("ann", "ward\ncard\ncord\ncold").cut_text("Your secret journey: ").1
+  start = told?.first_bytes(4) else panic("she's dealt another")
+  _ = tasks.sleep(90s)
+  expect start != "cold"
+    and game.say("bo", "/look").contains("\n  ann        16         1  {start}\n")
 }
 
 const detours = "word\nworm"
