@@ -373,6 +373,9 @@ pub fn Race.move(edit self, seat: Seat, to: Text, edit rng: Rng) -> Move fails B
     @players[seat].trip.at == if has_arrived { @players[seat].trip.journey.start() } else { to }
   }
 
+  // A step leaves the mover anywhere else only if they have more journeys to make.
+  claim if succeeds and @players[seat].trip.at != to { @players[seat].arrivals < @limits.journeys }
+
   // A trip keeps its journey and its cheapest route to the end, and counts what each step cost.
   claim if succeeds {
     after = result.finished else @players[seat].trip

@@ -809,6 +809,42 @@ test "a step costs what /look says that it will" (script: Script, seed: u8) {
   play(script + script, seed, (game, event) => expect_listed_price(game, event))
 }
 
+// Goes by the messages alone. `places` has the word that each player last stepped to, or was last
+// told that they're at.
+fn expect_true_places(edit places: Map<Text, Text>, mail: Mail) {
+  for letter in mail.letters {
+    for line in letter.text.lines() {
+      match line.words().map(word => copy word.trim_chars(ascii_set(".,"))) {
+        ["You're", "at", word, ..] => places[letter.to] = word
+        ["You", "built" | "went", _, ">", word, ..] => places[letter.to] = word
+        ["You", "paid", _, _, "for", _, ">", word] => places[letter.to] = word
+        [name, coins, _, word] if cast.has(name) and coins.to_int() is not none => {
+          expect word == "(left)" or places.get(name) == word
+        }
+        else => {}
+      }
+    }
+  }
+}
+
+test "a table of scores has each player where they last stepped to, or were told that they are" (
+  script: Script,
+  finisher: Actor,
+  seed: u8,
+) {
+  // Each pass gives a fresh journey to finish, so races often end with an arrival.
+  sprint: Script = [
+    (finisher, :pass),
+    (finisher, :finish),
+    (finisher, :finish),
+    (finisher, :finish),
+  ]
+  var places = Map<Text, Text>()
+  play(script + sprint + script, seed, (game, event) => {
+    expect_true_places(edit places, game.after(event).mail)
+  })
+}
+
 test "no command leaks a destination, once players have finished journeys, left and come back" {
   var script: List<(Actor, Act)> = [
     (0, :finish),
