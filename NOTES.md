@@ -31,11 +31,12 @@
 11. My log has each journey that I've finished or passed in this race, once and in order, with the steps, coins and hints that it really took.
 12. Asking for a log costs nothing and changes nothing, and nobody else hears of it.
 13. If I keep reading, nothing that another player does gets me disconnected or makes me miss a message.
+14. A table of scores shows me, unless I've left, at the word that I last stepped to or was last told that I'm at.
 
 ## Other rules that a player would notice
 - Words may be of any alphabet, and have two letters or more. Case doesn't matter, and accents do. An accent, a vowel sign or a tone mark is part of the letter before it, so ọ́ and का are each one letter. A line of the list is skipped if it has anything but letters, has just one, or is over 200 bytes. A player who types a one-letter word is answered as for any other unlisted word. A list with no step left is refused at startup.
 - All of a race's journeys begin and end in one random district of up to 24 connected words, so that players meet. Steps may go anywhere in the list.
-- A journey can be made in one to five steps, and usually takes three or more. A fresh journey moves the player to a new starting word, which nobody stands on if the district has room.
+- A journey can be made in one to five steps, and usually takes three or more. A fresh journey moves the player to a new starting word, which nobody stands on if the district has room. An arrival that ends the race is dealt none.
 - A step on a road that's already paid for counts as a step, and adds nothing to what was spent. The step that arrives belongs to the journey that it finishes.
 - A passer's fresh start avoids the word that they stood on, as a finisher's does. The destination that they gave up has no bearing on the deal.
 - Wherever steps are priced, the reader's paid roads have a line for each owner, just before the place of that owner's toll line.

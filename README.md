@@ -56,7 +56,7 @@ It costs 3 coins, which go to nobody and may put you in debt. The others hear on
 
 ## How it's checked
 **Proved,** under the numbers of the rules in NOTES.md. A race's *district* is the group of up to 24 connected words where all its journeys begin and end.
-1. Dealing always finds a journey. Its two ends differ, and at most five legal steps join them. No step leaves you unable to reach your destination. After you finish or pass, you start on a word that nobody stands on, if the district has one (src/journeys.stet, src/race.stet).
+1. Dealing always finds a journey. Its two ends differ, and at most five legal steps join them. No step leaves you unable to reach your destination. When you're dealt a fresh journey, you start on a word that nobody stands on, if the district has one (src/journeys.stet, src/race.stet).
 2. A step is accepted exactly when it changes one letter and lands on a listed word. A refused step changes nothing. Every step between listed words keeps at least one letter (src/race.stet, src/words.stet).
 3. A race begins with no roads. A new step becomes the mover's, has the same owner in both directions, and never changes hands (src/roads.stet, src/race.stet).
 4. The first time that you use someone else's road in a journey, you pay one toll, which goes to the owner in full. For the rest of that journey, the road is free to you in both directions. During a race, only a step or a hint changes anyone's coins. Nobody else can take a coin from you, move you or change your journey, by a command or by joining or leaving (src/race.stet, src/room.stet).
@@ -68,6 +68,8 @@ It costs 3 coins, which go to nobody and may put you in debt. The others hear on
 10. Your hint or pass changes no road, and nothing of another player's. Buying a hint costs 3 coins and is counted, unless you've bought one since your last step or deal. It adds nothing to what the journey spent. You begin a race with two passes. A pass uses one, and changes neither your coins nor your finished journeys. With none left, it changes nothing (src/race.stet, src/room.stet).
 11. A race begins with empty logs. Each time that you finish or pass a journey, one entry is added to the end of your log. It has the journey's two ends, its cheapest cost, and the steps, spending and hints that were counted on the way. Nothing else changes a log (src/race.stet).
 12. Asking for a log changes nothing in the room, and only the asker is told anything. The exception is a race whose time has already run out, which any command ends (src/room.stet).
+
+Of rule 14, it's proved that a step leaves you on the word that you stepped to, unless it finishes a journey and you have more to make (src/race.stet). That you're told of each fresh start, and that a table prints your place, is only tested.
 
 A room also finishes every command without a panic. The exceptions are running out of memory, overflowing a player's 64-bit counts, and a panic inside the library's `Table.put`, which stores a road or a paid toll.
 

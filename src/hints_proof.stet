@@ -27,6 +27,7 @@ pub fn following_a_hint_keeps_its_promise(
   edit rng: Rng,
 ) -> ProofOnly<Bool> fails nothing {
   proved require seat < race.players.size and seat < later.players.size
+  proved require race.has_journey_left(seat) and later.has_journey_left(seat)
   claim result
 
   (first, second) = (race.best_way(seat), later.best_way(seat))

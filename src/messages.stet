@@ -205,7 +205,7 @@ pub fn ended(race: Race, ending: Ending) -> Text {
 
   var lines: List<Text> = ["The race is over: {why}."]
   for seat, player in race.players {
-    if ending == :finished(seat) { continue }  // They were never told their next journey.
+    if ending == :finished(seat) { continue }  // They have arrived.
     route = player.trip.cheapest.words.join(" > ")
     lines.push("{player.name} was bound for {player.trip.journey.destination()}: {route}")
   }

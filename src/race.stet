@@ -107,7 +107,9 @@ pub type Race {
   claim 2 <= @players.size <= 6
   claim every player in @players { player.trip.journey.can_be_made(@district.word_list) }
   claim every player in @players { @district.word_list.has(player.trip.at) }
-  claim every player in @players { player.trip.at != player.trip.journey.destination() }
+  claim every player in @players {
+    player.trip.at != player.trip.journey.destination() or player.arrivals >= @limits.journeys
+  }
   claim every player in @players {
     routes.can_reach(@district.word_list, player.trip.at, player.trip.journey.destination())
   }
@@ -349,7 +351,8 @@ pub type BadStep = not_one_letter | not_listed
 // `finished` is the trip that this step completed, if it did.
 pub data Move { from: Text, to: Text, passage: Passage, finished: Trip? }
 
-// Takes a step and pays for it. At the destination, it pays the prize and deals a fresh journey.
+// Takes a step and pays for it. At the destination, it pays the prize and deals a fresh journey,
+// unless that was the race's last.
 pub fn Race.move(edit self, seat: Seat, to: Text, edit rng: Rng) -> Move fails BadStep {
   require seat < @players.size
   spec before = old self
@@ -357,6 +360,7 @@ pub fn Race.move(edit self, seat: Seat, to: Text, edit rng: Rng) -> Move fails B
   spec from = trip.at
   spec owner = before.roads.owner(from, to)
   spec has_arrived = to == trip.journey.destination()
+  spec is_dealt = has_arrived and before.players[seat].arrivals + 1 < before.limits.journeys
   spec was_paid = trip.receipts.has(from, to)
   spec is_toll_due = owner is not none and owner != seat and not was_paid
   spec price = before.price(seat, from, to)
@@ -370,11 +374,11 @@ pub fn Race.move(edit self, seat: Seat, to: Text, edit rng: Rng) -> Move fails B
   claim identical(@district, before.district) and @players.size == before.players.size
   claim @limits == before.limits
   claim if succeeds {
-    @players[seat].trip.at == if has_arrived { @players[seat].trip.journey.start() } else { to }
+    @players[seat].trip.at == if is_dealt { @players[seat].trip.journey.start() } else { to }
   }
 
   // A step leaves the mover anywhere else only if they have more journeys to make.
-  claim if succeeds and @players[seat].trip.at != to { @players[seat].arrivals < @limits.journeys }
+  claim if succeeds and @players[seat].trip.at != to { @has_journey_left(seat) }
 
   // A trip keeps its journey and its cheapest route to the end, and counts what each step cost.
   claim if succeeds {
@@ -387,19 +391,23 @@ pub fn Race.move(edit self, seat: Seat, to: Text, edit rng: Rng) -> Move fails B
       and not after.is_hint_paid
   }
 
-  claim if succeeds and has_arrived {
+  claim if succeeds and is_dealt {
     @players[seat].trip.is_fresh(@district.word_list, @roads, seat)
+  }
+
+  claim if succeeds and not is_dealt and result.finished is some(done) {
+    identical(@players[seat].trip, done)
   }
 
   // A fresh journey begins on a word that nobody stands on, if the district has one.
   claim every word in @district.words {
-    if succeeds and has_arrived and before.is_empty_after(seat, to, word) {
+    if succeeds and is_dealt and before.is_empty_after(seat, to, word) {
       before.is_empty_after(seat, to, @players[seat].trip.at)
     }
   }
 
   // Of the other journeys, only their starts have any bearing on a fresh one.
-  claim if succeeds and has_arrived {
+  claim if succeeds and is_dealt {
     identical(
       @players[seat].trip,
       dealt(@district, @roads, before.places_after(seat, to), seat, old rng),
@@ -492,7 +500,7 @@ pub fn Race.move(edit self, seat: Seat, to: Text, edit rng: Rng) -> Move fails B
   }
 
   claim every a: Text, b: Text {
-    if succeeds and has_arrived { @price(seat, a, b) == @roads.price(seat, a, b) }
+    if succeeds and is_dealt { @price(seat, a, b) == @roads.price(seat, a, b) }
   }
 
   // Someone else's move never costs me a coin, moves me or changes my journey.
@@ -550,8 +558,13 @@ pub fn Race.move(edit self, seat: Seat, to: Text, edit rng: Rng) -> Move fails B
     trip.cheapest.cost - trip.spent - price,
   )
   prove places_of(@players) == before.places_after(seat, to)
-  fresh = deal(@district, @roads, places_of(@players), seat, edit rng)
-  Move { from: at, to, passage, finished: @players[seat].arrive(fresh) }
+  next = if plus(@players[seat].arrivals, 1) < @limits.journeys {
+    deal(@district, @roads, places_of(@players), seat, edit rng)
+  } else {
+    copy @players[seat].trip  // The race is over, so they stay where they've arrived.
+  }
+
+  Move { from: at, to, passage, finished: @players[seat].arrive(next) }
 }
 
 fn Player.travel(edit self, to: Str, price: u32) {
@@ -565,22 +578,29 @@ fn Player.travel(edit self, to: Str, price: u32) {
 fn Player.earn(edit self, amount: u32) { @coins = plus(@coins, amount) }
 
 // Returns the trip that has ended.
-fn Player.arrive(edit self, take fresh: Trip) -> Trip {
+fn Player.arrive(edit self, take next: Trip) -> Trip {
   @earn(prize)
   @arrivals = plus(@arrivals, 1)
-  @end_trip(fresh, is_passed: false)
+  @end_trip(next, is_passed: false)
 }
 
 // Logs the trip that the player is on, and returns it.
-fn Player.end_trip(edit self, take fresh: Trip, is_passed: Bool) -> Trip {
+fn Player.end_trip(edit self, take next: Trip, is_passed: Bool) -> Trip {
   entry = @trip.log_entry(is_passed)
   @log.edit_value(log => log.push(entry))
-  replace(edit @trip, fresh)
+  replace(edit @trip, next)
+}
+
+// Only the player whose arrival has ended the race has none.
+pub fn Race.has_journey_left(self, seat: Seat) -> Bool {
+  require seat < @players.size
+
+  @players[seat].arrivals < @limits.journeys
 }
 
 // The way that a hint gives: from where a player stands to their destination, at their prices now.
 pub fn Race.best_way(self, seat: Seat) -> Route {
-  require seat < @players.size
+  require seat < @players.size and @has_journey_left(seat)
   spec mine = @players[seat].trip
   spec goal = mine.journey.destination()
   claim never panics

@@ -4,7 +4,10 @@ const ann: Seat = 0
 const bo: Seat = 1
 const cy: Seat = 2
 
-fn limits() -> Limits { Limits { journeys: 5, deadline: Clock.monotonic() + 10m } }
+// Out of reach, so that every arrival is dealt a fresh journey.
+fn limits() -> Limits {
+  Limits { journeys: 1_000_000, deadline: Clock.monotonic() + 10m }
+}
 
 // Deals until ann goes from cold to warm, and bo from warm to cold.
 fn head_on(edit rng: Rng) -> Race { starting_at(["cold", "warm"], edit rng) }
