@@ -461,6 +461,18 @@ test "a list whose only steps are between one-letter words is refused" {
   })
 }
 
+test "İ is read as i, whether it's one character or I and a dot" {
+  (listed, typed) = (each("İ", "I\u{307}"), each("İ", "I\u{307}"))
+  with_server("{listed}K{listed}\n{listed}L{listed}\n", () => {
+    gather(["ann", "bo"])
+    expect send("ann", "/look {typed}K{typed}\n") == "From iki: ili\n"
+
+    at_iki = if send("ann", "/start\n").contains("ann at iki") { "ann" } else { "bo" }
+    _ = receive(at_iki)
+    expect send(at_iki, "{typed}L{typed}\n").starts_with("You built iki > ili.\n")
+  })
+}
+
 test "words of two letters are played, in any alphabet" {
   (one, other) = each(("काम", "नाम"), ("中国", "美国"))
   with_server("{one}\n{other}\n", () => {
