@@ -32,6 +32,7 @@
 12. Asking for a log costs nothing and changes nothing, and nobody else hears of it.
 13. If I keep reading, nothing that another player does gets me disconnected or makes me miss a message.
 14. A table of scores shows me, unless I've left, at the word that I last stepped to or was last told that I'm at.
+15. A word is read the same way whether it's in the list or I type it, with its marks composed or apart.
 
 ## Other rules that a player would notice
 - Words may be of any alphabet, and have two letters or more. Case doesn't matter, and accents do. An accent, a vowel sign or a tone mark is part of the letter before it, so ọ́ and का are each one letter. A line of the list is skipped if it has anything but letters, has just one, or is over 200 bytes. A player who types a one-letter word is answered as for any other unlisted word. A list with no step left is refused at startup.

@@ -34,10 +34,12 @@ fn parse_name(typed: Str) -> Text? {
   if is_name { typed.lower_ascii() } else { none }
 }
 
+// A word has to reach `words.normalize` as it was typed, just as a line of the list does.
 pub fn parse(line: Str) -> Command? {
+  typed = line.words().list()
   match line.lower_ascii().words().list() {
     ["/look"] => :look(none)
-    ["/look", word] => :look(try words.normalize(word))
+    ["/look", _] => :look(try words.normalize(typed[1]))
     ["/hint"] => :hint
     ["/pass"] => :pass
     ["/scores"] => :scores
@@ -46,7 +48,7 @@ pub fn parse(line: Str) -> Command? {
     ["/start"] => :start
     ["/help"] => :help
     ["/quit"] => :quit
-    [word] => :step(try words.normalize(word))
+    [_] => :step(try words.normalize(typed[0]))
     else => none
   }
 }
