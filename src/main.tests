@@ -81,7 +81,30 @@ test "a mistyped line is forgiven, but an endless one isn't" {
     expect send("ann", "\n/dance\n") == "{messages.bad_command}\n"
     expect send("ann", "/hint cold\n/pass now\n") == "{messages.bad_command}\n".repeat(2)
     expect send("ann", "/log ann bo\n") == "{messages.bad_command}\n"
-    expect send("ann", "a".repeat(1000)) == "That line is too long. Goodbye.\n"
+    expect send("ann", "a".repeat(10_000)) == "That line is too long. Goodbye.\n"
+  })
+}
+
+const too_long = "That line is too long.\n"
+
+test "a pasted line costs nothing, unless it's over 8,192 bytes" {
+  with_server(() => {
+    gather(["ann", "bo"])
+    _ = send("ann", "/start\n")
+    _ = receive("bo")
+    position = send("bo", "/look\n")
+    step = position.cut_text("new, 1 coin: ").1?.first_bytes(4) else panic("he has a step")
+
+    expect send("bo", "{step}{" ".repeat(253)}\n") == too_long
+    expect send("bo", "{"x".repeat(8192)}\n") == too_long
+    expect receive("ann") == ""
+    expect send("bo", "/look\n") == position and position.contains(", with 10 coins.")
+    expect send("bo", "{"x".repeat(256)}\n") == "{messages.bad_command}\n"
+
+    goodbye = write_bytes("bo", "{"x".repeat(8193)}\n", 1s)
+    expect goodbye.bytes() == "That line is too long. Goodbye.\n" and goodbye.is_closed()
+    heard = receive("ann")
+    expect heard.starts_with("bo left.\n") and heard.contains("\nann wins!\n")
   })
 }
 
