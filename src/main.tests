@@ -108,6 +108,59 @@ test "a pasted line costs nothing, unless it's over 8,192 bytes" {
   })
 }
 
+type LongSize = Int where 257 <= it <= 8192
+
+test "any line of 257 to 8,192 bytes is refused once, and does nothing else" (
+  size: LongSize,
+  start: u8,
+  filler: u8,
+  has_cr: Bool,
+  pause_at: u16,
+  is_named: Bool,
+) {
+  starts: List<Str> = ["", "bo", "/start", "/quit", "/help", "cold", "é"]
+  var line = copy starts[Int(start) % starts.size].bytes
+  line.grow_to(size, if filler is '\n' | '\r' { ' ' } else { filler })
+  line.extend(if has_cr { "\r\n" } else { "\n" })
+  cut = line.size - 1 - Int(pause_at) % line.size
+  with_server(() => {
+    if is_named { gather(["ann", "bo"]) } else { gather(["ann"]) }
+    _ = receive("bo")
+    expect write_bytes("bo", line[..cut], 1s).bytes().is_empty()
+    expect write_bytes("bo", line[cut..], 1s).bytes() == too_long
+    expect receive("ann") == ""
+    if not is_named {
+      expect send("bo", "bo\n").starts_with("bo joined room main.")
+    }
+
+    expect send("bo", "/scores\n") == "{messages.no_race}\n"
+  })
+}
+
+test "a line is measured in the bytes that were sent, without its ending" {
+  ending = each("\n", "\r\n")
+  with_server(() => {
+    gather(["ann"])
+    expect send("ann", "{"/help".pad_end(256)}{ending}") == "{messages.help}\n"
+    expect write_bytes("ann", concat([List.filled(256, u8(0xff)), ending]), 1s).bytes()
+      == "{messages.bad_command}\n"
+    expect send("ann", "{"é".repeat(129)}{ending}") == too_long
+    expect send("ann", "{" ".repeat(8192)}{ending[..ending.size - 1]}") == ""
+    expect send("ann", "\n") == too_long
+    expect send(each("ann", "nameless"), "{"x".repeat(8193)}{ending}")
+      .ends_with("That line is too long. Goodbye.\n")
+  })
+}
+
+test "a line that's too long counts as one command toward a player's pace" {
+  with_server(() => {
+    gather(["ann"])
+    answers = listen("ann", 1s, "{"x".repeat(600)}\n".repeat(100))
+    expect 55 <= answers.count(too_long) <= 65
+    expect answers + listen("ann", 5s) == too_long.repeat(100)
+  })
+}
+
 test "a last line with no line ending is ignored" {
   with_server(() => {
     gather(["ann", "bo"])
