@@ -161,6 +161,14 @@ test "a line that's too long counts as one command toward a player's pace" {
   })
 }
 
+test "a web page can't get a browser into a room by way of a long address" {
+  with_server(() => {
+    gather(["ann"])
+    request = "POST /{"x".repeat(each(10, 300, 8000))} HTTP/1.1\r\nHost: here\r\n\r\nbo\n"
+    expect write_bytes("browser", request, 1s).is_closed() and receive("ann") == ""
+  })
+}
+
 test "a last line with no line ending is ignored" {
   with_server(() => {
     gather(["ann", "bo"])

@@ -14,6 +14,7 @@ pub const bad_name =
   "Try another name. Use up to {max_name_size} letters (a-z) or digits, and not 'you'."
 
 pub const bad_command = "That isn't a word or a command. Type /help for the list."
+pub const too_long = "That line is too long."
 pub const not_listed = "That isn't in the word list."
 
 pub const too_few_players = "A race needs at least two players."

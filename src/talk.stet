@@ -11,7 +11,8 @@ import ./messages
 import ./room { Setup }
 import ./words
 
-const max_line_size = words.max_word_size + 56
+const max_line_size = words.max_word_size + 56  // A longer line is refused.
+const max_paste_size = 8192                     // A longer one ends the connection.
 
 // Far faster than anyone types. A flood of steps would bury the room's other players in news.
 const pace = BucketLimit { n: 10, per: 1s, burst: 50 }
@@ -53,9 +54,9 @@ pub fn handle_connection(edit connection: listener.Connection, setup: Setup) {
     }
 
     connection.mark_idle()
-    line = connection.read_line_or(max_line_size, notice, () => has_mail(member)) else continue
+    line = connection.read_line_or(max_paste_size, notice, () => has_mail(member)) else continue
     _ = allowance.try_take(pace, Clock.monotonic())
-    typed = line.utf8_lossy()
+    typed = accept_line(edit connection, line) else continue
     if commands.parse(typed) is some(command) {
       shared_state.change(Shared, (state, tx) => state.run(edit tx, setup, member, command))
     } else if not typed.is_blank() {
@@ -90,11 +91,20 @@ fn send_mail(edit connection: listener.Connection, member: Member) -> Bool {
   false
 }
 
+// Returns a line's text, or else tells the client that it's too long.
+fn accept_line(edit connection: listener.Connection, line: [u8]) -> Text? {
+  if line.size <= max_line_size { return line.utf8_lossy() }
+  connection.send("{messages.too_long}\n")
+  none
+}
+
 // Asks for a name and a room until the client gives a pair that's free.
 fn admit(edit connection: listener.Connection) -> Presence {
   loop {
     connection.mark_idle()
-    member = commands.parse_member(connection.read_line(max_line_size).utf8_lossy()) else {
+    line = connection.read_line(max_paste_size)
+    typed = accept_line(edit connection, line) else continue
+    member = commands.parse_member(typed) else {
       connection.send("{messages.bad_name}\n")
       continue
     }
@@ -113,7 +123,7 @@ pub fn send_goodbye(socket: net.Conn, reason: listener.EndReason) {
     :full => "The server is full.\n"
     :draining => "The server is shutting down.\n"
     :idle => "You took too long. Goodbye.\n"
-    :too_long => "That line is too long. Goodbye.\n"
+    :too_long => "{messages.too_long} Goodbye.\n"
     :stopped(_) | :closed | :aborted => return
   }
 
