@@ -57,6 +57,26 @@ test "a client whose name is refused can try again" {
   })
 }
 
+const name_prompt =
+  "Type your name. To play in a room of your own, add its name, as in: ann attic\n"
+
+test "a newcomer can read the rules or leave before giving a name" {
+  with_server(() => {
+    gather(["ann"])
+    _ = receive("new")
+    expect send("new", " /HELP \n") == "{messages.help}\n{name_prompt}"
+    expect send("new", "/start\n")
+      == "Try another name. Use up to 16 letters (a-z) or digits, and not 'you'.\n"
+    expect send("new", "{"x".repeat(300)}\n") == too_long
+    expect send("new", "cy\n").starts_with("cy joined room main.")
+
+    _ = receive("other")
+    goodbye = write_bytes("other", "/quit\ndi\n", 1s)
+    expect goodbye.bytes() == "Goodbye.\n" and goodbye.is_closed()
+    expect receive("ann") == "cy joined room main. Here now: ann, cy.\n"
+  })
+}
+
 test "of eight who join at once, six get in" {
   with_server(() => {
     replies = simulate(only: [], () => tasks.map_index(8, i => send("p{i}", "p{i}\n")))
