@@ -77,6 +77,42 @@ test "a newcomer can read the rules or leave before giving a name" {
   })
 }
 
+test "at the name prompt, just /help and /quit are commands, in any case and spacing" (
+  capitals: u8,
+  before: u8,
+  after: u8,
+) {
+  // Every command that the help lists, and some near misses.
+  listed = messages.help.lines().filter(line => line.starts_with("  /"))
+  lines = listed.map(line => copy line[..14].trim())
+    + ["/help", "/help me", "/quit now", "ann /quit", "/"]
+  spaces: List<Str> = ["", " ", "\t", "   "]
+  with_server(() => {
+    for line in lines {
+      var typed = copy spaces[Int(before) % 4]
+      for at, c in line.char_list() {
+        typed.add(if (capitals >> (at % 8)) & 1 == 1 { "{c}".upper_ascii() } else { "{c}" })
+      }
+
+      _ = receive(line)
+      reply = write_bytes(line, "{typed}{spaces[Int(after) % 4]}\r\n", 1s)
+      expect reply.is_closed() == (line == "/quit")
+      expect reply.bytes().utf8_lossy() == match line {
+        "/help" => "{messages.help}\n{name_prompt}"
+        "/quit" => "Goodbye.\n"
+        else => "{messages.bad_name}\n"
+      }
+    }
+  })
+}
+
+test "help and quit without their slashes are names" {
+  name = each("help", "quit")
+  with_server(() => {
+    expect send(name, "{name}\n").contains("\n{name} joined room main.")
+  })
+}
+
 test "of eight who join at once, six get in" {
   with_server(() => {
     replies = simulate(only: [], () => tasks.map_index(8, i => send("p{i}", "p{i}\n")))
