@@ -50,5 +50,6 @@
 - `/log NAME` finds whoever was dealt into the race under that name, even if they've left. A watcher who has that name now sees what anyone else would. Any other NAME, even one that nobody could have, gets "Nobody of that name is in this race."
 - A watcher's bare `/log` is answered as their `/look` is. With no race on, or after the deadline, both forms are answered as `/scores` is.
 - A name or a room is up to 16 ASCII letters or digits, and is shown in lower case. Nobody can be named "you". Anyone who knows a room's name can join it. After a burst of 20, a room lets in one person a second, and asks the rest to try again.
+- At the name prompt, `/quit` gets "Goodbye." and closes the connection, and `/help` gets the help and then the prompt again. Any other command there is a bad name.
 - A line of 257 to 8,192 bytes, not counting its ending, gets "That line is too long." once, even at the name prompt. None of it is acted on, and nobody else hears of it. It counts as one command toward a player's pace.
 - A client is disconnected if it's silent for a minute before giving a name, sends a line of over 8,192 bytes, or takes none of what's waiting for it for a minute. A client's system reports its reading in steps of up to 360 KB, so one that's far behind and reads under 6 KB a second may look as if it has stopped. After a burst of 50, a player's commands are slowed to 10 a second, but their news isn't.

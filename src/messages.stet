@@ -5,10 +5,11 @@ import ./race { BadStep, Board, Ending, LogEntry, Move, Race, Trip, hint_cost, p
 import ./roads { Passage, Seat, building_cost, toll }
 import ./routes { Route }
 
-pub const welcome = """
-  TOLL ROADS BETWEEN WORDS
-  Type your name. To play in a room of your own, add its name, as in: ann attic
-  """
+pub const name_prompt =
+  "Type your name. To play in a room of your own, add its name, as in: ann attic"
+
+pub const welcome = "TOLL ROADS BETWEEN WORDS\n{name_prompt}"
+pub const goodbye = "Goodbye."
 
 pub const bad_name =
   "Try another name. Use up to {max_name_size} letters (a-z) or digits, and not 'you'."

@@ -126,7 +126,7 @@ pub fn Room.run(
     :log(whose) => mail.tell(name, @log(name, whose))
     :start => @start(edit mail, setup, name, now, edit rng)
     :help => mail.tell(name, messages.help)
-    :quit => mail.tell(name, "Goodbye.")
+    :quit => mail.tell(name, messages.goodbye)
   }
 }
 

@@ -37,7 +37,7 @@ fn has_mail(member: Member) -> Bool { shared_state.read(Shared, state => state.h
 
 pub fn handle_connection(edit connection: listener.Connection, setup: Setup) {
   connection.send("{messages.welcome}\n")
-  presence = admit(edit connection)
+  presence = admit(edit connection) else return connection.send("{messages.goodbye}\n")
   member = presence.member
   notice = lobby.mail_notice(member)
   connection.idle_timeout = forever  // A player may wait for friends, or think for a long time.
@@ -98,14 +98,19 @@ fn accept_line(edit connection: listener.Connection, line: [u8]) -> Text? {
   none
 }
 
-// Asks for a name and a room until the client gives a pair that's free.
-fn admit(edit connection: listener.Connection) -> Presence {
+// Asks for a name and a room until the client gives a pair that's free. It's none if they quit.
+fn admit(edit connection: listener.Connection) -> Presence? {
   loop {
     connection.mark_idle()
     line = connection.read_line(max_paste_size)
     typed = accept_line(edit connection, line) else continue
     member = commands.parse_member(typed) else {
-      connection.send("{messages.bad_name}\n")
+      match commands.parse(typed) {
+        some(:quit) => return none
+        some(:help) => connection.send("{messages.help}\n{messages.name_prompt}\n")
+        else => connection.send("{messages.bad_name}\n")
+      }
+
       continue
     }
 
