@@ -4,6 +4,7 @@
 - **What does a step cost?** The spec gives no prices. A new road costs 1 coin, a toll is 3, and your own road is free, so a detour can beat a toll.
 - **Cheapest as of when?** Roads change hands from nobody to somebody during a journey. The route shown is the cheapest at the moment of the deal. Waiting never lowers a price, and a road is only free again to someone who has already paid to cross it, so the finisher could not have paid less.
 - **How does a race end, and who wins?** It ends when someone has finished a set number of journeys, or time runs out. The richest player wins.
+- **When has a client stopped reading?** When it has taken none of what's waiting for it for a minute. Its system reports reading in steps of up to 360 KB, so one that's far behind and reads under 6 KB a second can look the same, and be dropped.
 - **What gives way when someone reads, but more slowly than their room makes news?** They can't be dropped (rule 13), so either their mail piles up or the others wait. It piles up until the server has used about 70% of its memory. From then on, a room's commands wait while anyone in it has mail unsent. Only then can a client that has stopped reading hold up its room, for the minute until it's dropped.
 - **Is a word that takes over 256 bytes with its marks apart a word, or a line that's too long?** Rule 15 says the first, and the rule for long lines, "whatever it holds", the second. It's too long. A listed word has at most 200 bytes when composed, so it can always be typed that way. It takes some 85 accented letters or 28 Korean syllables to meet this.
 - **Does "whatever it holds" cover a first line that's an HTTP request?** No. A connection that begins as a browser's does is closed with no reply, whatever the line's length, so that a web page can't make its visitor's browser join a room.
@@ -52,4 +53,4 @@
 - A name or a room is up to 16 ASCII letters or digits, and is shown in lower case. Nobody can be named "you". Anyone who knows a room's name can join it. After a burst of 20, a room lets in one person a second, and asks the rest to try again.
 - At the name prompt, `/quit` gets "Goodbye." and closes the connection, and `/help` gets the help and then the prompt again. Any other command there is a bad name.
 - A line of 257 to 8,192 bytes, not counting its ending, gets "That line is too long." once, even at the name prompt. None of it is acted on, and nobody else hears of it. It counts as one command toward a player's pace.
-- A client is disconnected if it's silent for a minute before giving a name, sends a line of over 8,192 bytes, or takes none of what's waiting for it for a minute. A client's system reports its reading in steps of up to 360 KB, so one that's far behind and reads under 6 KB a second may look as if it has stopped. After a burst of 50, a player's commands are slowed to 10 a second, but their news isn't.
+- A client is disconnected if it's silent for a minute before giving a name, sends a line of over 8,192 bytes, or stops reading. After a burst of 50, a player's commands are slowed to 10 a second, but their news isn't.

@@ -10,6 +10,8 @@ words.txt has 1,406 common four-letter words. Any UTF-8 file with a word on each
 
 Words that differ in the same one place are all a step from each other, so a group of n of them takes about 4n² bytes. 5,000 two-character words with the same first character take 100 MB, and 10,000 take 400 MB. There's no limit on that, since you choose the list.
 
+What a player has yet to read waits in memory, so nobody is dropped for being sent a lot. A client that takes nothing for a minute is dropped. If memory runs short, a room waits for its slowest reader. The memory is the machine's or the container's, unless you set a limit, as in `STET_MEMORY=1G`.
+
 ## Play it
 Connect, as with `nc 127.0.0.1 7000`, and type your name. Once two to six of you are in the room, anyone can type `/start`. For a room of your own, type its name after yours, as in `ann attic`.
 
@@ -30,7 +32,7 @@ There are no turns. Type a word to step to it. You begin with 10 coins, and each
 
 You pay for a road once in a journey, and each fresh journey begins with nothing paid. If you can't afford a toll, you go into debt, which has no limit. So a friend can still hand over one toll for each road in each journey, including one that they pass.
 
-`/look` shows where you are, and `/look WORD` prices the steps from any word, so you can plan a detour. There are also `/scores`, `/help` and `/quit`. NOTES.md has the finer rules.
+`/look` shows where you are, and `/look WORD` prices the steps from any word, so you can plan a detour. There are also `/scores`, `/help` and `/quit`, and the last two work before you have a name. NOTES.md has the finer rules.
 
 ### If you're stuck
 `/hint` tells you your best next step, at your own prices now. Of equally cheap ways it takes a shortest, and then the next word that's first by code point.
@@ -82,9 +84,11 @@ A room also finishes every command without a panic. The exceptions are running o
 - A secret destination may still be easy to guess. The proof treats the district and everyone's starting words as public. A destination is a word of the district that has few letters in common with its start, and a small list may have only one. On words.txt, someone who keeps track of a long race can guess about one in three.
 
 **Only tested:**
-- Reading the word list and players' lines, the wording of messages, the prices that `/look` lists, and how a race ends and who wins.
+- Reading the word list and players' lines, including long lines, the name prompt, and that a word is read alike in both (rule 15).
+- The wording of messages, the prices that `/look` lists, and how a race ends and who wins.
 - That a connection acts under its own name and from its own seat, and gets just the messages for that name in its room.
-- That a player who keeps reading stays connected whatever the others do, and how fast a room lets people in.
+- That a player who keeps reading stays connected and misses nothing, whatever the others do (rule 13), and that one who stops is dropped. Besides simulated floods, that's tried on real sockets, with 10,000 near-identical words (test/dense.stet), and with more mail than the server has memory for (test/late_readers.stet).
+- How fast a room lets people in.
 - That journeys are usually three steps or more, and avoid other journeys' starts.
 - Players who join, step, ask for hints, pass or read logs at the same moment, on a simulated network.
 - A six-player race on real sockets, with all 456,976 strings of four letters as the list (test/run.stet). On that list, starting a race holds up the server for about a second, and each pass or hint, even a free one, for up to a third of a second.

@@ -13,8 +13,9 @@ const mail_arrived = tasks.Notify.new()
 // Everyone in a room hears of each arrival, and a new connection has a fresh burst of commands.
 const join_pace = BucketLimit { n: 1, per: 1s, burst: 20 }
 
-// It has no limit, since how much is waiting says nothing of whether the member is reading. If
-// `is_last` is set, their connection ends once these have been sent.
+// It has no limit, since how much is waiting says nothing of whether the member is reading. The
+// messages are frozen so that no change copies them. If `is_last` is set, the member's connection
+// ends once they have been sent.
 data Outbox { messages: Queue<Frozen<Text>> = Queue(), is_last: Bool = false }
 
 fn Outbox.visit_tables(edit self, edit visitor: Visitor) { @messages.visit(edit visitor) }
