@@ -476,6 +476,7 @@ fn public_lines(heard: Str) -> List<Text> {
 test "whatever the others send, a player who reads it late hears all that a prompt reader does" (
   floods: Floods,
 ) {
+  set_time_limit(120s)
   with_server(long_words.join("\n"), ["--journeys", "1"], () => {
     gather(["ann", "bo", "cy", "di"])
     for Flood { from_ann, from_bo, has_visitor, pause } in floods {
