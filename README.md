@@ -13,9 +13,9 @@ Words that differ in the same one place are all a step from each other, so a gro
 What a player has yet to read waits in memory, so nobody is dropped for being sent a lot. A client that takes nothing for a minute is dropped. If memory runs short, a room waits for its slowest reader. The memory is the machine's or the container's, unless you set a limit, as in `STET_MEMORY=1G`.
 
 ## Play it
-Connect, as with `nc 127.0.0.1 7000`, and type your name. Once two to six of you are in the room, anyone can type `/start`. For a room of your own, type its name after yours, as in `ann attic`.
+Connect, as with `nc 127.0.0.1 7000`, and type your name. Once two to six of you are in the room, anyone can type `/start`. For a room of your own, type its name after yours, as in `ann attic`. Anyone who knows a room's name can join it.
 
-There are no turns. Type a word to step to it. You begin with 10 coins, and each journey that you finish wins 10 more. The richest player wins.
+There are no turns. Type a word to step to it. You begin with 10 coins, and each journey that you finish wins 10 more. Everyone sees every step, and each finisher's cheapest route. The richest player wins, and those who are equally rich share the win.
 
 | A step that is | Costs |
 |-|-|
@@ -61,17 +61,16 @@ It costs 3 coins, which go to nobody and may put you in debt. The others hear on
 1. Dealing always finds a journey. Its two ends differ, and at most five legal steps join them. No step leaves you unable to reach your destination. When you're dealt a fresh journey, you start on a word that nobody stands on, if the district has one (src/journeys.stet, src/race.stet).
 2. A step is accepted exactly when it changes one letter and lands on a listed word. A refused step changes nothing. Every step between listed words keeps at least one letter (src/race.stet, src/words.stet).
 3. A race begins with no roads. A new step becomes the mover's, has the same owner in both directions, and never changes hands (src/roads.stet, src/race.stet).
-4. The first time that you use someone else's road in a journey, you pay one toll, which goes to the owner in full. For the rest of that journey, the road is free to you in both directions. During a race, only a step or a hint changes anyone's coins. Nobody else can take a coin from you, move you or change your journey, by a command or by joining or leaving (src/race.stet, src/room.stet).
+4. The first time that you use someone else's road in a journey, you pay one toll, which goes to the owner in full. For the rest of that journey, the road is free to you in both directions. Paying changes no price for anyone else, and a race, and each fresh journey, begins with nothing paid. During a race, only a step or a hint changes anyone's coins. Nobody else can take a coin from you, move you or change your journey, by a command or by joining or leaving (src/race.stet, src/room.stet).
 5. While a race goes on, nothing that another player or a watcher is told depends on where you're bound, or on a destination that you gave up. That covers the deal, joining, leaving, and every command and refusal. After a pass, only your log remembers that destination, and the announcement that ends a race uses nothing from the logs (src/race.stet, src/secrecy.stet).
 6. The cheapest route for a journey that you finish or pass joins its two ends by legal steps, has no word twice and costs what it says. At the prices when you were dealt it, no route in the whole list was cheaper, and none as cheap was shorter. You can't finish for less, even by going back over roads that you've paid for (src/links.stet, src/routes.stet, src/race.stet).
 7. A race begins with two to six players, and a room has at most six people.
-8. Paying a toll changes no price for anyone else. A race, and each fresh journey, begins with nothing paid (src/race.stet).
-9. A hint always finds a way of legal steps, which costs what it says. At your prices then, no way is cheaper, none as cheap is shorter, and ties go to the next word that's first by code point. Its step is accepted. If you follow hints to the end, and nobody else changes your prices, you arrive in just the steps, and for just the coins, that the first one said (src/routes.stet, src/race.stet, src/hints_proof.stet).
-10. Your hint or pass changes no road, and nothing of another player's. Buying a hint costs 3 coins and is counted, unless you've bought one since your last step or deal. It adds nothing to what the journey spent. You begin a race with two passes. A pass uses one, and changes neither your coins nor your finished journeys. With none left, it changes nothing (src/race.stet, src/room.stet).
-11. A race begins with empty logs. Each time that you finish or pass a journey, one entry is added to the end of your log. It has the journey's two ends, its cheapest cost, and the steps, spending and hints that were counted on the way. Nothing else changes a log (src/race.stet).
-12. Asking for a log changes nothing in the room, and only the asker is told anything. The exception is a race whose time has already run out, which any command ends (src/room.stet).
+8. A hint always finds a way of legal steps, which costs what it says. At your prices then, no way is cheaper, none as cheap is shorter, and ties go to the next word that's first by code point. Its step is accepted. If you follow hints to the end, and nobody else changes your prices, you arrive in just the steps, and for just the coins, that the first one said (src/routes.stet, src/race.stet, src/hints_proof.stet).
+9. Your hint or pass changes no road, and nothing of another player's. Buying a hint costs 3 coins and is counted, unless you've bought one since your last step or deal. It adds nothing to what the journey spent. You begin a race with two passes. A pass uses one, and changes neither your coins nor your finished journeys. With none left, it changes nothing (src/race.stet, src/room.stet).
+10. A race begins with empty logs. Each time that you finish or pass a journey, one entry is added to the end of your log. It has the journey's two ends, its cheapest cost, and the steps, spending and hints that were counted on the way. Nothing else changes a log (src/race.stet).
+11. Asking for a log changes nothing in the room, and only the asker is told anything. The exception is a race whose time has already run out, which any command ends (src/room.stet).
 
-Of rule 14, it's proved that a step leaves you on the word that you stepped to, unless it finishes a journey and you have more to make (src/race.stet). That you're told of each fresh start, and that a table prints your place, is only tested.
+Of rule 13, it's proved that a step leaves you on the word that you stepped to, unless it finishes a journey and you have more to make (src/race.stet). That you're told of each fresh start, and that a table prints your place, is only tested.
 
 A room also finishes every command without a panic. The exceptions are running out of memory, overflowing a player's 64-bit counts, and a panic inside the library's `Table.put`, which stores a road or a paid toll.
 
@@ -84,10 +83,10 @@ A room also finishes every command without a panic. The exceptions are running o
 - A secret destination may still be easy to guess. The proof treats the district and everyone's starting words as public. A destination is a word of the district that has few letters in common with its start, and a small list may have only one. On words.txt, someone who keeps track of a long race can guess about one in three.
 
 **Only tested:**
-- Reading the word list and players' lines, including long lines, the name prompt, and that a word is read alike in both (rule 15).
+- Reading the word list and players' lines, including long lines, the name prompt, and that a word is read alike in both (rule 14).
 - The wording of messages, the prices that `/look` lists, and how a race ends and who wins.
 - That a connection acts under its own name and from its own seat, and gets just the messages for that name in its room.
-- That a player who keeps reading stays connected and misses nothing, whatever the others do (rule 13), and that one who stops is dropped. Besides simulated floods, that's tried on real sockets, with 10,000 near-identical words (test/dense.stet), and with more mail than the server has memory for (test/late_readers.stet).
+- That a player who keeps reading stays connected and misses nothing, whatever the others do (rule 12), and that one who stops is dropped. Besides simulated floods, that's tried on real sockets, with 10,000 near-identical words (test/dense.stet), and with more mail than the server has memory for (test/late_readers.stet).
 - How fast a room lets people in.
 - That journeys are usually three steps or more, and avoid other journeys' starts.
 - Players who join, step, ask for hints, pass or read logs at the same moment, on a simulated network.
