@@ -377,6 +377,23 @@ test "a race runs out of time though nobody types" {
   })
 }
 
+test "a race's time is rounded up to a second, and all who are equally rich share the win" {
+  with_server(options: ["--time", "1500ms"], () => {
+    gather(["ann", "bo", "cy"])
+    terms = "\nIt ends when someone finishes 5 journeys, or in 0:02. The richest player wins.\n"
+    for heard in [send("ann", "/start\n"), receive("bo"), receive("cy")] {
+      expect heard.contains(terms)
+    }
+
+    wait(3s)
+    for name in ["ann", "bo", "cy"] {
+      lines = receive(name).lines().map(line => copy line)
+      expect lines is [.., last_row, "ann and bo and cy tie!", "Type /start for another race."]
+        and last_row.starts_with("  cy         10         0  ")
+    }
+  })
+}
+
 test "a flood of commands is slowed, and none is dropped" {
   with_server(() => {
     gather(["ann"])
@@ -560,6 +577,29 @@ test "those who are turned away from a full room don't use up its arrivals" {
   })
 }
 
+test "someone who finds a room full can name another on the same connection" {
+  with_server(() => {
+    gather(["ann", "bo", "cy", "di", "ed", "flo"])
+    _ = receive("new")
+    expect send("new", "gus\n") == "That room is full. Type your name and another room.\n"
+    expect send("new", "Abcdefghijklmno7 ATTIC\n")
+      .starts_with("abcdefghijklmno7 joined room attic. Here now: abcdefghijklmno7.\n")
+  })
+}
+
+test "the twenty-first to join a room in a second is asked to try again, and can" {
+  with_server(() => {
+    _ = receive("cy")
+    _ = write_bytes("ann", "ann\n", 10ms)
+    for visit in 0..19 { _ = write_bytes("bo{visit}", "bo\n/quit\n", 10ms) }
+
+    expect send("cy", "cy\n") == "Too many have just joined that room. Try again in a second.\n"
+    wait(1s)
+    expect send("cy", "cy\n").starts_with("cy joined room main. Here now: ann, cy.\n")
+    expect receive("ann").count("bo left.\n") == 19
+  })
+}
+
 // Starts the server on a list, which it may refuse, and passes `scenario` what has happened since.
 fn start_on(list: Str, scenario: fn(scenarios.Checkpoint)) {
   scenarios.run(
@@ -599,6 +639,18 @@ test "a list whose only steps are between one-letter words is refused" {
     expect since.exit_codes() == [2]
     expect since.log_lines()
       == ["error: --words: no two of its words of two letters or more are one letter apart"]
+  })
+}
+
+test "a bad option or a missing list is refused, and the server doesn't listen" {
+  (options, code, error) = each(
+    ("--words words.txt --journeys 0", 2, "error: --journeys must be at least 1\n"),
+    ("--words words.txt --time 0s", 2, "error: --time must be more than 0s\n"),
+    ("--words missing.txt", 1, "error: \"missing.txt\": no such file or folder\n"),
+  )
+  scenarios.run(main, autostart: false, files: [("words.txt", "at\nit")], () => {
+    ended = scenarios.run_command("--listen 127.0.0.1:8090 {options}")
+    expect ended.exit_code == code and ended.stderr == error and ended.stdout == ""
   })
 }
 

@@ -182,6 +182,41 @@ test "each owner's paid roads come just before their tolls" {
   expect not game.say("cy", "/look aa").contains("paid")
 }
 
+// ann has built from warm to card, and gone back to ward, and bo has paid her to get to card.
+fn after_one_toll() -> Game {
+  var game = Game(["ann", "bo", "cy"])
+  game.start_with([("warm", "cold"), ("ward", "cold"), ("cold", "warm")])
+  game.mail = Mail {}
+  game.say("ann", "ward\ncard\nward")
+  game.say("bo", "card")
+  game
+}
+
+test "a third player is told just who built, who went for free and who paid whom" {
+  var game = after_one_toll()
+  expect game.hear("cy") == """
+    ann built warm > ward.
+    ann built ward > card.
+    ann went card > ward for free.
+    bo paid ann 3 for ward > card.
+    """
+}
+
+test "a player who has left still collects tolls, and is last in the table though the richest" {
+  var game = after_one_toll()
+  game.say("ann", "/quit")
+  game.room.leave(edit game.mail, "ann", Clock.monotonic())
+  expect game.say("bo", "ward\nwarm").starts_with("You paid ann 3 for ward > warm.\n")
+  expect game.say("cy", "/look ward") == "From ward:\n  ann's, toll 3: card warm"
+  expect game.say("cy", "/scores") == """
+      player  coins  journeys  at
+      cy         10         0  cold
+      bo          4         0  warm
+      ann        14         0  (left)
+    Time left: 1:30
+    """
+}
+
 test "steps on a paid road count as steps, and add nothing to what was spent" {
   var game = after_pacing()
   for (word, coins) in [("card", 7), ("cord", 4)] {
@@ -283,6 +318,20 @@ test "the race ends when one player is left, who wins even if they're poorer" {
     bo wins!
     Type /start for another race.
     """
+}
+
+test "the race ends for a watcher too when one player is left, and the next has them both" {
+  var game = head_on()
+  game.room.join(edit game.mail, "cy")
+  _ = game.hear("cy")
+  game.say("bo", "/quit")
+  game.room.leave(edit game.mail, "bo", Clock.monotonic())
+  heard = game.hear("cy")
+  expect heard.starts_with("bo left.\nThe race is over: everyone else has left.\n")
+  expect heard.ends_with("(left)\nann wins!\nType /start for another race.")
+
+  expect game.say("cy", "/start").contains(", with 10 coins.\n")
+  expect game.players().map(player => player.name) == ["ann", "cy"]
 }
 
 test "a step at the deadline is too late" {
