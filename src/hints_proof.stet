@@ -3,8 +3,8 @@
 part of race
 
 // With the way that's left, the trip comes to these totals.
-spec fn Trip.will_total(self, way: Route, steps: Int, spent: Int) -> Bool {
-  @steps + way.words.size - 1 == steps and @spent + way.cost == spent
+spec fn will_total(trip: Trip, way: Route, steps: Int, spent: Int) -> Bool {
+  trip.steps + way.words.size - 1 == steps and trip.spent + way.cost == spent
 }
 
 // The player in `seat` has the same place, destination, counts and prices. Of what the others can
@@ -46,7 +46,7 @@ pub fn following_a_hint_keeps_its_promise(
     return proof_only(done.steps == steps and done.spent == spent)
   }
 
-  spec is_kept = later.players[seat].trip.will_total(second, steps, spent)
+  spec is_kept = will_total(later.players[seat].trip, second, steps, spent)
   prove if later.is_the_same_for(race, seat) { is_kept } by {
     prove every a: Text, b: Text { after.price(a, b) == later.price(seat, a, b) }
     routes.the_rest_is_still_the_best(

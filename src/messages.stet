@@ -1,9 +1,12 @@
 // What the server says to players. Each message is whole lines, without the last line's ending.
 import unicode
 import ./commands { max_name_size }
-import ./race { BadStep, Board, Ending, LogEntry, Move, Race, Trip, hint_cost, prize }
+import ./logs { LogEntry }
+import ./players { hint_cost, prize }
+import ./race { BadStep, Board, Ending, Move, Race }
 import ./roads { Passage, Seat, building_cost, toll }
 import ./routes { Route }
+import ./trips { Trip }
 
 pub const name_prompt =
   "Type your name. To play in a room of your own, add its name, as in: ann attic"

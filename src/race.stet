@@ -3,97 +3,15 @@ part hints_proof
 
 import random { Rng }
 import shared_state { Visitor }
-import ./journeys { District, Journey }
+import ./journeys { District }
+import ./players { Player, hint_cost, plus, prize, starting_coins }
 import ./roads { Passage, Prices, Receipts, Roads, Seat, building_cost, toll }
 import ./routes { Route }
+import ./trips { Trip }
 import ./words { WordList, changes_one_letter }
 
 pub const min_players = 2
 pub const max_players = 6
-pub const starting_coins = 10
-pub const prize = 10
-pub const hint_cost = 3
-const max_passes = 2
-
-// A journey that's under way. `cheapest` is at the prices of the moment it was dealt.
-pub data Trip {
-  journey: Journey,
-  cheapest: Route,
-  at: Text,
-  steps: Int = 0,
-  spent: Int = 0,
-  receipts: Receipts = Receipts(),
-  hints: Int = 0,
-  is_hint_paid: Bool = false,  // A hint has been bought since the last step.
-}
-
-fn Trip.prices(self, roads: Roads, seat: Seat) -> Prices {
-  Prices { roads, traveler: seat, receipts: @receipts }
-}
-
-// Nothing has been spent or paid for, and `cheapest` is a real route that no other beats at these
-// prices.
-pub spec fn Trip.is_fresh(self, word_list: WordList, roads: Roads, seat: Seat) -> Bool {
-  (from, to) = (@journey.start(), @journey.destination())
-  @at == from
-    and @steps == 0
-    and @spent == 0
-    and @hints == 0
-    and not @is_hint_paid
-    and (every a: Text, b: Text { not @receipts.has(a, b) })
-    and @cheapest.is_real(word_list, @prices(roads, seat), from, to)
-    and @cheapest.is_unbeaten(word_list, @prices(roads, seat), from, to)
-}
-
-// However the player goes on from here, they won't have paid less than the cheapest route costs.
-spec fn Trip.cant_beat_cheapest(self, word_list: WordList, roads: Roads, seat: Seat) -> Bool {
-  (goal, left) = (@journey.destination(), @cheapest.cost - @spent)
-  routes.costs_at_least(word_list, @prices(roads, seat), @at, goal, left)
-}
-
-// Where a journey was bound, and the cost of the cheapest route there.
-pub data Goal { destination: Text, cheapest: Int }
-
-// A journey that has been finished or passed. `goal` is none where it's kept from the reader.
-pub data LogEntry { start: Text, goal: Goal?, steps: Int, spent: Int, hints: Int, is_passed: Bool }
-
-fn Trip.log_entry(self, is_passed: Bool) -> LogEntry {
-  goal = Goal { destination: @journey.destination(), cheapest: @cheapest.cost }
-  LogEntry { start: @journey.start(), goal, steps: @steps, spent: @spent, hints: @hints, is_passed }
-}
-
-// What everyone may know of a journey. A destination that was given up stays secret, and so does
-// the cost of getting there.
-fn LogEntry.public(self) -> LogEntry {
-  if @is_passed { LogEntry { ..self, goal: none } } else { self }
-}
-
-// A player who leaves keeps their seat, so that their roads still have an owner to pay.
-pub data Player {
-  name: Text,
-  trip: Trip,
-  coins: Int = starting_coins,  // Below zero, it's a debt.
-  arrivals: Int = 0,
-  passes_left: Size = max_passes,
-  has_left: Bool = false,
-
-  // Oldest first. It's frozen so that each command's draft of the room doesn't copy it.
-  log: Frozen<List<LogEntry>> = Frozen.of(List<LogEntry>()),
-}
-
-pub fn Player.public_log(self) -> List<LogEntry> { @log.value.map(entry => entry.public()) }
-
-// The log has gained one entry, at its end, which has the ends and the counts of `trip`.
-spec fn Player.has_logged(self, before: Player, trip: Trip, is_passed: Bool) -> Bool {
-  entry = @log.value.last() else return false
-  goal = entry.goal else return false
-  @log.value == before.log.value + [entry]
-    and entry.start == trip.journey.start()
-    and goal.destination == trip.journey.destination()
-    and goal.cheapest == trip.cheapest.cost
-    and (entry.steps, entry.spent, entry.hints) == (trip.steps, trip.spent, trip.hints)
-    and entry.is_passed == is_passed
-}
 
 // A race ends when a player has finished this many journeys, or else at the deadline.
 pub data Limits { journeys: Int, deadline: MonotonicTime }
@@ -239,10 +157,10 @@ pub fn Race.new(word_list: Frozen<WordList>, names: [Text], limits: Limits, edit
 // All that a deal knows of a player. It's nothing secret.
 pub data Place { at: Text, start: Text, has_left: Bool }
 
-pub fn places_of(players: [Player]) -> List<Place> { players.map(player => player.place()) }
+pub fn places_of(players: [Player]) -> List<Place> { players.map(player => place_of(player)) }
 
-fn Player.place(self) -> Place {
-  Place { at: @trip.at, start: @trip.journey.start(), has_left: @has_left }
+fn place_of(player: Player) -> Place {
+  Place { at: player.trip.at, start: player.trip.journey.start(), has_left: player.has_left }
 }
 
 // A fresh journey begins away from where anyone stands, and if it can, from where anyone's began.
@@ -281,8 +199,8 @@ spec fn is_empty(places: [Place], word: Str) -> Bool {
 
 pub spec fn Race.places_after(self, seat: Seat, to: Text) -> List<Place> {
   @players
-    .map(player => player.place())
-    .with_item_at(seat, Place { ..@players[seat].place(), at: to })
+    .map(player => place_of(player))
+    .with_item_at(seat, Place { ..place_of(@players[seat]), at: to })
 }
 
 // Once the player in `seat` has stepped to `to`, nobody who's still in the race stands on `word`.
@@ -310,18 +228,18 @@ pub data Standing {
 }
 
 pub fn Race.board(self) -> Board {
-  players = @players.map(player => player.standing())
+  players = @players.map(player => standing_of(player))
   Board { word_list: @district.word_list, roads: @roads, players, limits: @limits }
 }
 
-fn Player.standing(self) -> Standing {
+fn standing_of(player: Player) -> Standing {
   Standing {
-    name: @name,
-    at: @trip.at,
-    coins: @coins,
-    arrivals: @arrivals,
-    has_left: @has_left,
-    receipts: @trip.receipts,
+    name: player.name,
+    at: player.trip.at,
+    coins: player.coins,
+    arrivals: player.arrivals,
+    has_left: player.has_left,
+    receipts: player.trip.receipts,
   }
 }
 
@@ -567,30 +485,6 @@ pub fn Race.move(edit self, seat: Seat, to: Text, edit rng: Rng) -> Move fails B
   Move { from: at, to, passage, finished: @players[seat].arrive(next) }
 }
 
-fn Player.travel(edit self, to: Str, price: u32) {
-  @coins = plus(@coins, -Int(price))
-  @trip.at = to
-  @trip.steps = plus(@trip.steps, 1)
-  @trip.spent = plus(@trip.spent, price)
-  @trip.is_hint_paid = false
-}
-
-fn Player.earn(edit self, amount: u32) { @coins = plus(@coins, amount) }
-
-// Returns the trip that has ended.
-fn Player.arrive(edit self, take next: Trip) -> Trip {
-  @earn(prize)
-  @arrivals = plus(@arrivals, 1)
-  @end_trip(next, is_passed: false)
-}
-
-// Logs the trip that the player is on, and returns it.
-fn Player.end_trip(edit self, take next: Trip, is_passed: Bool) -> Trip {
-  entry = @trip.log_entry(is_passed)
-  @log.edit_value(log => log.push(entry))
-  replace(edit @trip, next)
-}
-
 // Only the player whose arrival has ended the race has none.
 pub fn Race.has_journey_left(self, seat: Seat) -> Bool {
   require seat < @players.size
@@ -679,9 +573,6 @@ pub fn Race.pass(edit self, seat: Seat, edit rng: Rng) -> Trip? {
   @players[seat].passes_left -= 1
   @players[seat].end_trip(fresh, is_passed: true)
 }
-
-// This panics if a count goes past 64 bits, which would take more than a billion years of play.
-pub fn plus(count: Int, amount: Int) -> Int { count + amount }
 
 pub fn Race.leave(edit self, seat: Seat) { @players[seat].has_left = true }
 

@@ -1,3 +1,4 @@
+import ./logs { Goal, LogEntry }
 import ./samples { Drawn, list_of }
 
 const ann: Seat = 0

@@ -4,12 +4,12 @@ part secrecy, secrecy_steps
 import random { Rng }
 import shared_state { Visitor }
 import ./commands { Command }
+import ./logs { LogEntry }
 import ./messages
-import ./race {
-  BadStep, Board, Ending, Limits, LogEntry, Move, Player, Race, Trip, max_players, min_players,
-  plus,
-}
+import ./players { Player, plus }
+import ./race { BadStep, Board, Ending, Limits, Move, Race, max_players, min_players }
 import ./roads { Seat }
+import ./trips { Trip }
 import ./words { WordList, changes_one_letter }
 
 // What the host has chosen for every room. A race ends when a player has finished `journeys`,
