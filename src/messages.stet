@@ -1,9 +1,10 @@
 // What the server says to players. Each message is whole lines, without the last line's ending.
 import unicode
+import ./board { Board }
 import ./commands { max_name_size }
 import ./logs { LogEntry }
 import ./players { hint_cost, prize }
-import ./race { BadStep, Board, Ending, Move, Race }
+import ./race { BadStep, Ending, Move, Race }
 import ./roads { Passage, Seat, building_cost, toll }
 import ./routes { Route }
 import ./trips { Trip }
@@ -127,7 +128,7 @@ pub fn refused(why: BadStep, at: Str) -> Text {
 
 // A step, as it's told to the player in seat `viewer`, or to someone who's watching.
 pub fn moved(board: Board, mover: Seat, move: Move, viewer: Seat?) -> Text {
-  require board.has_seats_of(mover, move)
+  require board.has_seats_of(mover, move.passage)
 
   who = if mover == viewer { "You" } else { board.players[mover].name }
   step = "{move.from} > {move.to}"

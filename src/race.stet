@@ -1,8 +1,10 @@
-// The rules of one race: steps, tolls, prizes, hints, passes, logs and who wins.
+// The rules of one race: steps, tolls, prizes, hints, passes and who wins.
 part hints_proof
 
 import random { Rng }
 import shared_state { Visitor }
+import ./board { Board, Limits, standing_of }
+import ./dealing { Place, deal, dealt, is_empty, place_of, places_of }
 import ./journeys { District }
 import ./players { Player, hint_cost, plus, prize, starting_coins }
 import ./roads { Passage, Prices, Receipts, Roads, Seat, building_cost, toll }
@@ -12,9 +14,6 @@ import ./words { WordList, changes_one_letter }
 
 pub const min_players = 2
 pub const max_players = 6
-
-// A race ends when a player has finished this many journeys, or else at the deadline.
-pub data Limits { journeys: Int, deadline: MonotonicTime }
 
 pub type Race {
   pub readonly district: District,
@@ -154,49 +153,6 @@ pub fn Race.new(word_list: Frozen<WordList>, names: [Text], limits: Limits, edit
   Race { district, players, roads: network, limits }
 }
 
-// All that a deal knows of a player. It's nothing secret.
-pub data Place { at: Text, start: Text, has_left: Bool }
-
-pub fn places_of(players: [Player]) -> List<Place> { players.map(player => place_of(player)) }
-
-fn place_of(player: Player) -> Place {
-  Place { at: player.trip.at, start: player.trip.journey.start(), has_left: player.has_left }
-}
-
-// A fresh journey begins away from where anyone stands, and if it can, from where anyone's began.
-fn deal(district: District, network: Roads, places: [Place], seat: Seat, edit rng: Rng) -> Trip {
-  claim never panics
-  claim terminates
-  claim result.journey.can_be_made(district.word_list) and result.at == result.journey.start()
-  claim result.is_fresh(district.word_list, network, seat)
-  claim routes.can_reach(district.word_list, result.at, result.journey.destination())
-  claim result.cant_beat_cheapest(district.word_list, network, seat)
-  claim every word in district.words {
-    if is_empty(places, word) { is_empty(places, result.at) }
-  }
-
-  occupied = places.filter(place => not place.has_left).map(place => place.at)
-  journey = district.deal(occupied, places.map(place => place.start), edit rng)
-  (start, destination) = (journey.start(), journey.destination())
-  receipts = Receipts()
-  prices = Prices { roads: network, traveler: seat, receipts }
-  cheapest = routes.cheapest(district.word_list, prices, start, destination)
-    else panic("a journey can be made")
-  spec way = routes.Walk { words: cheapest.words }
-  prove routes.joins(district.word_list, way.words, start, destination)
-  Trip { journey, cheapest, at: start, receipts }
-}
-
-// The same deal, in a form that a claim can name.
-fn dealt(district: District, network: Roads, places: [Place], seat: Seat, rng: Rng) -> Trip {
-  var luck = copy rng
-  deal(district, network, places, seat, edit luck)
-}
-
-spec fn is_empty(places: [Place], word: Str) -> Bool {
-  every place in places { place.has_left or place.at != word }
-}
-
 pub spec fn Race.places_after(self, seat: Seat, to: Text) -> List<Place> {
   @players
     .map(player => place_of(player))
@@ -210,59 +166,12 @@ spec fn Race.is_empty_after(self, seat: Seat, to: Str, word: Str) -> Bool {
   }
 }
 
-// What everyone may know of a race. A message that's made from this can't give a destination away.
-pub data Board {
-  word_list: read WordList,
-  roads: read Roads,
-  players: List<Standing>,
-  limits: Limits,
-}
-
-pub data Standing {
-  name: Text,
-  at: Text,
-  coins: Int,
-  arrivals: Int,
-  has_left: Bool,
-  receipts: read Receipts,
-}
-
 pub fn Race.board(self) -> Board {
   players = @players.map(player => standing_of(player))
   Board { word_list: @district.word_list, roads: @roads, players, limits: @limits }
 }
 
-fn standing_of(player: Player) -> Standing {
-  Standing {
-    name: player.name,
-    at: player.trip.at,
-    coins: player.coins,
-    arrivals: player.arrivals,
-    has_left: player.has_left,
-    receipts: player.trip.receipts,
-  }
-}
-
 pub fn Race.seat_of(self, name: Str) -> Seat? { @board().seat_of(name) }
-
-pub fn Board.seat_of(self, name: Str) -> Seat? {
-  @players.find_where(player => player.name == name and not player.has_left)
-}
-
-// Someone who's only watching has paid for nothing.
-pub fn Board.has_paid(self, viewer: Seat?, from: Str, to: Str) -> Bool {
-  viewer is some(seat) and @players[seat].receipts.has(from, to)
-}
-
-pub spec fn Board.seats_every_owner(self) -> Bool {
-  every from: Text, to: Text {
-    if @roads.owner(from, to) is some(owner) { owner < @players.size }
-  }
-}
-
-pub fn Board.has_seats_of(self, mover: Seat, move: Move) -> Bool {
-  mover < @players.size and (move.passage is not :toll_road(owner) or owner < @players.size)
-}
 
 pub type BadStep = not_one_letter | not_listed
 

@@ -3,11 +3,12 @@ part secrecy, secrecy_steps
 
 import random { Rng }
 import shared_state { Visitor }
+import ./board { Board, Limits }
 import ./commands { Command }
 import ./logs { LogEntry }
 import ./messages
 import ./players { Player, plus }
-import ./race { BadStep, Board, Ending, Limits, Move, Race, max_players, min_players }
+import ./race { BadStep, Ending, Move, Race, max_players, min_players }
 import ./roads { Seat }
 import ./trips { Trip }
 import ./words { WordList, changes_one_letter }
@@ -194,7 +195,7 @@ fn report(
   now: MonotonicTime,
 ) -> List<Letter> {
   require seat < race.players.size
-  require if outcome is :moved(move) { race.board().has_seats_of(seat, move) }
+  require if outcome is :moved(move) { race.board().has_seats_of(seat, move.passage) }
 
   Player { name: mover, trip, .. } = race.players[seat]
   move = match outcome {
@@ -213,7 +214,7 @@ fn report(
 }
 
 fn news_of(board: Board, names: [Text], seat: Seat, move: Move) -> List<Letter> {
-  require board.has_seats_of(seat, move)
+  require board.has_seats_of(seat, move.passage)
 
   names.map(to => Letter { to, text: messages.moved(board, seat, move, board.seat_of(to)) })
 }

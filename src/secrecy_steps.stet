@@ -1,6 +1,8 @@
 // What the proofs in secrecy.stet need along the way. Nothing calls this code.
 part of room
 
+import ./dealing { places_of }
+
 proof fn boards_are_the_same(a: Race, b: Race, viewer: Str, name: Str, now: MonotonicTime) {
   require races_look_alike(a, b, viewer)
   claim identical(a.board(), b.board())
@@ -135,7 +137,7 @@ fn pass_in_both(
   claim pass_alike(result.0, result.1, viewer, seat)
   claim if identical(rng_a, rng_b) { races_look_alike(result.0.race, result.1.race, viewer) }
 
-  prove race.places_of(a.players) == race.places_of(b.players)
+  prove places_of(a.players) == places_of(b.players)
   prove a.players[seat].passes_left == b.players[seat].passes_left
   x = attempt_pass(a, seat, rng_a)
   y = attempt_pass(b, seat, rng_b)
