@@ -44,18 +44,22 @@ pub fn Player.travel(edit self, to: Str, price: u32) {
 
 pub fn Player.earn(edit self, amount: u32) { @coins = plus(@coins, amount) }
 
-// Returns the trip that has ended.
-pub fn Player.arrive(edit self, take next: Trip) -> Trip {
+pub fn Player.arrive(edit self) {
   @earn(prize)
   @arrivals = plus(@arrivals, 1)
-  @end_trip(next, is_passed: false)
+  @log_trip(is_passed: false)
 }
 
-// Logs the trip that the player is on, and returns it.
-pub fn Player.end_trip(edit self, take next: Trip, is_passed: Bool) -> Trip {
+pub fn Player.give_up(edit self) {
+  require @passes_left > 0
+
+  @passes_left -= 1
+  @log_trip(is_passed: true)
+}
+
+fn Player.log_trip(edit self, is_passed: Bool) {
   entry = logs.entry_for(@trip, is_passed)
   @log.edit_value(log => log.push(entry))
-  replace(edit @trip, next)
 }
 
 // This panics if a count goes past 64 bits, which would take more than a billion years of play.

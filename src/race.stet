@@ -384,14 +384,14 @@ pub fn Race.move(edit self, seat: Seat, to: Text, edit rng: Rng) -> Move fails B
     to,
     trip.cheapest.cost - trip.spent - price,
   )
-  prove places_of(@players) == before.places_after(seat, to)
-  next = if plus(@players[seat].arrivals, 1) < @limits.journeys {
-    deal(@district, @roads, places_of(@players), seat, edit rng)
-  } else {
-    copy @players[seat].trip  // The race is over, so they stay where they've arrived.
+  @players[seat].arrive()
+  finished = copy @players[seat].trip
+  if @players[seat].arrivals < @limits.journeys {
+    prove places_of(@players) == before.places_after(seat, to)
+    @players[seat].trip = deal(@district, @roads, places_of(@players), seat, edit rng)
   }
 
-  Move { from: at, to, passage, finished: @players[seat].arrive(next) }
+  Move { from: at, to, passage, finished }
 }
 
 // Only the player whose arrival has ended the race has none.
@@ -479,8 +479,8 @@ pub fn Race.pass(edit self, seat: Seat, edit rng: Rng) -> Trip? {
 
   if @players[seat].passes_left == 0 { return none }
   fresh = deal(@district, @roads, places_of(@players), seat, edit rng)
-  @players[seat].passes_left -= 1
-  @players[seat].end_trip(fresh, is_passed: true)
+  @players[seat].give_up()
+  replace(edit @players[seat].trip, fresh)
 }
 
 pub fn Race.leave(edit self, seat: Seat) { @players[seat].has_left = true }
