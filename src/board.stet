@@ -1,6 +1,6 @@
 // What everyone may know of a race. A message that's made from this can't give a destination away.
 import ./players { Player }
-import ./roads { Passage, Receipts, Roads, Seat }
+import ./roads { Passage, Prices, Receipts, Roads, Seat }
 import ./words { WordList }
 
 // A race ends when a player has finished this many journeys, or else at the deadline.
@@ -37,9 +37,10 @@ pub fn Board.seat_of(self, name: Str) -> Seat? {
   @players.find_where(player => player.name == name and not player.has_left)
 }
 
-// Someone who's only watching has paid for nothing.
-pub fn Board.has_paid(self, viewer: Seat?, from: Str, to: Str) -> Bool {
-  viewer is some(seat) and @players[seat].receipts.has(from, to)
+// What a step is to the player in seat `viewer`, or to someone who's watching.
+pub fn Board.passage(self, viewer: Seat?, from: Str, to: Str) -> Passage {
+  seat = viewer else return @roads.passage(none, from, to)
+  Prices { roads: @roads, traveler: seat, receipts: @players[seat].receipts }.passage(from, to)
 }
 
 pub spec fn Board.seats_every_owner(self) -> Bool {

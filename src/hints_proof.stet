@@ -15,7 +15,9 @@ spec fn Race.is_the_same_for(self, before: Race, seat: Seat) -> Bool {
   identical(@district, before.district)
     and identical((trip.journey, trip.at), (was.journey, was.at))
     and (trip.steps, trip.spent) == (was.steps, was.spent)
-    and every a: Text, b: Text { @price(seat, a, b) == before.price(seat, a, b) }
+    and every a: Text, b: Text {
+      @prices_of(seat).price(a, b) == before.prices_of(seat).price(a, b)
+    }
 }
 
 // The step that a hint names is accepted. Either it arrives with the totals that the hint foretold,
@@ -34,8 +36,8 @@ pub fn following_a_hint_keeps_its_promise(
   spec was = (old race).players[seat].trip
   spec steps = was.steps + first.words.size - 1
   spec spent = was.spent + first.cost
-  spec before = was.prices((old race).roads, seat)
-  spec after = later.players[seat].trip.prices(later.roads, seat)
+  spec before = (old race).prices_of(seat)
+  spec after = later.prices_of(seat)
   spec goal = was.journey.destination()
 
   next = first.words[1]
@@ -48,7 +50,6 @@ pub fn following_a_hint_keeps_its_promise(
 
   spec is_kept = will_total(later.players[seat].trip, second, steps, spent)
   prove if later.is_the_same_for(race, seat) { is_kept } by {
-    prove every a: Text, b: Text { after.price(a, b) == later.price(seat, a, b) }
     routes.the_rest_is_still_the_best(
       race.district.word_list, before, after, first, second, was.at, next, goal,
     )

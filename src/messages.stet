@@ -90,23 +90,29 @@ pub fn priced_steps(board: Board, viewer: Seat?, word: Str) -> Text {
   proved require board.seats_every_owner()
   claim never panics
 
-  groups = board.word_list.neighbors(word)
-    .group_by(to => (board.roads.owner(word, to), board.has_paid(viewer, word, to)))
+  groups = board.word_list.neighbors(word).group_by(to => board.passage(viewer, word, to))
   var text = ""
-  for (owner, is_paid) in groups.keys().sorted_by(
-    ((owner, is_paid)) => (owner is not none, owner != viewer, owner else 0, not is_paid)
-  ) {
-    label = match owner {
-      none => "new, {coins(building_cost)}"
-      some(seat) if seat == viewer => "yours, free"
-      some(seat) if is_paid => "{board.players[seat].name}'s, paid, free"
-      some(seat) => "{board.players[seat].name}'s, toll {toll}"
+  for passage in groups.keys().sorted_by(passage => place_in_list(passage)) {
+    label = match passage {
+      :unclaimed => "new, {coins(building_cost)}"
+      :own_road => "yours, free"
+      :paid_road(owner) => "{board.players[owner].name}'s, paid, free"
+      :toll_road(owner) => "{board.players[owner].name}'s, toll {toll}"
     }
 
-    text.add("\n  {label}: {groups[(owner, is_paid)].join(" ")}")
+    text.add("\n  {label}: {groups[passage].join(" ")}")
   }
 
   text
+}
+
+// New steps come first, and then the reader's own roads. The other owners follow in the order of
+// their seats, with two lines each, so that one owner's roads are found together.
+table place_in_list(passage: Passage) -> Int {
+  :unclaimed        => 0
+  :own_road         => 1
+  :paid_road(owner) => 2 + 2 * owner
+  :toll_road(owner) => 3 + 2 * owner
 }
 
 // This points to a destination, so it's for its player alone.
@@ -135,7 +141,7 @@ pub fn moved(board: Board, mover: Seat, move: Move, viewer: Seat?) -> Text {
   match move.passage {
     :unclaimed => "{who} built {step}."
     :own_road => "{who} went {step} for free."
-    :paid_road => "{who} went {step}, already paid."
+    :paid_road(_) => "{who} went {step}, already paid."
     :toll_road(owner) if owner == viewer => {
       "{who} paid you {toll} for {step}. You have {coins(board.players[owner].coins)}."
     }

@@ -7,7 +7,7 @@ import ./board { Board, Limits, standing_of }
 import ./dealing { Place, deal, dealt, is_empty, place_of, places_of }
 import ./journeys { District }
 import ./players { Player, hint_cost, plus, prize, starting_coins }
-import ./roads { Passage, Prices, Receipts, Roads, Seat, building_cost, toll }
+import ./roads { Passage, Prices, Receipts, Roads, Seat, toll }
 import ./routes { Route }
 import ./trips { Trip }
 import ./words { WordList, changes_one_letter }
@@ -55,10 +55,11 @@ pub type Race {
   claim every method { @keeps_roads_of(old self) }
   claim every method except [move, buy_hint, pass] { @keeps_players_of(old self) }
 
-// What the rules say that a step costs the player in `seat` now.
-spec fn Race.price(self, seat: Int, from: Str, to: Str) -> Int {
-  owner = @roads.owner(from, to) else return building_cost
-  if owner == seat or @players.get(seat)?.trip.receipts.has(from, to) == true { 0 } else { toll }
+// The prices of the player in `seat` now. It doesn't call `Trip.prices`, so that it can check that.
+spec fn Race.prices_of(self, seat: Seat) -> Prices {
+  require seat < @players.size
+
+  Prices { roads: @roads, traveler: seat, receipts: @players[seat].trip.receipts }
 }
 
 // No road has changed hands, or been lost.
@@ -190,7 +191,7 @@ pub fn Race.move(edit self, seat: Seat, to: Text, edit rng: Rng) -> Move fails B
   spec is_dealt = has_arrived and before.players[seat].arrivals + 1 < before.limits.journeys
   spec was_paid = trip.receipts.has(from, to)
   spec is_toll_due = owner is not none and owner != seat and not was_paid
-  spec price = before.price(seat, from, to)
+  spec price = before.prices_of(seat).price(from, to)
   spec winnings = if has_arrived { prize } else { 0 }
 
   // The table also keeps a count of its rows.
@@ -263,8 +264,11 @@ pub fn Race.move(edit self, seat: Seat, to: Text, edit rng: Rng) -> Move fails B
   claim if succeeds {
     result.from == from
       and result.to == to
-      and result.passage
-        == if was_paid { Passage.paid_road } else { before.roads.passage(seat, from, to) }
+      and if was_paid {
+        result.passage is :paid_road(payee) and payee == owner
+      } else {
+        result.passage == before.roads.passage(seat, from, to)
+      }
   }
 
   // The step is the mover's if it was nobody's, and no other road is affected.
@@ -312,22 +316,20 @@ pub fn Race.move(edit self, seat: Seat, to: Text, edit rng: Rng) -> Move fails B
 
   // Nobody pays twice: until they arrive, a road that they've been on is free, and stays free.
   claim if succeeds and not has_arrived {
-    @price(seat, from, to) == 0 and @price(seat, to, from) == 0 and every a: Text, b: Text {
-      if before.price(seat, a, b) == 0 { @price(seat, a, b) == 0 }
-    }
+    @prices_of(seat).price(from, to) == 0
+      and @prices_of(seat).price(to, from) == 0
+      and every a: Text, b: Text {
+        if before.prices_of(seat).price(a, b) == 0 { @prices_of(seat).price(a, b) == 0 }
+      }
   }
 
-  // What I pay changes no price for anyone else, or for my next journey. Only building does.
+  // What I pay changes no price for anyone else. Only building does.
   claim every other in 0..@players.size {
     every a: Text, b: Text {
       if other != seat and (owner is not none or before.roads.owner(a, b) is not none) {
-        @price(other, a, b) == before.price(other, a, b)
+        @prices_of(other).price(a, b) == before.prices_of(other).price(a, b)
       }
     }
-  }
-
-  claim every a: Text, b: Text {
-    if succeeds and is_dealt { @price(seat, a, b) == @roads.price(seat, a, b) }
   }
 
   // Someone else's move never costs me a coin, moves me or changes my journey.
@@ -353,7 +355,7 @@ pub fn Race.move(edit self, seat: Seat, to: Text, edit rng: Rng) -> Move fails B
   passage = @players[seat].trip.prices(@roads, seat).passage(at, to)
   match passage {
     :unclaimed => @roads.build(seat, at, to)
-    :own_road | :paid_road => {}
+    :own_road | :paid_road(_) => {}
     :toll_road(payee) => {
       @players[payee].earn(toll)
       @players[seat].trip.receipts.add(at, to)

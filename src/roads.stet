@@ -8,12 +8,13 @@ pub const toll = 3
 // A player's position in their race.
 pub type Seat = Size
 
-pub type Passage = unclaimed | own_road | toll_road(Seat) | paid_road
+// What a step is to one traveler. A Seat here is the road's owner.
+pub type Passage = unclaimed | own_road | toll_road(Seat) | paid_road(Seat)
 
 pub fn Passage.price(self) -> u32 {
   match self {
     :unclaimed => building_cost
-    :own_road | :paid_road => 0
+    :own_road | :paid_road(_) => 0
     :toll_road(_) => toll
   }
 }
@@ -45,8 +46,8 @@ pub proof fn owner_is_the_same_both_ways(roads: Roads, from: Str, to: Str) {
   claim roads.owner(from, to) == roads.owner(to, from)
 }
 
-// What a step is to a traveler who has no receipt for it.
-pub fn Roads.passage(self, traveler: Seat, from: Str, to: Str) -> Passage {
+// What a step is to a traveler who has no receipt for it, or with no seat, to a watcher.
+pub fn Roads.passage(self, traveler: Seat?, from: Str, to: Str) -> Passage {
   owner = @owner(from, to) else return :unclaimed
   if owner == traveler { :own_road } else { :toll_road(owner) }
 }
@@ -77,12 +78,6 @@ pub fn Roads.has_road_at(self, word: Str) -> Bool {
   @junctions.has(word)
 }
 
-// What the rules say that a step costs, with nothing paid yet.
-pub spec fn Roads.price(self, traveler: Seat, from: Str, to: Str) -> Int {
-  owner = @owner(from, to) else return building_cost
-  if owner == traveler { 0 } else { toll }
-}
-
 // The toll roads that one player has paid for in one journey. Each has one row, as in Roads.
 pub type Receipts { paid: Table<(Text, Text), Bool> = Table() }
 
@@ -111,9 +106,10 @@ pub data Prices { roads: read Roads, traveler: Seat, receipts: read Receipts }
 
 pub fn Prices.passage(self, from: Str, to: Str) -> Passage {
   passage = @roads.passage(@traveler, from, to)
-  if passage is :toll_road(_) and @receipts.has(from, to) { :paid_road } else { passage }
+  if passage is :toll_road(owner) and @receipts.has(from, to) { :paid_road(owner) } else { passage }
 }
 
+// What the rules say that a step costs. The code goes by Passage, and is checked against this.
 pub spec fn Prices.price(self, from: Str, to: Str) -> Int {
   owner = @roads.owner(from, to) else return building_cost
   if owner == @traveler or @receipts.has(from, to) { 0 } else { toll }
