@@ -11,7 +11,7 @@ pub data Place { at: Text, start: Text, has_left: Bool }
 
 pub fn places_of(players: [Player]) -> List<Place> { players.map(player => place_of(player)) }
 
-pub fn place_of(player: Player) -> Place {
+fn place_of(player: Player) -> Place {
   Place { at: player.trip.at, start: player.trip.journey.start(), has_left: player.has_left }
 }
 
@@ -51,6 +51,7 @@ pub fn dealt(district: District, network: Roads, places: [Place], seat: Seat, rn
   deal(district, network, places, seat, edit luck)
 }
 
+// Nobody who's still in the race stands on this word.
 pub spec fn is_empty(places: [Place], word: Str) -> Bool {
   every place in places { place.has_left or place.at != word }
 }

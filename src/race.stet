@@ -4,7 +4,7 @@ part hints_proof
 import random { Rng }
 import shared_state { Visitor }
 import ./board { Board, Limits, standing_of }
-import ./dealing { Place, deal, dealt, is_empty, place_of, places_of }
+import ./dealing { Place, deal, dealt, is_empty, places_of }
 import ./journeys { District }
 import ./players { Player, hint_cost, plus, prize, starting_coins }
 import ./roads { Passage, Prices, Receipts, Roads, Seat, toll }
@@ -154,16 +154,26 @@ pub fn Race.new(word_list: Frozen<WordList>, names: [Text], limits: Limits, edit
   Race { district, players, roads: network, limits }
 }
 
+// Where everyone is, once the player in `seat` has stepped to `to`. It doesn't call `places_of`, so
+// that it can check that.
 pub spec fn Race.places_after(self, seat: Seat, to: Text) -> List<Place> {
-  @players
-    .map(player => place_of(player))
-    .with_item_at(seat, Place { ..place_of(@players[seat]), at: to })
+  places = @players.map(player => Place {
+    at: player.trip.at,
+    start: player.trip.journey.start(),
+    has_left: player.has_left,
+  })
+
+  places.with_item_at(seat, Place { ..places[seat], at: to })
 }
 
-// Once the player in `seat` has stepped to `to`, nobody who's still in the race stands on `word`.
-spec fn Race.is_empty_after(self, seat: Seat, to: Str, word: Str) -> Bool {
-  every each, player in @players {
-    player.has_left or word != if each == seat { to } else { player.trip.at }
+// The player in `seat` has a fresh trip, on a word that's empty in `places` if the district has
+// one.
+spec fn Race.has_dealt(self, seat: Seat, places: [Place]) -> Bool {
+  require seat < @players.size
+
+  trip = @players[seat].trip
+  trip.is_fresh(@district.word_list, @roads, seat) and every word in @district.words {
+    if is_empty(places, word) { is_empty(places, trip.at) }
   }
 }
 
@@ -219,20 +229,7 @@ pub fn Race.move(edit self, seat: Seat, to: Text, edit rng: Rng) -> Move fails B
       and not after.is_hint_paid
   }
 
-  claim if succeeds and is_dealt {
-    @players[seat].trip.is_fresh(@district.word_list, @roads, seat)
-  }
-
-  claim if succeeds and not is_dealt and result.finished is some(done) {
-    identical(@players[seat].trip, done)
-  }
-
-  // A fresh journey begins on a word that nobody stands on, if the district has one.
-  claim every word in @district.words {
-    if succeeds and is_dealt and before.is_empty_after(seat, to, word) {
-      before.is_empty_after(seat, to, @players[seat].trip.at)
-    }
-  }
+  claim if succeeds and is_dealt { @has_dealt(seat, before.places_after(seat, to)) }
 
   // Of the other journeys, only their starts have any bearing on a fresh one.
   claim if succeeds and is_dealt {
@@ -240,6 +237,10 @@ pub fn Race.move(edit self, seat: Seat, to: Text, edit rng: Rng) -> Move fails B
       @players[seat].trip,
       dealt(@district, @roads, before.places_after(seat, to), seat, old rng),
     )
+  }
+
+  claim if succeeds and not is_dealt and result.finished is some(done) {
+    identical(@players[seat].trip, done)
   }
 
   claim if succeeds {
@@ -463,20 +464,15 @@ pub fn Race.pass(edit self, seat: Seat, edit rng: Rng) -> Trip? {
         passes_left: player.passes_left,
         log: player.log,
       })
-      and player.trip.is_fresh(@district.word_list, @roads, seat)
   }
 
   claim if result is not none { @players[seat].has_logged(was, was.trip, is_passed: true) }
 
+  claim if result is not none { @has_dealt(seat, places_of(old @players)) }
+
   // The deal is a finisher's, so no destination has any bearing on it, not even the one given up.
   claim if result is not none {
     identical(@players[seat].trip, dealt(@district, @roads, places_of(old @players), seat, old rng))
-  }
-
-  claim every word in @district.words {
-    if result is not none and is_empty(places_of(old @players), word) {
-      is_empty(places_of(old @players), @players[seat].trip.at)
-    }
   }
 
   if @players[seat].passes_left == 0 { return none }
