@@ -1,5 +1,5 @@
-// The rules of one race: steps, tolls, prizes, hints, passes and who wins.
-part hints_proof
+// The rules of one race: how it begins, hints, passes and who wins. Steps are in moves.stet.
+part moves, hints_proof
 
 import random { Rng }
 import shared_state { Visitor }
@@ -154,18 +154,6 @@ pub fn Race.new(word_list: Frozen<WordList>, names: [Text], limits: Limits, edit
   Race { district, players, roads: network, limits }
 }
 
-// Where everyone is, once the player in `seat` has stepped to `to`. It doesn't call `places_of`, so
-// that it can check that.
-pub spec fn Race.places_after(self, seat: Seat, to: Text) -> List<Place> {
-  places = @players.map(player => Place {
-    at: player.trip.at,
-    start: player.trip.journey.start(),
-    has_left: player.has_left,
-  })
-
-  places.with_item_at(seat, Place { ..places[seat], at: to })
-}
-
 // The player in `seat` has a fresh trip, on a word that's empty in `places` if the district has
 // one.
 spec fn Race.has_dealt(self, seat: Seat, places: [Place]) -> Bool {
@@ -183,219 +171,6 @@ pub fn Race.board(self) -> Board {
 }
 
 pub fn Race.seat_of(self, name: Str) -> Seat? { @board().seat_of(name) }
-
-pub type BadStep = not_one_letter | not_listed
-
-// `finished` is the trip that this step completed, if it did.
-pub data Move { from: Text, to: Text, passage: Passage, finished: Trip? }
-
-// Takes a step and pays for it. At the destination, it pays the prize and deals a fresh journey,
-// unless that was the race's last.
-pub fn Race.move(edit self, seat: Seat, to: Text, edit rng: Rng) -> Move fails BadStep {
-  require seat < @players.size
-  spec before = old self
-  spec trip = before.players[seat].trip
-  spec from = trip.at
-  spec owner = before.roads.owner(from, to)
-  spec has_arrived = to == trip.journey.destination()
-  spec is_dealt = has_arrived and before.players[seat].arrivals + 1 < before.limits.journeys
-  spec was_paid = trip.receipts.has(from, to)
-  spec is_toll_due = owner is not none and owner != seat and not was_paid
-  spec price = before.prices_of(seat).price(from, to)
-  spec winnings = if has_arrived { prize } else { 0 }
-
-  // The table also keeps a count of its rows.
-  claim never panics except [plus, shared_state.Table.put]
-  claim terminates
-  claim succeeds == (changes_one_letter(from, to) and before.district.word_list.has(to))
-  claim if fails { identical(self, before) }
-  claim identical(@district, before.district) and @players.size == before.players.size
-  claim @limits == before.limits
-  claim if succeeds {
-    @players[seat].trip.at == if is_dealt { @players[seat].trip.journey.start() } else { to }
-  }
-
-  // A step leaves the mover anywhere else only if they have more journeys to make.
-  claim if succeeds and @players[seat].trip.at != to { @has_journey_left(seat) }
-
-  // A trip keeps its journey and its cheapest route to the end, and counts what each step cost.
-  claim if succeeds {
-    after = result.finished else @players[seat].trip
-    (result.finished is not none) == has_arrived
-      and identical((after.journey, after.cheapest), (trip.journey, trip.cheapest))
-      and after.steps == trip.steps + 1
-      and after.spent == trip.spent + price
-      and after.hints == trip.hints
-      and not after.is_hint_paid
-  }
-
-  claim if succeeds and is_dealt { @has_dealt(seat, before.places_after(seat, to)) }
-
-  // Of the other journeys, only their starts have any bearing on a fresh one.
-  claim if succeeds and is_dealt {
-    identical(
-      @players[seat].trip,
-      dealt(@district, @roads, before.places_after(seat, to), seat, old rng),
-    )
-  }
-
-  claim if succeeds and not is_dealt and result.finished is some(done) {
-    identical(@players[seat].trip, done)
-  }
-
-  claim if succeeds {
-    was = before.players[seat]
-    @players[seat].name == was.name
-      and @players[seat].has_left == was.has_left
-      and @players[seat].passes_left == was.passes_left
-      and @players[seat].arrivals == was.arrivals + Int(has_arrived)
-  }
-
-  // A step adds to the mover's log just when it arrives.
-  claim if succeeds {
-    match result.finished {
-      some(done) => @players[seat].has_logged(before.players[seat], done, is_passed: false)
-      none => identical(@players[seat].log, before.players[seat].log)
-    }
-  }
-
-  // A finisher is never shown a "cheapest" route that costs more than they paid.
-  claim if succeeds and result.finished is some(done) { done.cheapest.cost <= done.spent }
-
-  claim if succeeds {
-    result.from == from
-      and result.to == to
-      and if was_paid {
-        result.passage is :paid_road(payee) and payee == owner
-      } else {
-        result.passage == before.roads.passage(seat, from, to)
-      }
-  }
-
-  // The step is the mover's if it was nobody's, and no other road is affected.
-  claim if succeeds { @roads.owner(from, to) == (owner else seat) }
-  claim if owner is not none { identical(@roads, before.roads) }
-  claim if succeeds and owner is none and before.roads.with_road(seat, from, to) returns built {
-    identical(@roads, built)
-  }
-
-  claim every a: Text, b: Text {
-    (a == from and b == to)
-      or (a == to and b == from)
-      or @roads.owner(a, b) == before.roads.owner(a, b)
-  }
-
-  // The mover pays the price once, and the owner gets the whole toll.
-  claim if succeeds {
-    @players[seat].coins == before.players[seat].coins - price + winnings
-  }
-
-  claim every other in 0..@players.size {
-    if succeeds and other != seat {
-      @players[other].coins
-        == before.players[other].coins + if owner == other and not was_paid { toll } else { 0 }
-    }
-  }
-
-  // A toll buys a receipt for just that road, in the journey that the step belongs to.
-  claim if succeeds {
-    after = result.finished else @players[seat].trip
-    every a: Text, b: Text {
-      after.receipts.has(a, b)
-        == (trip.receipts.has(a, b)
-          or (is_toll_due and ((a == from and b == to) or (a == to and b == from))))
-    }
-  }
-
-  // The proof of secrecy needs the receipts to depend on nothing else.
-  claim if succeeds and trip.receipts.with_receipt(from, to) returns added {
-    identical(
-      (result.finished else @players[seat].trip).receipts,
-      if is_toll_due { added } else { trip.receipts },
-    )
-  }
-
-  // Nobody pays twice: until they arrive, a road that they've been on is free, and stays free.
-  claim if succeeds and not has_arrived {
-    @prices_of(seat).price(from, to) == 0
-      and @prices_of(seat).price(to, from) == 0
-      and every a: Text, b: Text {
-        if before.prices_of(seat).price(a, b) == 0 { @prices_of(seat).price(a, b) == 0 }
-      }
-  }
-
-  // What I pay changes no price for anyone else. Only building does.
-  claim every other in 0..@players.size {
-    every a: Text, b: Text {
-      if other != seat and (owner is not none or before.roads.owner(a, b) is not none) {
-        @prices_of(other).price(a, b) == before.prices_of(other).price(a, b)
-      }
-    }
-  }
-
-  // Someone else's move never costs me a coin, moves me or changes my journey.
-  claim every other in 0..@players.size {
-    if other != seat {
-      @players[other].coins >= before.players[other].coins and identical(@players[other], Player {
-        ..before.players[other],
-        coins: @players[other].coins,
-      })
-    }
-  }
-
-  // On a road that has an owner, coins only change hands. None are made or lost, but for a prize.
-  claim if succeeds and owner is not none {
-    @players.sum(player => player.coins) == before.players.sum(player => player.coins) + winnings
-  }
-
-  at = @players[seat].trip.at
-  if not words.is_one_letter_apart(at, to) { fail :not_one_letter }
-  if not @district.word_list.has(to) { fail :not_listed }
-
-  proof routes.no_step_is_a_trap(@district.word_list, from, to, trip.journey.destination())
-  passage = @players[seat].trip.prices(@roads, seat).passage(at, to)
-  match passage {
-    :unclaimed => @roads.build(seat, at, to)
-    :own_road | :paid_road(_) => {}
-    :toll_road(payee) => {
-      @players[payee].earn(toll)
-      @players[seat].trip.receipts.add(at, to)
-    }
-  }
-
-  @players[seat].travel(to, passage.price())
-  prove every each, player in @players {
-    player.trip.cant_beat_cheapest(@district.word_list, @roads, each)
-  } by {
-    was = before.players[each].trip
-    (goal, left) = (was.journey.destination(), was.cheapest.cost - was.spent)
-    (earlier, later) = (was.prices(before.roads, each), player.trip.prices(@roads, each))
-    if each == seat {
-      routes.own_step_saves_its_price(@district.word_list, earlier, later, from, to, goal, left)
-    } else {
-      routes.waiting_saves_nothing(@district.word_list, earlier, later, goal, left)
-    }
-  }
-
-  if to != @players[seat].trip.journey.destination() {
-    return Move { from: at, to, passage, finished: none }
-  }
-
-  proof routes.nothing_is_left_at_the_end(
-    @district.word_list,
-    @players[seat].trip.prices(@roads, seat),
-    to,
-    trip.cheapest.cost - trip.spent - price,
-  )
-  @players[seat].arrive()
-  finished = copy @players[seat].trip
-  if @players[seat].arrivals < @limits.journeys {
-    prove places_of(@players) == before.places_after(seat, to)
-    @players[seat].trip = deal(@district, @roads, places_of(@players), seat, edit rng)
-  }
-
-  Move { from: at, to, passage, finished }
-}
 
 // Only the player whose arrival has ended the race has none.
 pub fn Race.has_journey_left(self, seat: Seat) -> Bool {
