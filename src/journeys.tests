@@ -1,4 +1,4 @@
-import ./samples { Drawn, list_of }
+import ./samples { Drawn, five_words_and, list_of }
 
 test "any list with a step in it gives journeys between two different words" (
   drawn: List<Drawn>,
@@ -14,7 +14,7 @@ test "any list with a step in it gives journeys between two different words" (
 }
 
 test "journeys are on the largest island of a small list, and avoid the starts that are taken" {
-  word_list = Frozen.of(words.parse("at\nit\nquiz\ncold\ncord\ncard\nward\nwarm"))
+  word_list = Frozen.of(words.parse(five_words_and("at\nit\nquiz")))
   var rng = random.new(each(0..20))
   journey = District.choose(word_list, edit rng).deal(["cord", "card"], ["ward", "warm"], edit rng)
   expect journey.start() == "cold" and journey.destination() == "warm"

@@ -4,10 +4,11 @@ import server/scenarios {
   checkpoint, close, send_sigterm, start, wait, write_bytes, write_bytes_until,
 }
 import ./messages
+import ./samples { five_words, five_words_and }
 
 with scenarios
 
-fn with_server(list: Str = "cold\ncord\ncard\nward\nwarm\n", options: [Str] = [], scenario: fn()) {
+fn with_server(list: Str = five_words_and(), options: [Str] = [], scenario: fn()) {
   usual: List<Str> = ["--listen", "127.0.0.1:8090", "--words", "words.txt"]
   scenarios.run(main, settings: usual + options, files: [("words.txt", list)], scenario)
 }
@@ -616,19 +617,18 @@ fn start_on(list: Str, scenario: fn(scenarios.Checkpoint)) {
 }
 
 test "thousands of one-character words are skipped, and are answered as any unlisted word is" {
-  ladder: List<Text> = ["cold", "cord", "card", "ward", "warm"]
   characters = List.filled_by(20_000, i => "{Char.of(u32(0x4e00 + i)) else panic("it's Chinese")}")
-  start_on((ladder + characters).join("\n"), since => {
+  start_on((five_words + characters).join("\n"), since => {
     expect since.was_logged("read 5 words")
     names: List<Text> = ["ann", "bo", "cy", "di", "ed"]
     gather(names)
     expect send("ann", "/start\n/look 一\n").ends_with("\nThat isn't in the word list.\n")
 
     // Five players start on the five words.
-    for word in ladder {
+    for word in five_words {
       name = names.first_where(name => send(name, "/look\n").contains("You're at {word},"))
         else panic("someone starts on each word")
-      expect ladder.any(goal => send(name, "/look\n").contains("bound for {goal},"))
+      expect five_words.any(goal => send(name, "/look\n").contains("bound for {goal},"))
       expect send(name, "q\n") == "Change exactly one letter of {word}.\n"
     }
   })

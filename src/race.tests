@@ -1,5 +1,5 @@
 import ./logs { Goal, LogEntry }
-import ./samples { Drawn, list_of }
+import ./samples { Drawn, five_words_and, list_of }
 
 const ann: Seat = 0
 const bo: Seat = 1
@@ -15,7 +15,7 @@ fn head_on(edit rng: Rng) -> Race { starting_at(["cold", "warm"], edit rng) }
 
 // Deals until the players start on these words.
 fn starting_at(starts: [Text], edit rng: Rng) -> Race {
-  word_list = Frozen.of(words.parse("cold\ncord\ncard\nward\nwarm"))
+  word_list = Frozen.of(words.parse(five_words_and()))
   names: List<Text> = ["ann", "bo", "cy"]
   loop {
     race = Race(word_list, names[..starts.size], limits(), edit rng)

@@ -1,7 +1,6 @@
 import tasks
 import ./race { with_last_goal_of, with_other_secret, with_secret_of }
-
-const ladder = "cold\ncord\ncard\nward\nwarm\nquiz"
+import ./samples { five_words_and }
 
 // A room, and what each name has been told since they last listened.
 type Game {
@@ -13,7 +12,11 @@ type Game {
 
 fn Game.new(names: [Str]) -> Game {
   var game = Game {
-    setup: Setup { word_list: Frozen.of(words.parse(ladder)), journeys: 2, time: 90s },
+    setup: Setup {
+      word_list: Frozen.of(words.parse(five_words_and("quiz"))),
+      journeys: 2,
+      time: 90s,
+    },
   }
 
   for name in names { game.room.join(edit game.mail, name) }
@@ -356,7 +359,7 @@ test "a player who leaves just after the deadline has already won" {
 fn bound_for_cold(more_words: Str = "", journeys: Int = 2) -> Game {
   var game = Game(["ann", "bo"])
   game.setup.journeys = journeys
-  game.setup.word_list = Frozen.of(words.parse("cold\ncord\ncard\nward\nwarm\n{more_words}"))
+  game.setup.word_list = Frozen.of(words.parse(five_words_and(more_words)))
   game.start_with([("warm", "cold"), ("ward", "cold")])
   game.room.join(edit game.mail, "watcher")
   game.mail = Mail {}

@@ -1,7 +1,7 @@
 import ./roads { Receipts, Roads, Seat }
-import ./samples { Drawn, list_of }
+import ./samples { Drawn, five_words_and, list_of }
 
-const ladder = "cold\ncord\ncard\nward\nwarm\nbold\nbond\nband\nbard\nquiz\ncolt\ncort"
+const ladder = five_words_and("bold\nbond\nband\nbard\nquiz\ncolt\ncort")
 
 fn cheapest_for(traveler: Seat, built: [(Seat, Str, Str)], from: Str, to: Str) -> Route? {
   var network = Roads()

@@ -1,6 +1,12 @@
 // Word lists for the tests to share.
 import ./words { WordList }
 
+// Each is a step from just the words beside it.
+pub const five_words: List<Text> = ["cold", "cord", "card", "ward", "warm"]
+
+// The lines of a list that has those five words, and any more.
+pub fn five_words_and(more: Str = "") -> Text { "{five_words.join("\n")}\n{more}" }
+
 // With so few letters, generated words are often one step apart.
 pub type Letter = Int where 0 <= it <= 2
 pub data Drawn { first: Letter, second: Letter, third: Letter, is_long: Bool }
