@@ -10,20 +10,24 @@ type Game {
   rng: Rng = random.new(1),
 }
 
-fn Game.new(names: [Str]) -> Game {
-  var game = Game {
-    setup: Setup {
-      word_list: Frozen.of(words.parse(five_words_and("quiz"))),
-      journeys: 2,
-      time: 90s,
-    },
-  }
+fn Game.new(names: [Str], more_words: Str = "", journeys: Int = 2) -> Game {
+  word_list = Frozen.of(words.parse(five_words_and(more_words)))
+  var game = Game { setup: Setup { word_list, journeys, time: 90s } }
+  for name in names { game.join(name) }
 
-  for name in names { game.room.join(edit game.mail, name) }
-
-  game.mail = Mail {}
+  game.clear_mail()
   game
 }
+
+fn Game.join(edit self, name: Str) { @room.join(edit @mail, name) }
+
+fn Game.leave(edit self, name: Str) { @room.leave(edit @mail, name, Clock.monotonic()) }
+
+fn Game.players(self) -> List<Player> { (@room.race else panic("a race is on")).players }
+
+fn Game.coins(self) -> List<Int> { @players().map(player => player.coins) }
+
+fn Game.clear_mail(edit self) { @mail = Mail {} }
 
 fn Game.hear(edit self, name: Str) -> Text {
   texts = @mail.letters.filter(letter => letter.to == name).map(letter => letter.text)
@@ -42,18 +46,10 @@ fn Game.say(edit self, name: Str, lines: Str) -> ignorable Text {
   @hear(name)
 }
 
-// Deals until ann goes from cold to warm, and bo from warm to cold.
-fn head_on(journeys: Int = 2) -> Game {
-  var game = Game(["ann", "bo"])
-  game.setup.journeys = journeys
-  game.start_with([("cold", "warm"), ("warm", "cold")])
-  game
-}
-
 // Starts races until the players' journeys have these ends.
 fn Game.start_with(edit self, wanted: [(Text, Text)]) {
   loop {
-    @mail = Mail {}
+    @clear_mail()
     @room.run(edit @mail, @setup, "ann", :start, Clock.monotonic(), edit @rng)
     ends = @players().map(player => (player.trip.at, copy player.trip.journey.destination()))
     if ends == wanted { return }
@@ -61,8 +57,73 @@ fn Game.start_with(edit self, wanted: [(Text, Text)]) {
   }
 }
 
-test "a race needs two players, and only one is on at a time" {
+// The races that tests begin from. In each, nobody has any mail.
+
+// ann is bound from cold to warm, and bo from warm to cold.
+fn head_on(journeys: Int = 2) -> Game {
+  var game = Game(["ann", "bo"], journeys: journeys)
+  game.start_with([("cold", "warm"), ("warm", "cold")])
+  game.clear_mail()
+  game
+}
+
+// ann is bound from warm to cold, bo from ward to cold, and cy from cold to warm.
+fn three_players() -> Game {
+  var game = Game(["ann", "bo", "cy"])
+  game.start_with([("warm", "cold"), ("ward", "cold"), ("cold", "warm")])
+  game.clear_mail()
+  game
+}
+
+// ann is bound from warm to cold, and bo from ward to cold. A third person is watching.
+fn bound_for_cold(more_words: Str = "", journeys: Int = 2) -> Game {
+  var game = Game(["ann", "bo"], more_words, journeys)
+  game.start_with([("warm", "cold"), ("ward", "cold")])
+  game.join("watcher")
+  game.clear_mail()
+  game
+}
+
+// `bound_for_cold`, once ann has typed her lines and then bo his.
+fn after_typing(by_ann: Str, by_bo: Str) -> Game {
+  var game = bound_for_cold()
+  game.say("ann", by_ann)
+  game.say("bo", by_bo)
+  game.clear_mail()
+  game
+}
+
+// ann has built from warm to cord. bo has crossed her road to card 102 times, and is back at ward.
+fn after_pacing() -> Game { after_typing("ward\ncard\ncord", "card\nward\n".repeat(51)) }
+
+// bo has paid ann's toll to card, and bought a hint there.
+fn stuck_at_card() -> Game { after_typing("ward\ncard", "card\n/hint") }
+
+// ann has built her way to cold, and bo has followed with a hint.
+fn both_arrived() -> Game {
+  after_typing("ward\ncard\ncord\ncold", "card\n/hint\n/hint\ncold\ncord\ncold")
+}
+
+test "the help gives the prices, and every command" {
   var game = Game(["ann"])
+  expect game.say("ann", "/help") == """
+    Reach your secret destination by changing one letter at a time, and win 10 coins.
+    A new step costs 1 and becomes your road, both ways. Anyone else pays you 3 to use it, once a journey.
+      WORD        step to that word
+      /look       where you are, and what each step from there costs
+      /look WORD  the steps from any word
+      /hint       your best next step, for 3 coins
+      /pass       give up this journey, twice a race at most
+      /scores     everyone's coins and journeys, and the time left
+      /log        your journeys so far in this race
+      /log NAME   another player's
+      /start      begin a race, with everyone in the room
+      /quit       leave
+    """
+}
+
+test "a race needs two players, and only one is on at a time" {
+  var game = Game(["ann"], "quiz")
   expect game.say("ann", each("cord", "/look", "/scores", "/hint", "/pass", "/log", "/log ann"))
     == messages.no_race
   expect game.say("ann", "/start") == messages.too_few_players
@@ -73,7 +134,8 @@ test "a race needs two players, and only one is on at a time" {
 }
 
 test "each player is told where everyone starts, and their own destination" {
-  var game = head_on()
+  var game = Game(["ann", "bo"])
+  game.start_with([("cold", "warm"), ("warm", "cold")])
   expect game.hear("bo") == """
     ann starts a race, with ann at cold, bo at warm.
     It ends when someone finishes 2 journeys, or in 1:30. The richest player wins.
@@ -115,26 +177,8 @@ test "everyone is shown a finisher's cheapest route, and only the finisher their
   expect game.hear("bo").ends_with(news)
 }
 
-fn Game.coins(self) -> List<Int> { @players().map(player => player.coins) }
-
-// ann has built from warm to cord, and bo, who is bound from ward to cold, is yet to move.
-fn on_anns_roads() -> Game {
-  var game = Game(["ann", "bo"])
-  game.start_with([("warm", "cold"), ("ward", "cold")])
-  game.room.join(edit game.mail, "watcher")
-  game.say("ann", "ward\ncard\ncord")
-  game
-}
-
-// bo has been over ann's road between ward and card 102 times, and is back at ward.
-fn after_pacing() -> Game {
-  var game = on_anns_roads()
-  game.say("bo", "card\nward\n".repeat(51))
-  game
-}
-
 test "a road that's been paid for is free for the rest of the journey, both ways" {
-  var game = on_anns_roads()
+  var game = after_typing("ward\ncard\ncord", "")
   expect game.coins() == [7, 10]
   expect game.say("bo", "card").starts_with("You paid ann 3 for ward > card.\n")
   expect game.say("bo", "ward").starts_with("You went card > ward, already paid.\n")
@@ -180,23 +224,15 @@ test "each owner's paid roads come just before their tolls" {
     """
 
   // Whoever takes her name hasn't paid.
-  game.room.leave(edit game.mail, "cy", Clock.monotonic())
-  game.room.join(edit game.mail, "cy")
+  game.leave("cy")
+  game.join("cy")
   expect not game.say("cy", "/look aa").contains("paid")
 }
 
-// ann has built from warm to card, and gone back to ward, and bo has paid her to get to card.
-fn after_one_toll() -> Game {
-  var game = Game(["ann", "bo", "cy"])
-  game.start_with([("warm", "cold"), ("ward", "cold"), ("cold", "warm")])
-  game.mail = Mail {}
+test "a third player is told just who built, who went for free and who paid whom" {
+  var game = three_players()
   game.say("ann", "ward\ncard\nward")
   game.say("bo", "card")
-  game
-}
-
-test "a third player is told just who built, who went for free and who paid whom" {
-  var game = after_one_toll()
   expect game.hear("cy") == """
     ann built warm > ward.
     ann built ward > card.
@@ -206,9 +242,11 @@ test "a third player is told just who built, who went for free and who paid whom
 }
 
 test "a player who has left still collects tolls, and is last in the table though the richest" {
-  var game = after_one_toll()
+  var game = three_players()
+  game.say("ann", "ward\ncard\nward")
+  game.say("bo", "card")
   game.say("ann", "/quit")
-  game.room.leave(edit game.mail, "ann", Clock.monotonic())
+  game.leave("ann")
   expect game.say("bo", "ward\nwarm").starts_with("You paid ann 3 for ward > warm.\n")
   expect game.say("cy", "/look ward") == "From ward:\n  ann's, toll 3: card warm"
   expect game.say("cy", "/scores") == """
@@ -262,19 +300,17 @@ test "a road stays paid when someone else finishes a journey" {
 test "a new race begins with nothing paid" {
   var game = after_pacing()
   _ = tasks.sleep(90s)
-  game.room.leave(edit game.mail, "watcher", Clock.monotonic())
+  game.leave("watcher")
   game.start_with([("warm", "cold"), ("ward", "cold")])
   game.say("ann", "ward\ncard")
   expect game.say("bo", "card").starts_with("You paid ann 3 for ward > card.\n")
 }
 
-expect messages.help.lines()[1].ends_with(" Anyone else pays you 3 to use it, once a journey.")
-
 test "a latecomer watches, and can't take over a seat by its name" {
   var game = Game(["ann", "bo", "cy"])
   game.say("ann", "/start")
-  game.room.leave(edit game.mail, "ann", Clock.monotonic())
-  game.room.join(edit game.mail, "ann")
+  game.leave("ann")
+  game.join("ann")
   expect game.hear("ann").ends_with(messages.only_watching)
   expect game.say("ann", each("cord", "/look", "/hint", "/pass", "/log")) == messages.only_watching
 
@@ -282,8 +318,6 @@ test "a latecomer watches, and can't take over a seat by its name" {
   game.say("bo", route[1])
   expect game.hear("ann").starts_with("bo built {route[0]} > {route[1]}.")
 }
-
-fn Game.players(self) -> List<Player> { (@room.race else panic("a race is on")).players }
 
 test "the race ends with the last journey, the richest wins, and the next begins afresh" {
   var game = head_on(journeys: 1)
@@ -309,7 +343,7 @@ test "the race ends with the last journey, the richest wins, and the next begins
 test "the race ends when one player is left, who wins even if they're poorer" {
   var game = head_on()
   game.say("bo", "ward")
-  game.room.leave(edit game.mail, "ann", Clock.monotonic())
+  game.leave("ann")
   expect game.hear("bo") == """
     ann left.
     The race is over: everyone else has left.
@@ -325,10 +359,10 @@ test "the race ends when one player is left, who wins even if they're poorer" {
 
 test "the race ends for a watcher too when one player is left, and the next has them both" {
   var game = head_on()
-  game.room.join(edit game.mail, "cy")
+  game.join("cy")
   _ = game.hear("cy")
   game.say("bo", "/quit")
-  game.room.leave(edit game.mail, "bo", Clock.monotonic())
+  game.leave("bo")
   heard = game.hear("cy")
   expect heard.starts_with("bo left.\nThe race is over: everyone else has left.\n")
   expect heard.ends_with("(left)\nann wins!\nType /start for another race.")
@@ -349,21 +383,10 @@ test "a player who leaves just after the deadline has already won" {
   var game = head_on()
   game.say("bo", "ward")
   _ = tasks.sleep(90s)
-  game.room.leave(edit game.mail, "ann", Clock.monotonic())
+  game.leave("ann")
   heard = game.hear("bo")
   expect heard.starts_with("ann left.\nThe race is over: time is up.")
   expect heard.contains("ann wins!")
-}
-
-// ann is bound from warm to cold, and bo from ward to cold. Nobody has any mail.
-fn bound_for_cold(more_words: Str = "", journeys: Int = 2) -> Game {
-  var game = Game(["ann", "bo"])
-  game.setup.journeys = journeys
-  game.setup.word_list = Frozen.of(words.parse(five_words_and(more_words)))
-  game.start_with([("warm", "cold"), ("ward", "cold")])
-  game.room.join(edit game.mail, "watcher")
-  game.mail = Mail {}
-  game
 }
 
 test "the closing table has the finisher at the destination that they reached" {
@@ -399,16 +422,10 @@ test "a hint costs 3 and is told to its asker alone, and asking again is free an
   }
 }
 
-// bo has been told to go to card, and then ann has built that road.
-fn after_stale_hint() -> Game {
+test "a hint is still free after a refused step, and is at the prices of the moment" {
   var game = bound_for_cold(detours)
   game.say("bo", "/hint\n/hint")
-  game.say("ann", "ward\ncard")
-  game
-}
-
-test "a hint is still free after a refused step, and is at the prices of the moment" {
-  var game = after_stale_hint()
+  game.say("ann", "ward\ncard")  // This builds the road that he was told to take.
   expect game.say("bo", "cold") == "Change exactly one letter of ward."
   expect game.say("bo", "/hint")
     == "Hint: go to word. The cheapest way from here costs 3, in 3 steps. You have 7 coins."
@@ -416,7 +433,9 @@ test "a hint is still free after a refused step, and is at the prices of the mom
 }
 
 test "an arrival counts hints apart from what was spent, and the next journey can be perfect" {
-  var game = after_stale_hint()
+  var game = bound_for_cold(detours)
+  game.say("bo", "/hint\n/hint")
+  game.say("ann", "ward\ncard")  // This builds the road that he was told to take.
   expect game.say("bo", "cold\n/hint\ncard").starts_with("You paid ann 3 for ward > card.\n")
   game.say("ann", "cord")
   expect game.say("bo", "/hint")
@@ -464,15 +483,6 @@ test "a hint just after the deadline costs nothing, so the leader still wins" {
   reply = game.say("ann", "/hint")
   expect reply.starts_with("The race is over: time is up.") and reply.contains("  ann        10 ")
   expect reply.contains("\nann wins!\n") and reply.ends_with(messages.no_race)
-}
-
-// bo has paid ann's toll to card, and bought a hint there. Nobody has any mail.
-fn stuck_at_card() -> Game {
-  var game = bound_for_cold()
-  game.say("ann", "ward\ncard")
-  game.say("bo", "card\n/hint")
-  game.mail = Mail {}
-  game
 }
 
 test "a passer alone is shown the route and a fresh journey, and the others where it starts" {
@@ -535,12 +545,6 @@ test "a pass at the deadline is too late" {
   expect reply.contains("\nbo was bound for cold: ward > card > cord > cold\n")
 }
 
-expect messages.help.lines()[4..7] == [
-  "  /look WORD  the steps from any word",
-  "  /hint       your best next step, for 3 coins",
-  "  /pass       give up this journey, twice a race at most",
-]
-
 const anns_log = "ann's journeys:\n  1. warm to cold: 4 steps, spent 4, cheapest 4"
 const bos_log = "bo's journeys:\n  1. ward to cold: 3 steps, spent 9, cheapest 3, 1 hint"
 
@@ -548,15 +552,6 @@ test "a journey is in the log once it's over" {
   var game = bound_for_cold()
   expect game.say("ann", "ward\n/log") == "ann's journeys:\n  none yet"
   expect game.say("ann", "card\ncord\ncold\n/log") == anns_log
-}
-
-// ann has built her way to cold, and bo has followed with a hint. Nobody has any mail.
-fn both_arrived() -> Game {
-  var game = bound_for_cold()
-  game.say("ann", "ward\ncard\ncord\ncold")
-  game.say("bo", "card\n/hint\n/hint\ncold\ncord\ncold")
-  game.mail = Mail {}
-  game
 }
 
 test "a log counts steps, spending and hints as an arrival does" {
@@ -573,15 +568,10 @@ test "a log at the deadline is too late, and the next race's is empty" {
   expect game.say("ann", "/start\n/log") == "ann's journeys:\n  none yet"
 }
 
-fn after_two_passes() -> Game {
+test "a passer's log has each journey that they gave up, and nothing for a refused pass" {
   var game = bound_for_cold()
   expect game.say("bo", "card\n/pass").contains("Your secret journey: cold to warm.")
   expect game.say("bo", "/hint\n/pass\n/pass") == messages.no_passes
-  game
-}
-
-test "a passer's log has each journey that they gave up, and nothing for a refused pass" {
-  var game = after_two_passes()
   expect game.say("bo", each("/log", "/log Bo")) == """
     bo's journeys:
       1. ward to cold: 1 step, spent 1, cheapest 3, passed
@@ -590,7 +580,7 @@ test "a passer's log has each journey that they gave up, and nothing for a refus
 }
 
 test "others see a passed journey without its destination or its cheapest cost" {
-  var game = after_two_passes()
+  var game = after_typing("", "card\n/pass\n/hint\n/pass\n/pass")
   expect game.say(each("ann", "watcher"), "/log bo") == """
     bo's journeys:
       1. ward to (secret): 1 step, spent 1, passed
@@ -613,35 +603,23 @@ test "only those who were dealt into the race have a log" {
   expect game.say(each("ann", "watcher"), "/log {name}") == "Nobody of that name is in this race."
 }
 
-// ann has finished a journey, in a race that can go on without her.
-fn first_of_three() -> Game {
-  var game = Game(["ann", "bo", "di"])
-  game.start_with([("warm", "cold"), ("ward", "cold"), ("cold", "warm")])
-  game.say("ann", "ward\ncard\ncord\ncold")
-  game
-}
-
 test "a player who has left can still be looked up" {
-  var game = first_of_three()
-  game.room.leave(edit game.mail, "ann", Clock.monotonic())
+  var game = three_players()
+  game.say("ann", "ward\ncard\ncord\ncold")
+  game.leave("ann")
   expect game.say("bo", "/log ann") == anns_log
 }
 
 test "whoever takes a passer's name isn't told what they gave up" {
-  var game = first_of_three()
+  var game = three_players()
+  game.say("ann", "ward\ncard\ncord\ncold")
   start = game.players()[0].trip.at
   game.say("ann", "/pass")
-  game.room.leave(edit game.mail, "ann", Clock.monotonic())
-  game.room.join(edit game.mail, "ann")
+  game.leave("ann")
+  game.join("ann")
   expect game.say(each("ann", "bo"), "/log ann")
     == "{anns_log}\n  2. {start} to (secret): 0 steps, spent 0, passed"
 }
-
-expect messages.help.lines()[7..10] == [
-  "  /scores     everyone's coins and journeys, and the time left",
-  "  /log        your journeys so far in this race",
-  "  /log NAME   another player's",
-]
 
 // Four begin with seats, so that the race goes on when one or two of them leave.
 const cast: List<Text> = ["ann", "bo", "cy", "di", "latecomer"]
@@ -703,8 +681,8 @@ fn Game.after(self, event: Event) -> Game {
   var game = Game { ..self, mail: Mail {} }
   now = Clock.monotonic()
   match event {
-    :joins(name) => game.room.join(edit game.mail, name)
-    :leaves(name) => game.room.leave(edit game.mail, name, now)
+    :joins(name) => game.join(name)
+    :leaves(name) => game.leave(name)
     :types(name, command) => {
       game.room.run(edit game.mail, game.setup, name, command, now, edit game.rng)
     }
