@@ -733,39 +733,50 @@ fn words_in_log(race: Race, whose: Str, reader: Str) -> List<Text> {
   named
 }
 
+// The words that anyone may hear of: where players stand or just stood, and a finisher's route.
+fn public_words(before: Game, race: Race) -> List<Text> {
+  var public = race.players.map(player => player.trip.at)
+  for seat, was in before.room.race?.players else [] {
+    public.push(was.trip.at)
+    if race.players[seat].arrivals > was.arrivals { public.extend(was.trip.cheapest.words) }
+  }
+
+  public
+}
+
+type Allowed = exactly(List<Text>) | any_of(List<Text>)
+
+// The words that an event may name to `reader`, where `race` is the race after it. Only the
+// reader's own command can add to what they know, so each command has to say here what it adds.
+fn allowed_words(before: Game, event: Event, race: Race, reader: Text) -> Allowed {
+  seat = race.seat_of(reader)
+  var known = public_words(before, race)
+  if seat is some(own) { known.push(race.players[own].trip.journey.destination()) }
+  :types(typist, command) = event else return :any_of(known)
+  if typist != reader { return :any_of(known) }
+
+  match (command, seat) {
+    (:look(some(word)), _) => :any_of(known + [word])
+    (:hint, some(own)) => :exactly([race.best_way(own).words[1]])
+    (:pass, some(own)) => :any_of(known + before.players()[own].trip.cheapest.words)
+    (:log(some(whose)), _) => :exactly(words_in_log(race, whose, reader))
+    (:log(none), some(_)) => :exactly(words_in_log(race, reader, reader))
+    (:hint | :pass | :log(none), none) => :exactly([])
+    (:step(_) | :look(none) | :scores | :start | :help | :quit, _) => :any_of(known)
+  }
+}
+
 // This sees a destination that's named as it's dealt, which `expect_no_leak` can't.
 fn expect_no_destination_named(before: Game, event: Event) {
   if before.room.is_race_over(Clock.monotonic()) { return }
-  var after = before.after(event), public = Set<Text>()
+  var after = before.after(event)
   race = after.room.race else return
-  public.extend(race.players.map(player => player.trip.at))
-  if event is :types(_, :look(some(word))) { public.add(word) }
-  for seat, player in before.room.race?.players else [] {
-    public.add(player.trip.at)
-    if race.players[seat].arrivals > player.arrivals { public.extend(player.trip.cheapest.words) }
-  }
-
   for name in cast {
-    own = race.seat_of(name).map(seat => copy race.players[seat].trip.journey.destination())
     named = words_named(before.setup.word_list, after.hear(name))
-    if event == :types(name, :hint) and race.seat_of(name) is some(seat) {
-      expect named == [race.best_way(seat).words[1]]
-      continue
+    match allowed_words(before, event, race, name) {
+      :exactly(wanted) => expect named == wanted
+      :any_of(allowed) => expect named.all(word => allowed.has(word))
     }
-
-    if event is :types(asker, :log(whose)) and asker == name {
-      is_refused = whose is none and race.seat_of(name) is none
-      expect named == if is_refused { [] } else { words_in_log(race, whose else name, name) }
-      continue
-    }
-
-    // A passer is shown the route of the journey that they gave up.
-    var given_up = List<Text>()
-    if event == :types(name, :pass) and race.seat_of(name) is some(seat) {
-      given_up = before.players()[seat].trip.cheapest.words
-    }
-
-    for word in named { expect public.has(word) or own == word or given_up.has(word) }
   }
 }
 
