@@ -1,17 +1,24 @@
 // These tests run the real main on a simulated network and clock.
 import tasks
 import server/scenarios {
-  checkpoint, close, send_sigterm, start, wait, write_bytes, write_bytes_until,
+  Checkpoint, checkpoint, close, send_sigterm, start, wait, write_bytes, write_bytes_until,
 }
 import ./messages
 import ./samples { five_words, five_words_and }
 
 with scenarios
 
-fn with_server(list: Str = five_words_and(), options: [Str] = [], scenario: fn()) {
+// Starts the server, which may refuse to run. If `list` is none, its file is missing.
+fn with_server(list: Str? = five_words_and(), options: [Str] = [], scenario: fn()) {
   usual: List<Str> = ["--listen", "127.0.0.1:8090", "--words", "words.txt"]
-  scenarios.run(main, settings: usual + options, files: [("words.txt", list)], scenario)
+  files: List<(Str, [u8])> = if list is some(lines) { [("words.txt", lines.bytes)] } else { [] }
+  scenarios.run(main, autostart: false, settings: usual + options, files: files, () => {
+    start([])
+    scenario()
+  })
 }
+
+const since_start = Checkpoint {}
 
 // Sends text on the named connection, which stays open, and returns what arrives within a second.
 fn send(connection: Str, text: Str) -> Text {
@@ -19,6 +26,11 @@ fn send(connection: Str, text: Str) -> Text {
 }
 
 fn receive(connection: Str) -> Text { send(connection, "") }
+
+// Sends text, and reads everything as it arrives until `time` has passed.
+fn listen(connection: Str, time: Duration, text: Str = "") -> Text {
+  write_bytes_until(connection, text, time, _ => false).bytes().utf8_lossy()
+}
 
 // Joins each name to the main room, on a connection of that name, and reads the greetings.
 fn gather(names: [Str]) {
@@ -435,11 +447,6 @@ test "a player who's being slowed isn't cut off by the news of others" {
   })
 }
 
-// Sends text, and reads everything as it arrives until `time` has passed.
-fn listen(connection: Str, time: Duration, text: Str = "") -> Text {
-  write_bytes_until(connection, text, time, _ => false).bytes().utf8_lossy()
-}
-
 // Each of these words is a step from all of the others, and a list of those steps is 80 KB.
 fn crowded_words() -> List<Text> {
   List.filled_by(400, i => "{"𠀀".repeat(49)}{Char.of(u32(0x4e00 + i)) else panic("it's Chinese")}")
@@ -601,25 +608,10 @@ test "the twenty-first to join a room in a second is asked to try again, and can
   })
 }
 
-// Starts the server on a list, which it may refuse, and passes `scenario` what has happened since.
-fn start_on(list: Str, scenario: fn(scenarios.Checkpoint)) {
-  scenarios.run(
-    main,
-    autostart: false,
-    settings: ["--listen", "127.0.0.1:8090", "--words", "words.txt"],
-    files: [("words.txt", list)],
-    () => {
-      since = checkpoint()
-      start([])
-      scenario(since)
-    },
-  )
-}
-
 test "thousands of one-character words are skipped, and are answered as any unlisted word is" {
   characters = List.filled_by(20_000, i => "{Char.of(u32(0x4e00 + i)) else panic("it's Chinese")}")
-  start_on((five_words + characters).join("\n"), since => {
-    expect since.was_logged("read 5 words")
+  with_server((five_words + characters).join("\n"), () => {
+    expect since_start.was_logged("read 5 words")
     names: List<Text> = ["ann", "bo", "cy", "di", "ed"]
     gather(names)
     expect send("ann", "/start\n/look 一\n").ends_with("\nThat isn't in the word list.\n")
@@ -634,23 +626,31 @@ test "thousands of one-character words are skipped, and are answered as any unli
   })
 }
 
+// The server has exited with this error, and never said that it was listening.
+fn expect_refusal(exit_code: Int, error: Str) {
+  expect since_start.exit_codes() == [exit_code]
+  expect since_start.log_lines() == ["error: {error}"] and since_start.output() == ""
+}
+
 test "a list whose only steps are between one-letter words is refused" {
-  start_on("a\ni\nका\nना\ncold\n", since => {
-    expect since.exit_codes() == [2]
-    expect since.log_lines()
-      == ["error: --words: no two of its words of two letters or more are one letter apart"]
+  with_server("a\ni\nका\nना\ncold\n", () => {
+    expect_refusal(2, "--words: no two of its words of two letters or more are one letter apart")
   })
 }
 
-test "a bad option or a missing list is refused, and the server doesn't listen" {
-  (options, code, error) = each(
-    ("--words words.txt --journeys 0", 2, "error: --journeys must be at least 1\n"),
-    ("--words words.txt --time 0s", 2, "error: --time must be more than 0s\n"),
-    ("--words missing.txt", 1, "error: \"missing.txt\": no such file or folder\n"),
-  )
-  scenarios.run(main, autostart: false, files: [("words.txt", "at\nit")], () => {
-    ended = scenarios.run_command("--listen 127.0.0.1:8090 {options}")
-    expect ended.exit_code == code and ended.stderr == error and ended.stdout == ""
+test "a race of no journeys or no time is refused" {
+  (option, value, why) =
+    each(("--journeys", "0", "must be at least 1"), ("--time", "0s", "must be more than 0s"))
+  with_server(options: [option, value], () => expect_refusal(2, "{option} {why}"))
+}
+
+test "a list that's missing is refused" {
+  with_server(none, () => expect_refusal(1, `"words.txt": no such file or folder`))
+}
+
+test "a server that has started says where it's listening" {
+  with_server(() => {
+    expect since_start.output() == "listening on 127.0.0.1:8090\n"
   })
 }
 
