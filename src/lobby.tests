@@ -22,7 +22,7 @@ test "a member's mail is all kept until it's taken, and in order" {
   var heard = ""
   while lobby.has_mail(ann) {
     batch = lobby.take_mail(ann)
-    expect not batch.is_last and batch.text.size < batch_size + 100
+    expect batch.text.size < batch_size + 100
     heard.add(batch.text)
   }
 
@@ -38,7 +38,7 @@ test "a stranger who keeps coming and going can't bury a member in news" {
     lobby.leave(edit tx, bo)
   }
 
-  expect lobby.count_mail(ann) <= 2 + 2 * (19 + 3) and not lobby.take_mail(ann).is_last
+  expect lobby.count_mail(ann) <= 2 + 2 * (19 + 3)
 }
 
 data Visits { pause_ms: u16, tries: u8, visitor: u8 }

@@ -144,19 +144,18 @@ test "a player may be silent for hours, but a client with no name may not" {
   })
 }
 
-test "a mistyped line is forgiven, but an endless one isn't" {
+test "a mistyped line is forgiven" {
   with_server(() => {
     gather(["ann"])
     expect send("ann", "\n/dance\n") == "{messages.bad_command}\n"
     expect send("ann", "/hint cold\n/pass now\n") == "{messages.bad_command}\n".repeat(2)
     expect send("ann", "/log ann bo\n") == "{messages.bad_command}\n"
-    expect send("ann", "a".repeat(10_000)) == "That line is too long. Goodbye.\n"
   })
 }
 
 const too_long = "That line is too long.\n"
 
-test "a pasted line costs nothing, unless it's over 8,192 bytes" {
+test "a line that's too long costs a racer nothing, but one of over 8,192 bytes costs their seat" {
   with_server(() => {
     gather(["ann", "bo"])
     _ = send("ann", "/start\n")
@@ -168,12 +167,20 @@ test "a pasted line costs nothing, unless it's over 8,192 bytes" {
     expect send("bo", "{"x".repeat(8192)}\n") == too_long
     expect receive("ann") == ""
     expect send("bo", "/look\n") == position and position.contains(", with 10 coins.")
-    expect send("bo", "{"x".repeat(256)}\n") == "{messages.bad_command}\n"
 
-    goodbye = write_bytes("bo", "{"x".repeat(8193)}\n", 1s)
-    expect goodbye.bytes() == "That line is too long. Goodbye.\n" and goodbye.is_closed()
+    _ = send("bo", "{"x".repeat(8193)}\n")
     heard = receive("ann")
     expect heard.starts_with("bo left.\n") and heard.contains("\nann wins!\n")
+  })
+}
+
+test "a line of over 8,192 bytes ends the connection, whether or not the line ever ends" {
+  line = each("{"x".repeat(8193)}\n", "{"x".repeat(8193)}\r\n", "a".repeat(10_000))
+  with_server(() => {
+    gather(["ann"])
+    _ = receive("nameless")
+    goodbye = write_bytes(each("ann", "nameless"), line, 1s)
+    expect goodbye.bytes() == "That line is too long. Goodbye.\n" and goodbye.is_closed()
   })
 }
 
@@ -211,22 +218,12 @@ test "a line is measured in the bytes that were sent, without its ending" {
   with_server(() => {
     gather(["ann"])
     expect send("ann", "{"/help".pad_end(256)}{ending}") == "{messages.help}\n"
+    expect send("ann", "{"x".repeat(256)}{ending}") == "{messages.bad_command}\n"
     expect write_bytes("ann", concat([List.filled(256, u8(0xff)), ending]), 1s).bytes()
       == "{messages.bad_command}\n"
     expect send("ann", "{"é".repeat(129)}{ending}") == too_long
     expect send("ann", "{" ".repeat(8192)}{ending[..ending.size - 1]}") == ""
     expect send("ann", "\n") == too_long
-    expect send(each("ann", "nameless"), "{"x".repeat(8193)}{ending}")
-      .ends_with("That line is too long. Goodbye.\n")
-  })
-}
-
-test "a line that's too long counts as one command toward a player's pace" {
-  with_server(() => {
-    gather(["ann"])
-    answers = listen("ann", 1s, "{"x".repeat(600)}\n".repeat(100))
-    expect 55 <= answers.count(too_long) <= 65
-    expect answers + listen("ann", 5s) == too_long.repeat(100)
   })
 }
 
@@ -407,14 +404,15 @@ test "a race's time is rounded up to a second, and all who are equally rich shar
   })
 }
 
-test "a flood of commands is slowed, and none is dropped" {
+test "a flood of commands is slowed and all answered, and a line that's too long counts as one" {
+  (line, answer) = each(("/look cord", "From cord: card cold\n"), ("x".repeat(600), too_long))
   with_server(() => {
     gather(["ann"])
-    var answers = send("ann", "/look cord\n".repeat(150)).lines().size
-    expect 50 <= answers <= 65
-    wait(10s)
-    answers += receive("ann").lines().size
-    expect answers == 150
+    var answers = listen("ann", 1s, "{line}\n".repeat(150))
+    expect 55 <= answers.count(answer) <= 65
+    answers.add(listen("ann", 5s))
+    expect answers.count(answer) >= 100
+    expect answers + listen("ann", 5s) == answer.repeat(150)
   })
 }
 
