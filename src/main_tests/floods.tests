@@ -1,6 +1,7 @@
 // A player who keeps reading misses nothing, however much they're sent. One who stops is dropped.
 import tasks
 import server/scenarios { wait, write_bytes_until }
+import /test/support/crowded
 import ../main { gather, listen, receive, send, with_server }
 import ../messages
 
@@ -11,10 +12,8 @@ const long_words: List<Text> = ["a".repeat(200), "{"a".repeat(199)}b"]
 // With `--journeys 1` on `long_words`, each of these lines' races is over in one step.
 fn quick_races(count: Size) -> Text { "/start\n{long_words.join("\n")}\n".repeat(count) }
 
-// Each of these words is a step from all of the others, and a list of those steps is 80 KB.
-fn crowded_words() -> List<Text> {
-  List.filled_by(400, i => "{"𠀀".repeat(49)}{Char.of(u32(0x4e00 + i)) else panic("it's Chinese")}")
-}
+// A list of the steps from any of these words is 80 KB.
+fn crowded_words() -> List<Text> { crowded.words(crowded.long_stem, 400) }
 
 fn count_full_price_lists(heard: Str) -> Int {
   heard.lines().count(line => line.strip_prefix("  new, 1 coin: ")?.words().count() == 399)

@@ -1,5 +1,6 @@
 // Starting the server on a list and its options, and stopping it.
 import server/scenarios { Checkpoint, checkpoint, send_sigterm }
+import /test/support/crowded
 import ../main { gather, receive, send, with_server }
 import ../samples { five_words }
 
@@ -36,7 +37,7 @@ test "a list whose only steps are between one-letter words is refused" {
 }
 
 test "thousands of one-character words are skipped, and are answered as any unlisted word is" {
-  characters = List.filled_by(20_000, i => "{Char.of(u32(0x4e00 + i)) else panic("it's Chinese")}")
+  characters = crowded.words("", 20_000)
   with_server((five_words + characters).join("\n"), () => {
     expect since_start.was_logged("read 5 words")
     names: List<Text> = ["ann", "bo", "cy", "di", "ed"]
