@@ -43,10 +43,13 @@ pub fn mail_notice(member: Member) -> tasks.Notify {
   mail_arrived.derive_from_text("{member.room}/{member.name}")
 }
 
-pub fn Lobby.join(edit self, edit tx: Tx, member: Member) fails JoinRefusal {
+// The room has already let in as many as `join_pace` allows for now.
+pub data TooManyJoins {}
+
+pub fn Lobby.join(edit self, edit tx: Tx, member: Member) fails JoinRefusal | TooManyJoins {
   now = Clock.monotonic()
   edit allowance = @joins_allowed.get_or_insert(member.room, Bucket.full(join_pace, now))
-  if allowance.try_take(join_pace, now) is not :allowed { fail :too_busy }
+  if allowance.try_take(join_pace, now) is not :allowed { fail TooManyJoins {} }
 
   var mail = Mail {}
   @rooms.get_or_insert(member.room, Room(member.room)).join(edit mail, member.name)

@@ -1,4 +1,4 @@
-// What the server says to players. Each message is whole lines, without the last line's ending.
+// All that the server says to players. Each message is whole lines, without the last ending.
 import unicode
 import ./board { Board }
 import ./commands { max_name_size }
@@ -13,14 +13,24 @@ pub const name_prompt =
   "Type your name. To play in a room of your own, add its name, as in: ann attic"
 
 pub const welcome = "TOLL ROADS BETWEEN WORDS\n{name_prompt}"
-pub const goodbye = "Goodbye."
 
 pub const bad_name =
   "Try another name. Use up to {max_name_size} letters (a-z) or digits, and not 'you'."
 
+pub const name_taken = "That name is taken in this room. Try another."
+pub const room_full = "That room is full. Type your name and another room."
+pub const too_many_joins = "Too many have just joined that room. Try again in a second."
+
 pub const bad_command = "That isn't a word or a command. Type /help for the list."
 pub const too_long = "That line is too long."
 pub const not_listed = "That isn't in the word list."
+
+// One of these is the last that a connection is sent.
+pub const goodbye = "Goodbye."
+pub const far_too_long = "{too_long} {goodbye}"
+pub const timed_out = "You took too long. {goodbye}"
+pub const server_full = "The server is full."
+pub const shutting_down = "The server is shutting down."
 
 pub const too_few_players = "A race needs at least two players."
 pub const already_racing = "A race is on already."
@@ -61,6 +71,8 @@ pub fn joined(name: Str, room: Str, names: [Text]) -> Text {
   "{name} joined room {room}. Here now: {names.join(", ")}."
 }
 
+pub fn left(name: Str) -> Text { "{name} left." }
+
 pub fn started(name: Str, board: Board, time: Duration) -> Text {
   starts = board.players.map(player => "{player.name} at {player.at}")
   """
@@ -83,8 +95,21 @@ pub fn position(board: Board, seat: Seat, destination: Str) -> Text {
   "{heading}{priced_steps(board, seat, player.at)}"
 }
 
+pub fn no_steps_from(word: Str) -> Text { "No step leads from {word}." }
+
+// With no race on, steps have no prices.
+pub fn steps_from(word: Str, neighbors: [Text]) -> Text { "From {word}: {neighbors.join(" ")}" }
+
+pub fn priced_steps_from(board: Board, viewer: Seat?, word: Str) -> Text {
+  require board.word_list.has(word)
+  require viewer is not some(seat) or seat < board.players.size
+  proved require board.seats_every_owner()
+
+  "From {word}:{priced_steps(board, viewer, word)}"
+}
+
 // Begins a line for each price, with the steps from `word` that cost it.
-pub fn priced_steps(board: Board, viewer: Seat?, word: Str) -> Text {
+fn priced_steps(board: Board, viewer: Seat?, word: Str) -> Text {
   require board.word_list.has(word)
   require viewer is not some(seat) or seat < board.players.size
   proved require board.seats_every_owner()

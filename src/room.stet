@@ -52,11 +52,7 @@ pub fn Room.visit_tables(edit self, edit visitor: Visitor) {
   if edit @race is some(race) { race.visit_tables(edit visitor) }
 }
 
-pub table JoinRefusal | message: Str {
-  name_taken          | "That name is taken in this room. Try another."
-  room_full           | "That room is full. Type your name and another room."
-  too_busy            | "Too many have just joined that room. Try again in a second."
-}
+pub type JoinRefusal = name_taken | room_full
 
 pub fn Room.join(edit self, edit mail: Mail, name: Str) fails JoinRefusal {
   if @names.size >= max_players { fail :room_full }
@@ -74,7 +70,7 @@ pub fn Room.leave(edit self, edit mail: Mail, name: Str, now: MonotonicTime) {
   }
 
   @names.retain(other => other != name)
-  mail.tell_all(@names, "{name} left.")
+  mail.tell_all(@names, messages.left(name))
   @end_race_if_over(edit mail, now)  // Leaving after the deadline is too late to change who won.
   if edit @race is some(race) and race.seat_of(name) is some(seat) { race.leave(seat) }
   @end_race_if_over(edit mail, now)
@@ -295,7 +291,7 @@ fn Room.steps_from(self, setup: Setup, name: Str, word: Str) -> Text {
   word_list = if @race is some(racing) { racing.district.word_list } else { setup.word_list }
   if not word_list.has(word) { return messages.not_listed }
   neighbors = word_list.neighbors(word)
-  if neighbors.is_empty() { return "No step leads from {word}." }
-  race = @race else return "From {word}: {neighbors.join(" ")}"
-  "From {word}:{messages.priced_steps(race.board(), race.seat_of(name), word)}"
+  if neighbors.is_empty() { return messages.no_steps_from(word) }
+  race = @race else return messages.steps_from(word, neighbors)
+  messages.priced_steps_from(race.board(), race.seat_of(name), word)
 }

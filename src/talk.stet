@@ -6,9 +6,9 @@ import tasks
 import server/config
 import server/listener
 import ./commands { Member }
-import ./lobby { Shared }
+import ./lobby { Shared, TooManyJoins }
 import ./messages
-import ./room { Setup }
+import ./room { JoinRefusal, Setup }
 import ./words
 
 const max_line_size = words.max_word_size + 56  // A longer line is refused.
@@ -115,7 +115,13 @@ fn admit(edit connection: listener.Connection) -> Presence? {
     }
 
     shared_state.change(Shared, (state, tx) => state.join(edit tx, member)) catch refusal {
-      connection.send("{refusal.message}\n")
+      why = match refusal {
+        JoinRefusal(:name_taken) => messages.name_taken
+        JoinRefusal(:room_full) => messages.room_full
+        TooManyJoins(_) => messages.too_many_joins
+      }
+
+      connection.send("{why}\n")
       continue
     }
 
@@ -125,12 +131,12 @@ fn admit(edit connection: listener.Connection) -> Presence? {
 
 pub fn send_goodbye(socket: net.Conn, reason: listener.EndReason) {
   goodbye = match reason {
-    :full => "The server is full.\n"
-    :draining => "The server is shutting down.\n"
-    :idle => "You took too long. Goodbye.\n"
-    :too_long => "{messages.too_long} Goodbye.\n"
+    :full => messages.server_full
+    :draining => messages.shutting_down
+    :idle => messages.timed_out
+    :too_long => messages.far_too_long
     :stopped(_) | :closed | :aborted => return
   }
 
-  _ = Net.write(socket, goodbye)
+  _ = Net.write(socket, "{goodbye}\n")
 }
