@@ -46,7 +46,13 @@ pub fn deal(
 }
 
 // The same deal, in a form that a claim can name.
-pub fn dealt(district: District, network: Roads, places: [Place], seat: Seat, rng: Rng) -> Trip {
+pub fn dealt_trip(
+  district: District,
+  network: Roads,
+  places: [Place],
+  seat: Seat,
+  rng: Rng,
+) -> Trip {
   var luck = copy rng
   deal(district, network, places, seat, edit luck)
 }

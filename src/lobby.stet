@@ -101,11 +101,11 @@ fn Lobby.end_late_races(edit self, edit tx: Tx) {
 }
 
 fn Lobby.deliver(edit self, edit tx: Tx, room_title: Str, mail: Mail) {
-  for letter in mail.letters {
-    member = Member { name: letter.to, room: room_title }
+  for envelope in mail.envelopes {
+    member = Member { name: envelope.to, room: room_title }
     edit outbox = @outboxes.at_to_edit(member)
     if outbox.is_last { continue }
-    outbox.messages.push_back(Frozen.of(letter.text))
+    outbox.messages.push_back(Frozen.of(envelope.text))
     tx.wake_all(mail_notice(member))
   }
 }

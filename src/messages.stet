@@ -82,7 +82,7 @@ pub fn started(name: Str, board: Board, time: Duration) -> Text {
 }
 
 // This and `position` name a destination, so they're for its player alone.
-pub fn dealt(trip: Trip) -> Text {
+pub fn secret_journey(trip: Trip) -> Text {
   "Your secret journey: {trip.journey.start()} to {trip.journey.destination()}."
 }
 

@@ -49,7 +49,7 @@ pub fn Race.move(edit self, seat: Seat, to: Text, edit rng: Rng) -> Move fails B
   claim if succeeds and result.finished is not none and @has_journey_left(seat) {
     identical(
       @players[seat].trip,
-      dealt(@district, @roads, before.places_after(seat, to), seat, old rng),
+      dealt_trip(@district, @roads, before.places_after(seat, to), seat, old rng),
     )
   }
 
@@ -196,7 +196,7 @@ spec fn Race.has_counted_arrival(self, before: Race, seat: Seat, move: Move) -> 
       some(done) => player.arrivals == was.arrivals + 1
         and player.has_logged(was, done, is_passed: false)
         and if player.arrivals < @limits.journeys {
-          @has_dealt(seat, before.places_after(seat, move.to))
+          @has_fresh_trip(seat, before.places_after(seat, move.to))
         } else {
           identical(player.trip, done)
         }

@@ -4,7 +4,7 @@ part moves, hints_proof
 import random { Rng }
 import shared_state { Visitor }
 import ./board { Board, Limits, standing_of }
-import ./dealing { Place, deal, dealt, is_empty, places_of }
+import ./dealing { Place, deal, dealt_trip, is_empty, places_of }
 import ./journeys { District }
 import ./players { Player, hint_cost, plus, prize, starting_coins }
 import ./roads { Passage, Prices, Receipts, Roads, Seat, toll }
@@ -156,7 +156,7 @@ pub fn Race.new(word_list: Frozen<WordList>, names: [Text], limits: Limits, edit
 
 // The player in `seat` has a fresh trip, on a word that's empty in `places` if the district has
 // one.
-spec fn Race.has_dealt(self, seat: Seat, places: [Place]) -> Bool {
+spec fn Race.has_fresh_trip(self, seat: Seat, places: [Place]) -> Bool {
   require seat < @players.size
 
   trip = @players[seat].trip
@@ -243,11 +243,14 @@ pub fn Race.pass(edit self, seat: Seat, edit rng: Rng) -> Trip? {
 
   claim if result is not none { @players[seat].has_logged(was, was.trip, is_passed: true) }
 
-  claim if result is not none { @has_dealt(seat, places_of(old @players)) }
+  claim if result is not none { @has_fresh_trip(seat, places_of(old @players)) }
 
   // The deal is a finisher's, so no destination has any bearing on it, not even the one given up.
   claim if result is not none {
-    identical(@players[seat].trip, dealt(@district, @roads, places_of(old @players), seat, old rng))
+    identical(
+      @players[seat].trip,
+      dealt_trip(@district, @roads, places_of(old @players), seat, old rng),
+    )
   }
 
   if @players[seat].passes_left == 0 { return none }

@@ -17,20 +17,23 @@ import ./words { WordList, changes_one_letter }
 // or after `time`.
 pub data Setup { word_list: Frozen<WordList>, journeys: Int, time: Duration }
 
-pub data Letter { to: Text, text: Text }
-pub data Mail { letters: List<Letter> = [] }
+// A message, and the name of the person who is to be told it.
+pub data Envelope { to: Text, text: Text }
+pub data Mail { envelopes: List<Envelope> = [] }
 
-pub fn Mail.tell(edit self, name: Str, text: Str) { @letters.push(Letter { to: name, text }) }
+pub fn Mail.tell(edit self, name: Str, text: Str) { @envelopes.push(Envelope { to: name, text }) }
 
 fn Mail.tell_all(edit self, names: [Text], text: Str) {
-  @letters.append(letters_to_all(names, text))
+  @envelopes.append(envelopes_to_all(names, text))
 }
 
 fn Mail.tell_others(edit self, names: [Text], name: Str, text: Str) {
   @tell_all(names.filter(other => other != name), text)
 }
 
-fn letters_to_all(names: [Text], text: Str) -> List<Letter> { names.map(to => Letter { to, text }) }
+fn envelopes_to_all(names: [Text], text: Str) -> List<Envelope> {
+  names.map(to => Envelope { to, text })
+}
 
 // `names` has those who are connected, in the order that they joined. Those who have no seat in the
 // race are watching it.
@@ -107,9 +110,9 @@ pub fn Room.run(
   // Unless the race was already over, asking for a log changes nothing, and only the asker is told.
   claim if command is :log(_) and not (old self).is_race_over(now) {
     identical(self, old self)
-      and mail.letters.last() is some(reply)
+      and mail.envelopes.last() is some(reply)
       and reply.to == name
-      and mail.letters == old mail.letters + [reply]
+      and mail.envelopes == old mail.envelopes + [reply]
   }
 
   @end_race_if_over(edit mail, now)  // A step after the deadline is too late, even by a moment.
@@ -141,15 +144,16 @@ fn Room.start(
   limits = Limits { journeys: setup.journeys, deadline: now + setup.time }
   race = Race(setup.word_list, @names, limits, edit rng)
   mail.tell_all(@names, messages.started(name, race.board(), setup.time))
-  mail.letters.append(List.filled_by(race.players.size, seat => journey_letter(race, seat)))
+  mail.envelopes.append(List.filled_by(race.players.size, seat => journey_envelope(race, seat)))
   @race = race
 }
 
-fn journey_letter(race: Race, seat: Seat) -> Letter {
+fn journey_envelope(race: Race, seat: Seat) -> Envelope {
   require seat < race.players.size
 
   player = race.players[seat]
-  Letter { to: player.name, text: "{messages.dealt(player.trip)}\n{position_of(race, seat)}" }
+  text = "{messages.secret_journey(player.trip)}\n{position_of(race, seat)}"
+  Envelope { to: player.name, text }
 }
 
 fn position_of(race: Race, seat: Seat) -> Text {
@@ -163,14 +167,14 @@ fn Room.step(edit self, edit mail: Mail, name: Str, word: Text, now: MonotonicTi
   claim if (old @race) is some(before)
       and before.seat_of(name) is some(seat)
       and attempt(before, seat, word, old rng) returns step
-      and report(step.race, @names, seat, step.outcome, now) returns letters {
-    has_stepped(old self, self, step.race, old mail.letters, mail, letters, now)
+      and report(step.race, @names, seat, step.outcome, now) returns envelopes {
+    has_stepped(old self, self, step.race, old mail.envelopes, mail, envelopes, now)
   }
 
   edit race = @race else return mail.tell(name, messages.no_race)
   seat = race.seat_of(name) else return mail.tell(name, messages.only_watching)
   outcome = try_step(edit race, seat, word, edit rng)
-  mail.letters.append(report(race, @names, seat, outcome, now))
+  mail.envelopes.append(report(race, @names, seat, outcome, now))
   @end_race_if_over(edit mail, now)
 }
 
@@ -189,30 +193,31 @@ fn report(
   seat: Seat,
   outcome: Outcome,
   now: MonotonicTime,
-) -> List<Letter> {
+) -> List<Envelope> {
   require seat < race.players.size
   require if outcome is :moved(move) { race.board().has_seats_of(seat, move.passage) }
 
   Player { name: mover, trip, .. } = race.players[seat]
   move = match outcome {
     :moved(made) => made
-    :refused(why) => return [Letter { to: mover, text: messages.refused(why, trip.at) }]
+    :refused(why) => return [Envelope { to: mover, text: messages.refused(why, trip.at) }]
   }
 
   news = news_of(race.board(), names, seat, move)
-  finished = move.finished else return news + [Letter { to: mover, text: position_of(race, seat) }]
-  arrival = letters_to_all(names, messages.arrived(mover, finished))
+  finished =
+    move.finished else return news + [Envelope { to: mover, text: position_of(race, seat) }]
+  arrival = envelopes_to_all(names, messages.arrived(mover, finished))
   if race.ending(now) is none {
-    news + arrival + [journey_letter(race, seat)]
+    news + arrival + [journey_envelope(race, seat)]
   } else {
     news + arrival
   }
 }
 
-fn news_of(board: Board, names: [Text], seat: Seat, move: Move) -> List<Letter> {
+fn news_of(board: Board, names: [Text], seat: Seat, move: Move) -> List<Envelope> {
   require board.has_seats_of(seat, move.passage)
 
-  names.map(to => Letter { to, text: messages.moved(board, seat, move, board.seat_of(to)) })
+  names.map(to => Envelope { to, text: messages.moved(board, seat, move, board.seat_of(to)) })
 }
 
 fn Room.hint(edit self, edit mail: Mail, name: Str) {
@@ -227,26 +232,26 @@ fn Room.pass(edit self, edit mail: Mail, name: Str, edit rng: Rng) {
   claim if (old @race) is some(before)
       and before.seat_of(name) is some(seat)
       and attempt_pass(before, seat, old rng) returns pass
-      and report_pass(pass.race, @names, seat, pass.given_up) returns letters {
+      and report_pass(pass.race, @names, seat, pass.given_up) returns envelopes {
     identical(self, Room { ..old self, race: pass.race })
-      and mail.letters == old mail.letters + letters
+      and mail.envelopes == old mail.envelopes + envelopes
   }
 
   edit race = @race else return mail.tell(name, messages.no_race)
   seat = race.seat_of(name) else return mail.tell(name, messages.only_watching)
   given_up = race.pass(seat, edit rng)
-  mail.letters.append(report_pass(race, @names, seat, given_up))
+  mail.envelopes.append(report_pass(race, @names, seat, given_up))
 }
 
 // The others in `names` hear only where the passer starts again.
-fn report_pass(race: Race, names: [Text], seat: Seat, given_up: Trip?) -> List<Letter> {
+fn report_pass(race: Race, names: [Text], seat: Seat, given_up: Trip?) -> List<Envelope> {
   require seat < race.players.size
 
   Player { name: passer, trip, passes_left, .. } = race.players[seat]
-  ended = given_up else return [Letter { to: passer, text: messages.no_passes }]
-  news = letters_to_all(names.filter(other => other != passer), messages.passed(passer, trip.at))
-  reply = Letter { to: passer, text: messages.you_passed(ended, passes_left) }
-  news + [reply, journey_letter(race, seat)]
+  ended = given_up else return [Envelope { to: passer, text: messages.no_passes }]
+  news = envelopes_to_all(names.filter(other => other != passer), messages.passed(passer, trip.at))
+  reply = Envelope { to: passer, text: messages.you_passed(ended, passes_left) }
+  news + [reply, journey_envelope(race, seat)]
 }
 
 pub fn Room.is_race_over(self, now: MonotonicTime) -> Bool { @race?.ending(now) is not none }

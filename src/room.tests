@@ -23,8 +23,8 @@ pub fn Game.join(edit self, name: Str) { @room.join(edit @mail, name) }
 pub fn Game.leave(edit self, name: Str) { @room.leave(edit @mail, name, Clock.monotonic()) }
 
 pub fn Game.hear(edit self, name: Str) -> Text {
-  texts = @mail.letters.filter(letter => letter.to == name).map(letter => letter.text)
-  @mail.letters.retain(letter => letter.to != name)
+  texts = @mail.envelopes.filter(envelope => envelope.to == name).map(envelope => envelope.text)
+  @mail.envelopes.retain(envelope => envelope.to != name)
   texts.join("\n")
 }
 

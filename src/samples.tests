@@ -8,8 +8,8 @@ pub const five_words: List<Text> = ["cold", "cord", "card", "ward", "warm"]
 pub fn five_words_and(more: Str = "") -> Text { "{five_words.join("\n")}\n{more}" }
 
 // With so few letters, generated words are often one step apart.
-pub type Letter = Int where 0 <= it <= 2
-pub data Drawn { first: Letter, second: Letter, third: Letter, is_long: Bool }
+pub type LetterIndex = Int where 0 <= it <= 2
+pub data Drawn { first: LetterIndex, second: LetterIndex, third: LetterIndex, is_long: Bool }
 
 const letters: List<Text> = ["a", "b", "é"]
 

@@ -41,7 +41,7 @@ spec fn look_alike(a: Room, b: Room, viewer: Str) -> Bool {
   }
 }
 
-spec fn read_alike(a: [Letter], b: [Letter], viewer: Str) -> Bool {
+spec fn read_alike(a: [Envelope], b: [Envelope], viewer: Str) -> Bool {
   a.size == b.size and every at in 0..a.size {
     a[at].to == b[at].to and (a[at].to != viewer or a[at].text == b[at].text)
   }
@@ -60,7 +60,7 @@ pub fn joining_leaks_nothing(edit a: Room, edit b: Room, viewer: Str, name: Str)
   b.join(edit mail_b, name) catch refusal { refusal_b = refusal }
   proof_only(
     refusal_a == refusal_b
-      and read_alike(mail_a.letters, mail_b.letters, viewer)
+      and read_alike(mail_a.envelopes, mail_b.envelopes, viewer)
       and look_alike(a, b, viewer)
   )
 }
@@ -92,7 +92,7 @@ pub fn leaving_leaks_nothing(
   is_over = was_racing and a.race is none
   prove (a.race is none) == (b.race is none)
   proof_only(
-    look_alike(a, b, viewer) and (is_over or read_alike(mail_a.letters, mail_b.letters, viewer))
+    look_alike(a, b, viewer) and (is_over or read_alike(mail_a.envelopes, mail_b.envelopes, viewer))
   )
 }
 
@@ -124,16 +124,19 @@ pub fn asking_leaks_nothing(
   var mail_a = Mail {}, mail_b = Mail {}, rng_a = copy rng, rng_b = copy rng
   a.run(edit mail_a, setup, name, command, now, edit rng_a)
   b.run(edit mail_b, setup, name, command, now, edit rng_b)
-  prove mail_a.letters.size == 1 and mail_a.letters[0].to == name
-  prove mail_b.letters.size == 1 and mail_b.letters[0].to == name
+  prove mail_a.envelopes.size == 1 and mail_a.envelopes[0].to == name
+  prove mail_b.envelopes.size == 1 and mail_b.envelopes[0].to == name
   prove if name == viewer and command is :log(whose) {
-    mail_a.letters[0].text == (old a).log(viewer, whose)
-      and mail_b.letters[0].text == (old b).log(viewer, whose)
+    mail_a.envelopes[0].text == (old a).log(viewer, whose)
+      and mail_b.envelopes[0].text == (old b).log(viewer, whose)
   }
 
   // The one reply is made from the board, the logs or the viewer's own journey.
-  prove if name == viewer { mail_a.letters[0].text == mail_b.letters[0].text } by { cases command }
-  proof_only(look_alike(a, b, viewer) and read_alike(mail_a.letters, mail_b.letters, viewer))
+  prove if name == viewer { mail_a.envelopes[0].text == mail_b.envelopes[0].text } by {
+    cases command
+  }
+
+  proof_only(look_alike(a, b, viewer) and read_alike(mail_a.envelopes, mail_b.envelopes, viewer))
 }
 
 pub fn hinting_leaks_nothing(
@@ -155,9 +158,9 @@ pub fn hinting_leaks_nothing(
   var mail_a = Mail {}, mail_b = Mail {}, rng_a = copy rng, rng_b = copy rng
   a.run(edit mail_a, setup, name, :hint, now, edit rng_a)
   b.run(edit mail_b, setup, name, :hint, now, edit rng_b)
-  prove mail_a.letters.size == mail_b.letters.size
+  prove mail_a.envelopes.size == mail_b.envelopes.size
   prove look_alike(a, b, viewer)
-  prove every at, letter in mail_a.letters { letter.to == mail_b.letters[at].to }
+  prove every at, envelope in mail_a.envelopes { envelope.to == mail_b.envelopes[at].to }
   prove if name == viewer
       and (old a).race is some(was)
       and was.seat_of(name) is some(seat)
@@ -166,8 +169,8 @@ pub fn hinting_leaks_nothing(
     identical(x.players[seat], y.players[seat]) and x.best_way(seat) == y.best_way(seat)
   }
 
-  prove if name == viewer { mail_a.letters == mail_b.letters }
-  proof_only(look_alike(a, b, viewer) and read_alike(mail_a.letters, mail_b.letters, viewer))
+  prove if name == viewer { mail_a.envelopes == mail_b.envelopes }
+  proof_only(look_alike(a, b, viewer) and read_alike(mail_a.envelopes, mail_b.envelopes, viewer))
 }
 
 // As with a finisher's, a passer's fresh journey looks alike in both rooms if the luck is the same.
@@ -198,7 +201,7 @@ pub fn passing_leaks_nothing(
   b.run(edit mail_b, setup, name, :pass, now, edit rng_b)
   proof_only(
     if look_alike(a, b, viewer) {
-      read_alike(mail_a.letters, mail_b.letters, viewer)
+      read_alike(mail_a.envelopes, mail_b.envelopes, viewer)
     } else {
       not is_same_luck
     }
@@ -239,13 +242,13 @@ pub fn starting_leaks_nothing(
     prove if races_look_alike(x, y, viewer) { identical(x.board(), y.board()) }
     prove every seat in 0..x.players.size {
       if races_look_alike(x, y, viewer) and x.players[seat].name == viewer {
-        journey_letter(x, seat) == journey_letter(y, seat)
+        journey_envelope(x, seat) == journey_envelope(y, seat)
       }
     }
   }
 
-  prove mail_a.letters.size == mail_b.letters.size
-  proof_only(not look_alike(a, b, viewer) or read_alike(mail_a.letters, mail_b.letters, viewer))
+  prove mail_a.envelopes.size == mail_b.envelopes.size
+  proof_only(not look_alike(a, b, viewer) or read_alike(mail_a.envelopes, mail_b.envelopes, viewer))
 }
 
 // A step that reaches a destination makes that journey public, so it has to be the same in both.
@@ -306,17 +309,17 @@ pub fn stepping_leaks_nothing(
   seat = x.seat_of(name) else return proof_only(false)
   proof boards_are_the_same(x, y, viewer, name, now)
   (step_x, step_y) = try_in_both(x, y, viewer, name, seat, word, now, rng_a, rng_b)
-  (letters_x, letters_y) =
+  (envelopes_x, envelopes_y) =
     report_in_both(step_x.race, step_y.race, viewer, a.names, seat, step_x.outcome, now)
 
   var mail_a = Mail {}, mail_b = Mail {}
   a.run(edit mail_a, setup, name, :step(word), now, edit rng_a)
-  prove has_stepped(old a, a, step_x.race, [], mail_a, letters_x, now)
+  prove has_stepped(old a, a, step_x.race, [], mail_a, envelopes_x, now)
   b.run(edit mail_b, setup, name, :step(word), now, edit rng_b)
-  prove has_stepped(old b, b, step_y.race, [], mail_b, letters_y, now)
+  prove has_stepped(old b, b, step_y.race, [], mail_b, envelopes_y, now)
   proof_only(
     if look_alike(a, b, viewer) {
-      a.race is none or read_alike(mail_a.letters, mail_b.letters, viewer)
+      a.race is none or read_alike(mail_a.envelopes, mail_b.envelopes, viewer)
     } else {
       not is_same_luck
     }

@@ -18,18 +18,18 @@ fn attempt(race: Race, seat: Seat, word: Text, rng: Rng) -> Attempt {
   Attempt { race: after, outcome }
 }
 
-// The room's race has become `next` and just `letters` were added, unless that ended the race.
+// The room's race has become `next` and just `envelopes` were added, unless that ended the race.
 spec fn has_stepped(
   before: Room,
   after: Room,
   next: Race,
-  sent: [Letter],
+  sent: [Envelope],
   mail: Mail,
-  letters: [Letter],
+  envelopes: [Envelope],
   now: MonotonicTime,
 ) -> Bool {
   if next.ending(now) is not none { return identical(after, Room { ..before, race: none }) }
-  identical(after, Room { ..before, race: next }) and mail.letters == sent + letters
+  identical(after, Room { ..before, race: next }) and mail.envelopes == sent + envelopes
 }
 
 // The same step has the same outcome in two races that look alike.
@@ -87,7 +87,7 @@ fn report_in_both(
   seat: Seat,
   outcome: Outcome,
   now: MonotonicTime,
-) -> (List<Letter>, List<Letter>) {
+) -> (List<Envelope>, List<Envelope>) {
   proved require seat < a.players.size and not a.players[seat].has_left
   claim report(a, names, seat, outcome, now) returns _
     and report(a, names, seat, outcome, now) == result.0
@@ -152,7 +152,7 @@ fn report_pass_in_both(
   viewer: Str,
   names: [Text],
   seat: Seat,
-) -> (List<Letter>, List<Letter>) {
+) -> (List<Envelope>, List<Envelope>) {
   proved require pass_alike(a, b, viewer, seat)
   claim report_pass(a.race, names, seat, a.given_up) returns _
     and report_pass(a.race, names, seat, a.given_up) == result.0

@@ -87,8 +87,8 @@ pub fn play(script: [(Actor, Act)], seed: u8, check: fn(Game, Event)) {
       check(game, event)
       game = after_event(game, event)
 
-      // The lobby has an outbox for just these, and would panic at a letter to anyone else.
-      expect game.mail.letters.all(letter => game.room.names.has(letter.to))
+      // The lobby has an outbox for just these, and would panic at an envelope to anyone else.
+      expect game.mail.envelopes.all(envelope => game.room.names.has(envelope.to))
     }
   }
 }

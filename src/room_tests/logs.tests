@@ -34,7 +34,7 @@ test "anyone can ask for a log by name, which changes nothing and is told to the
   asker = each("ann", "bo", "watcher")
   expect game.say(asker, each("/log ann", "/log ANN")) == anns_log
   expect game.say(asker, "/log bo") == bos_log and game.say("ann", "/log") == anns_log
-  expect game.mail.letters.is_empty() and game.players() == before
+  expect game.mail.envelopes.is_empty() and game.players() == before
 }
 
 test "only those who were dealt into the race have a log" {

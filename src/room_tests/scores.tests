@@ -27,12 +27,12 @@ test "the closing table has an earlier finisher at the start of their fresh jour
 // Goes by the messages alone. `places` has the word that each player last stepped to, or was last
 // told that they're at.
 fn expect_true_places(edit places: Map<Text, Text>, mail: Mail) {
-  for letter in mail.letters {
-    for line in letter.text.lines() {
+  for envelope in mail.envelopes {
+    for line in envelope.text.lines() {
       match line.words().map(word => copy word.trim_chars(ascii_set(".,"))) {
-        ["You're", "at", word, ..] => places[letter.to] = word
-        ["You", "built" | "went", _, ">", word, ..] => places[letter.to] = word
-        ["You", "paid", _, _, "for", _, ">", word] => places[letter.to] = word
+        ["You're", "at", word, ..] => places[envelope.to] = word
+        ["You", "built" | "went", _, ">", word, ..] => places[envelope.to] = word
+        ["You", "paid", _, _, "for", _, ">", word] => places[envelope.to] = word
         [name, coins, _, word] if cast.has(name) and coins.to_int() is not none => {
           expect word == "(left)" or places.get(name) == word
         }

@@ -99,8 +99,8 @@ fn expect_no_leak(before: Game, event: Event, choice: Int) {
 
     // Whoever takes the name of a player who has left isn't that player.
     outsiders = cast.filter(name => player.has_left or name != player.name)
-    expect after.mail.letters.filter(letter => outsiders.has(letter.to))
-      == twin.mail.letters.filter(letter => outsiders.has(letter.to))
+    expect after.mail.envelopes.filter(envelope => outsiders.has(envelope.to))
+      == twin.mail.envelopes.filter(envelope => outsiders.has(envelope.to))
 
     for name in outsiders {
       expect after.log(name, player.name) == twin.log(name, player.name)
