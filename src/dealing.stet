@@ -40,8 +40,8 @@ pub fn deal(
   prices = Prices { roads: network, traveler: seat, receipts }
   cheapest = routes.cheapest(district.word_list, prices, start, destination)
     else panic("a journey can be made")
-  spec way = routes.Walk { words: cheapest.words }
-  prove routes.joins(district.word_list, way.words, start, destination)
+  spec walk = routes.Walk { words: cheapest.words }
+  prove routes.joins(district.word_list, walk.words, start, destination)
   Trip { journey, cheapest, at: start, receipts }
 }
 

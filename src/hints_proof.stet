@@ -2,9 +2,9 @@
 // the first one said. Nothing calls this code.
 part of race
 
-// With the way that's left, the trip comes to these totals.
-spec fn will_total(trip: Trip, way: Route, steps: Int, spent: Int) -> Bool {
-  trip.steps + way.words.size - 1 == steps and trip.spent + way.cost == spent
+// With the route that's left, the trip comes to these totals.
+spec fn will_total(trip: Trip, route: Route, steps: Int, spent: Int) -> Bool {
+  trip.steps + route.words.size - 1 == steps and trip.spent + route.cost == spent
 }
 
 // The player in `seat` has the same place, destination, counts and prices. Of what the others can
@@ -32,7 +32,7 @@ pub fn following_a_hint_keeps_its_promise(
   proved require race.has_journey_left(seat) and later.has_journey_left(seat)
   claim result
 
-  (first, second) = (race.best_way(seat), later.best_way(seat))
+  (first, second) = (race.best_route(seat), later.best_route(seat))
   spec was = (old race).players[seat].trip
   spec steps = was.steps + first.words.size - 1
   spec spent = was.spent + first.cost

@@ -8,21 +8,21 @@ const gap: Char = '_'
 
 pub spec fn has_no_gap(word: Str) -> Bool { not letters_of(word).has([gap]) }
 
-// `ways` has the number of every word that's one letter from `word`, and of no other.
-pub spec fn are_ways_from(word: Str, ways: [u32], spellings: [Text]) -> Bool {
-  (every to in ways {
+// `neighbors` has the number of every word that's one letter from `word`, and of no other.
+pub spec fn are_neighbors_of(word: Str, neighbors: [u32], spellings: [Text]) -> Bool {
+  (every to in neighbors {
     to < spellings.size and changes_one_letter(word, spellings[to])
   })
     and every to in 0..spellings.size {
       if changes_one_letter(word, spellings[to]) {
-        any way in ways { way == to }
+        any neighbor in neighbors { neighbor == to }
       }
     }
 }
 
 pub spec fn has_just_the_steps(steps: Graph, spellings: [Text]) -> Bool {
   steps.node_count == spellings.size and every from in 0..spellings.size {
-    are_ways_from(spellings[from], steps.successors(from), spellings)
+    are_neighbors_of(spellings[from], steps.successors(from), spellings)
   }
 }
 
@@ -41,24 +41,24 @@ pub fn link(spellings: [Text]) -> Graph {
 
     // Adding a node leaves the earlier ones as they were.
     invariant every from in 0..number {
-      are_ways_from(spellings[from], steps.successors(from), spellings)
+      are_neighbors_of(spellings[from], steps.successors(from), spellings)
     }
 
-    add_node(edit steps, ways_from(number, spellings, matches))
+    add_node(edit steps, neighbors_of(number, spellings, matches))
   }
 
   steps
 }
 
-fn add_node(edit steps: Graph, ways: [u32]) {
+fn add_node(edit steps: Graph, neighbors: [u32]) {
   proved require steps.first_edge(steps.node_count) == steps.targets.size
   spec before = old steps
   claim steps.node_count == before.node_count + 1
-  claim steps.targets == before.targets + ways
+  claim steps.targets == before.targets + neighbors
   claim steps.first_edge(steps.node_count) == steps.targets.size
   claim every from in 0..=before.node_count { steps.first_edge(from) == before.first_edge(from) }
 
-  for way in ways { steps.add(way) }
+  for neighbor in neighbors { steps.add(neighbor) }
 
   steps.end_node()
 }
@@ -119,7 +119,7 @@ fn add_match(edit matches: Matches, pattern: Text, number: u32) {
   matches.get_or_insert(pattern, []).push(number)
 }
 
-fn ways_from(number: Size, spellings: [Text], matches: Matches) -> List<u32> {
+fn neighbors_of(number: Size, spellings: [Text], matches: Matches) -> List<u32> {
   require number < spellings.size
   proved require every word in spellings { has_no_gap(word) }
   proved require every other in 0..spellings.size {
@@ -128,15 +128,15 @@ fn ways_from(number: Size, spellings: [Text], matches: Matches) -> List<u32> {
 
   proved require has_only_matches(matches, spellings)
   proved require has_every_match(matches, spellings, spellings.size)
-  claim are_ways_from(spellings[number], result, spellings)
+  claim are_neighbors_of(spellings[number], result, spellings)
 
   word = spellings[number]
   all = patterns(word)
-  var ways = List<u32>()
+  var neighbors = List<u32>()
   for at, pattern in all {
     invariant every to in 0..spellings.size {
       if to != number and any done in all[..at] { fits(spellings[to], done) } {
-        any way in ways { way == to }
+        any neighbor in neighbors { neighbor == to }
       }
     }
 
@@ -145,10 +145,10 @@ fn ways_from(number: Size, spellings: [Text], matches: Matches) -> List<u32> {
       sharing_is_a_step(word, spellings[to], pattern)
     }
 
-    ways.extend(others)
+    neighbors.extend(others)
   }
 
-  ways
+  neighbors
 }
 
 fn patterns(word: Str) -> List<Text> {

@@ -141,11 +141,11 @@ table place_in_list(passage: Passage) -> Int {
 }
 
 // This points to a destination, so it's for its player alone.
-pub fn hint(way: Route, balance: Int) -> Text {
-  require way.words.size >= 2
+pub fn hint(route: Route, balance: Int) -> Text {
+  require route.words.size >= 2
 
-  outlook = "The cheapest way from here costs {way.cost}, in {steps(way.words.size - 1)}."
-  "Hint: go to {way.words[1]}. {outlook} You have {coins(balance)}."
+  outlook = "The cheapest way from here costs {route.cost}, in {steps(route.words.size - 1)}."
+  "Hint: go to {route.words[1]}. {outlook} You have {coins(balance)}."
 }
 
 pub fn took_hint(name: Str) -> Text { "{name} took a hint." }

@@ -179,8 +179,8 @@ pub fn Race.has_journey_left(self, seat: Seat) -> Bool {
   @players[seat].arrivals < @limits.journeys
 }
 
-// The way that a hint gives: from where a player stands to their destination, at their prices now.
-pub fn Race.best_way(self, seat: Seat) -> Route {
+// A hint's route: from where a player stands to their destination, at their prices now.
+pub fn Race.best_route(self, seat: Seat) -> Route {
   require seat < @players.size and @has_journey_left(seat)
   spec mine = @players[seat].trip
   spec goal = mine.journey.destination()

@@ -100,7 +100,7 @@ test "an arrival pays the prize, and reports the cheapest route as it was at the
 }
 
 type PlayerCount = Int where min_players <= it <= max_players
-type Act = wander(player: u8, way: u8) | finish(player: u8)
+type Act = wander(player: u8, pick: u8) | finish(player: u8)
 
 test "no finisher pays less than the cheapest route, and taking it at once costs just that" (
   drawn: List<Drawn>,
@@ -117,9 +117,9 @@ test "no finisher pays less than the cheapest route, and taking it at once costs
     seat = Int(player) % count
     trip = race.players[seat].trip
     is_just_dealt = trip.steps == 0 and (last_mover is none or last_mover == seat)
-    ways = word_list.neighbors(trip.at)
+    neighbors = word_list.neighbors(trip.at)
     path: List<Text> = match act {
-      :wander(_, way) => [ways[Int(way) % ways.size]]
+      :wander(_, pick) => [neighbors[Int(pick) % neighbors.size]]
       :finish(_) if trip.steps == 0 => trip.cheapest.words[1..]
       :finish(_) => continue
     }
@@ -185,11 +185,11 @@ test "everyone has the coins that a plain ledger gives them, after every step" (
   }
 
   // Going through the steps three times has players come back to the same roads.
-  for (player, way) in steps + steps + steps {
+  for (player, pick) in steps + steps + steps {
     seat = Int(player) % count
     trip = race.players[seat].trip
-    ways = word_list.neighbors(trip.at)
-    to = ways[Int(way) % ways.size]
+    neighbors = word_list.neighbors(trip.at)
+    to = neighbors[Int(pick) % neighbors.size]
     ledger.step(seat, trip.at, to, to == trip.journey.destination())
     race.walk(seat, [to], edit rng)
     expect race.coins() == ledger.coins
@@ -229,9 +229,9 @@ test "everyone has the log that a plain diary gives them, after every step, hint
     goal = Goal { destination: was.trip.journey.destination(), cheapest: was.trip.cheapest.cost }
     edit diary = diaries[seat]
     match turn {
-      :step(way) => {
-        ways = word_list.neighbors(was.trip.at)
-        to = ways[Int(way) % ways.size]
+      :step(pick) => {
+        neighbors = word_list.neighbors(was.trip.at)
+        to = neighbors[Int(pick) % neighbors.size]
         race.walk(seat, [to], edit rng)
         diary.steps += 1
         diary.spent += was.coins - race.players[seat].coins
@@ -256,12 +256,14 @@ test "everyone has the log that a plain diary gives them, after every step, hint
   }
 }
 
-// Takes the step that `way` picks. A player who may not build, and has no road, stays put.
-fn Race.wander(edit self, seat: Seat, way: u8, edit rng: Rng, may_build: Bool = true) {
+// Takes the step that `pick` picks. A player who may not build, and has no road, stays put.
+fn Race.wander(edit self, seat: Seat, pick: u8, edit rng: Rng, may_build: Bool = true) {
   at = @players[seat].trip.at
-  ways =
+  neighbors =
     @district.word_list.neighbors(at).filter(to => may_build or @roads.owner(at, to) is not none)
-  if not ways.is_empty() { @walk(seat, [ways[Int(way) % ways.size]], edit rng) }
+  if not neighbors.is_empty() {
+    @walk(seat, [neighbors[Int(pick) % neighbors.size]], edit rng)
+  }
 }
 
 test "following hints takes just the steps and coins of the first, while nobody else builds" (
@@ -273,15 +275,15 @@ test "following hints takes just the steps and coins of the first, while nobody 
   pairs = letters.flat_map(a => letters.map(b => "{a}{b}"))
   word_list = Frozen.of(words.parse(pairs.flat_map(a => pairs.map(b => "{a}{b}\n")).join("")))
   var rng = random.new(seed), race = Race(word_list, ["ann", "bo", "cy"], limits(), edit rng)
-  for (player, way) in earlier + earlier + earlier { race.wander(Int(player) % 3, way, edit rng) }
+  for (player, pick) in earlier + earlier + earlier { race.wander(Int(player) % 3, pick, edit rng) }
 
   was = race.players[ann].trip
-  first = race.best_way(ann)
+  first = race.best_route(ann)
   for left in reverse 0..first.words.size - 1 {
-    for way in meanwhile { race.wander(bo, way, edit rng, may_build: false) }
+    for pick in meanwhile { race.wander(bo, pick, edit rng, may_build: false) }
 
     expect race.buy_hint(ann)
-    finished = race.move(ann, race.best_way(ann).words[1], edit rng).finished
+    finished = race.move(ann, race.best_route(ann).words[1], edit rng).finished
     expect finished?.spent == if left == 0 { some(was.spent + first.cost) } else { none }
   }
 }

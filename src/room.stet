@@ -224,7 +224,7 @@ fn Room.hint(edit self, edit mail: Mail, name: Str) {
   edit race = @race else return mail.tell(name, messages.no_race)
   seat = race.seat_of(name) else return mail.tell(name, messages.only_watching)
   if race.buy_hint(seat) { mail.tell_others(@names, name, messages.took_hint(name)) }
-  mail.tell(name, messages.hint(race.best_way(seat), race.players[seat].coins))
+  mail.tell(name, messages.hint(race.best_route(seat), race.players[seat].coins))
 }
 
 fn Room.pass(edit self, edit mail: Mail, name: Str, edit rng: Rng) {

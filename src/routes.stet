@@ -1,7 +1,7 @@
-// Finds the cheapest way from one word to another.
+// Finds the cheapest route from one word to another.
 part routes_proof, backward_proof, spending_proof
 
-import ./frontier { Frontier, Way, Weight }
+import ./frontier { Frontier, Label, Weight }
 import ./journeys { is_ladder }
 import ./links
 import ./roads { Passage, Prices, toll }
@@ -25,7 +25,7 @@ pub spec fn joins(word_list: WordList, ladder: [Text], from: Str, to: Str) -> Bo
 
 pub spec fn can_reach(word_list: WordList, from: Str, to: Str) -> Bool {
   opaque
-  any way: Walk { joins(word_list, way.words, from, to) }
+  any walk: Walk { joins(word_list, walk.words, from, to) }
 }
 
 pub spec fn cost_of(prices: Prices, ladder: [Text]) -> Int {
@@ -44,7 +44,7 @@ pub spec fn Route.is_real(self, word_list: WordList, prices: Prices, from: Str, 
     and @cost == cost_of(prices, @words)
 }
 
-// No other way costs less, and none that costs the same is shorter.
+// No other walk costs less, and none that costs the same is shorter.
 pub spec fn Route.is_unbeaten(
   self,
   word_list: WordList,
@@ -59,7 +59,7 @@ pub spec fn Route.is_unbeaten(
   }
 }
 
-// No way that's as cheap and as short has an earlier next word.
+// No walk that's as cheap and as short has an earlier next word.
 pub spec fn Route.wins_ties(self, word_list: WordList, prices: Prices, from: Str, to: Str) -> Bool {
   @words.size >= 2 and every other: Walk {
     if joins(word_list, other.words, from, to)
@@ -78,8 +78,8 @@ pub spec fn costs_at_least(
   least: Int,
 ) -> Bool {
   opaque
-  every way: Walk {
-    if joins(word_list, way.words, from, to) { cost_of(prices, way.words) >= least }
+  every walk: Walk {
+    if joins(word_list, walk.words, from, to) { cost_of(prices, walk.words) >= least }
   }
 }
 
@@ -99,22 +99,22 @@ pub fn cheapest(word_list: WordList, prices: Prices, from: Str, to: Str) -> Rout
 
   atlas = Atlas { word_list, prices }
   (start, goal) = (u32(word_list.number(from)), u32(word_list.number(to)))
-  ways = find_ways(atlas, start, goal)
+  labels = label_words(atlas, start, goal)
   prove every other: Walk {
-    if joins(word_list, other.words, from, to) { is_no_heavier(ways[goal], prices, other.words) }
+    if joins(word_list, other.words, from, to) { is_no_heavier(labels[goal], prices, other.words) }
   } by {
-    no_way_is_lighter(atlas, ways, start, goal, other.words)
+    no_ladder_is_lighter(atlas, labels, start, goal, other.words)
   }
 
-  if ways[goal] is none {
+  if labels[goal] is none {
     prove every ladder: List<Text> { not joins(word_list, ladder, from, to) } by {
-      no_way_is_lighter(atlas, ways, start, goal, ladder)
+      no_ladder_is_lighter(atlas, labels, start, goal, ladder)
     }
 
     return none
   }
 
-  trace_back(atlas, ways, start, goal)
+  trace_back(atlas, labels, start, goal)
 }
 
 // Of the routes that are as good as `cheapest`'s, returns one whose next word is first by code
@@ -130,53 +130,53 @@ pub fn first_cheapest(word_list: WordList, prices: Prices, from: Str, to: Str) -
 
   atlas = Atlas { word_list, prices }
   (here, far_end) = (u32(word_list.number(from)), u32(word_list.number(to)))
-  var ways = find_ways(atlas, far_end, here)
-  spec found = ways
+  var labels = label_words(atlas, far_end, here)
+  spec found = labels
   prove every other: Walk {
     if joins(word_list, other.words, from, to) { is_no_heavier(found[here], prices, other.words) }
   } by {
-    no_way_back_is_lighter(atlas, found, far_end, here, here, other.words)
+    no_ladder_back_is_lighter(atlas, found, far_end, here, here, other.words)
   }
 
-  best = try ways[here]
-  next = first_via(atlas, ways, far_end, here)
-  ways[here] = Way { ..best, previous: next }
-  back = trace_back(atlas, ways, far_end, here)
+  best = try labels[here]
+  next = first_via(atlas, labels, far_end, here)
+  labels[here] = Label { ..best, previous: next }
+  back = trace_back(atlas, labels, far_end, here)
   route = Route { words: back.words.reversed(), cost: back.cost }
   proof a_route_can_be_reversed(word_list, prices, back, route, to, from)
   prove route.words.size >= 2 and route.words[1] == atlas.word(next)
   route
 }
 
-// Of the words that a best way to `goal` can come from, returns the first by code point.
-fn first_via(atlas: Atlas, ways: [Way?], start: u32, goal: u32) -> u32 {
-  proved require is_tree(atlas, ways, start) and is_finished(atlas, ways, goal)
-  proved require goal != start and ways[goal] is not none
+// Of the words that a best route to `goal` can come from, returns the first by code point.
+fn first_via(atlas: Atlas, labels: [Label?], start: u32, goal: u32) -> u32 {
+  proved require is_tree(atlas, labels, start) and is_finished(atlas, labels, goal)
+  proved require goal != start and labels[goal] is not none
   claim never panics
-  claim result < ways.size and is_as_good_via(atlas, ways, result, goal)
+  claim result < labels.size and is_as_good_via(atlas, labels, result, goal)
   claim changes_one_letter(atlas.word(result), atlas.word(goal))
   claim every other: Walk {
-    if is_best_way_back(atlas, ways, start, goal, other.words) {
+    if is_best_ladder_back(atlas, labels, start, goal, other.words) {
       atlas.word(result) <= other.words[1]
     }
   }
 
   nexts = atlas.word_list.steps.successors(goal)
-  prove links.are_ways_from(atlas.word(goal), nexts, atlas.word_list.spellings)
-  tied = nexts.filter(via => is_as_good_via(atlas, ways, via, goal))
-  spec previous = ways[goal]?.previous else goal
+  prove links.are_neighbors_of(atlas.word(goal), nexts, atlas.word_list.spellings)
+  tied = nexts.filter(via => is_as_good_via(atlas, labels, via, goal))
+  spec previous = labels[goal]?.previous else goal
   prove tied.has(previous) by {
     a_step_can_be_reversed(atlas.prices, atlas.word(previous), atlas.word(goal))
-    prove is_as_good_via(atlas, ways, previous, goal)
+    prove is_as_good_via(atlas, labels, previous, goal)
   }
 
-  first = tied.min_by(via => atlas.word(via)) else panic("the best way comes from a neighbor")
+  first = tied.min_by(via => atlas.word(via)) else panic("the best route comes from a neighbor")
   prove every other: Walk {
-    if is_best_way_back(atlas, ways, start, goal, other.words) {
+    if is_best_ladder_back(atlas, labels, start, goal, other.words) {
       atlas.word(first) <= other.words[1]
     }
   } by {
-    a_tie_is_seen(atlas, ways, start, goal, other.words)
+    a_tie_is_seen(atlas, labels, start, goal, other.words)
     prove tied.has(u32(atlas.word_list.number(other.words[1])))
   }
 
@@ -184,9 +184,9 @@ fn first_via(atlas: Atlas, ways: [Way?], start: u32, goal: u32) -> u32 {
   first
 }
 
-// Finds the best way from `start` to `goal`, and to each word that's nearer. This is Dijkstra's
-// algorithm.
-fn find_ways(atlas: Atlas, start: u32, goal: u32) -> List<Way?> {
+// Labels `goal` with the best route from `start`, and so too each word that's nearer. This is
+// Dijkstra's algorithm.
+fn label_words(atlas: Atlas, start: u32, goal: u32) -> List<Label?> {
   proved require start < atlas.word_list.spellings.size and goal < atlas.word_list.spellings.size
   claim never panics
   claim terminates
@@ -196,22 +196,22 @@ fn find_ways(atlas: Atlas, start: u32, goal: u32) -> List<Way?> {
   search.offer(start, (0, 0), start)
   spec var reach: Weight = (0, 0)
   loop {
-    invariant is_tree(atlas, search.ways, start)
-    invariant is_settled_up_to(search.ways, reach)
-    invariant is_short(search.ways, settled_count(search.ways))
-    invariant every word in 0..search.ways.size {
-      if is_settled(search.ways[word]) { is_explored(atlas, search.ways, word) }
+    invariant is_tree(atlas, search.labels, start)
+    invariant is_settled_up_to(search.labels, reach)
+    invariant is_short(search.labels, settled_count(search.labels))
+    invariant every word in 0..search.labels.size {
+      if is_settled(search.labels[word]) { is_explored(atlas, search.labels, word) }
     }
 
-    decreases search.ways.size - settled_count(search.ways)
+    decreases search.labels.size - settled_count(search.labels)
 
-    at = search.settle_next() else return search.ways
-    spec reach = weight_of(search.ways[at])
-    prove every word in 0..search.ways.size {
-      if word != at and is_settled(search.ways[word]) { is_explored(atlas, search.ways, word) }
+    at = search.settle_next() else return search.labels
+    spec reach = weight_of(search.labels[at])
+    prove every word in 0..search.labels.size {
+      if word != at and is_settled(search.labels[word]) { is_explored(atlas, search.labels, word) }
     }
 
-    if at == goal { return search.ways }
+    if at == goal { return search.labels }
     explore(edit search, atlas, start, at)
   }
 }
@@ -221,9 +221,9 @@ type Atlas { word_list: read WordList, prices: Prices }
 
 fn Atlas.word(self, number: Int) -> Str { @word_list.spellings[number] }
 
-// A settled way to `via`, and the step from there to `to`, weigh the same as the way to `to`.
-fn is_as_good_via(atlas: Atlas, ways: [Way?], via: u32, to: u32) -> Bool {
-  (some(first), some(whole)) = (ways[via], ways[to]) else return false
+// The settled label of `via`, and the step from there to `to`, weigh the same as the label of `to`.
+fn is_as_good_via(atlas: Atlas, labels: [Label?], via: u32, to: u32) -> Bool {
+  (some(first), some(whole)) = (labels[via], labels[to]) else return false
   price = atlas.prices.passage(atlas.word(via), atlas.word(to)).price()
   first.is_settled
     and Int(first.weight.0) + price == whole.weight.0
@@ -232,35 +232,35 @@ fn is_as_good_via(atlas: Atlas, ways: [Way?], via: u32, to: u32) -> Bool {
 
 // Offers each step from a word that has just been settled.
 fn explore(edit search: Frontier, atlas: Atlas, start: u32, at: u32) {
-  spec before = old search.ways
-  proved require is_tree(atlas, search.ways, start)
-  proved require at < search.ways.size and is_settled(search.ways[at])
-  proved require is_settled_up_to(search.ways, weight_of(search.ways[at]))
-  proved require is_short(search.ways, settled_count(search.ways) - 1)
+  spec before = old search.labels
+  proved require is_tree(atlas, search.labels, start)
+  proved require at < search.labels.size and is_settled(search.labels[at])
+  proved require is_settled_up_to(search.labels, weight_of(search.labels[at]))
+  proved require is_short(search.labels, settled_count(search.labels) - 1)
   claim never panics
-  claim is_tree(atlas, search.ways, start)
-  claim improves_on(search.ways, before)
-  claim is_settled_up_to(search.ways, weight_of(before[at]))
-  claim settled_count(search.ways) == settled_count(before)
-  claim is_short(search.ways, settled_count(before))
-  claim is_explored(atlas, search.ways, at)
+  claim is_tree(atlas, search.labels, start)
+  claim improves_on(search.labels, before)
+  claim is_settled_up_to(search.labels, weight_of(before[at]))
+  claim settled_count(search.labels) == settled_count(before)
+  claim is_short(search.labels, settled_count(before))
+  claim is_explored(atlas, search.labels, at)
 
-  (cost, steps) = (search.ways[at] else panic("a settled word has a way")).weight
+  (cost, steps) = (search.labels[at] else panic("a settled word has a label")).weight
   word = atlas.word(at)
 
   // The search may cross the whole list, so it mustn't look up each step by its spelling.
   has_roads = atlas.prices.roads.has_road_at(word)
   nexts = atlas.word_list.steps.successors(at)
   for done, next in nexts {
-    invariant is_tree(atlas, search.ways, start)
-    invariant improves_on(search.ways, before)
-    invariant is_settled_up_to(search.ways, (cost, steps))
-    invariant settled_count(search.ways) == settled_count(before)
-    invariant is_short(search.ways, settled_count(before))
-    invariant every other in nexts[..done] { is_offered(atlas, search.ways, at, other) }
+    invariant is_tree(atlas, search.labels, start)
+    invariant improves_on(search.labels, before)
+    invariant is_settled_up_to(search.labels, (cost, steps))
+    invariant settled_count(search.labels) == settled_count(before)
+    invariant is_short(search.labels, settled_count(before))
+    invariant every other in nexts[..done] { is_offered(atlas, search.labels, at, other) }
 
     // Most steps wouldn't help even if they were free, so they needn't be priced.
-    if search.ways[next] is some(known) and known.weight <= (cost, steps + 1) { continue }
+    if search.labels[next] is some(known) and known.weight <= (cost, steps + 1) { continue }
 
     passage = if has_roads {
       atlas.prices.passage(word, atlas.word(next))
@@ -273,39 +273,39 @@ fn explore(edit search: Frontier, atlas: Atlas, start: u32, at: u32) {
   }
 }
 
-fn trace_back(atlas: Atlas, ways: [Way?], start: u32, goal: u32) -> Route {
-  proved require is_tree(atlas, ways, start)
-  proved require goal < ways.size and ways[goal] is not none
+fn trace_back(atlas: Atlas, labels: [Label?], start: u32, goal: u32) -> Route {
+  proved require is_tree(atlas, labels, start)
+  proved require goal < labels.size and labels[goal] is not none
   claim never panics
   claim terminates
   spec from = atlas.word(start)
   spec to = atlas.word(goal)
   claim result.is_real(atlas.word_list, atlas.prices, from, to)
-  claim (result.cost, result.words.size - 1) == weight_of(ways[goal])
-  claim if goal != start and ways[goal] is some(way) {
-    result.words.size >= 2 and result.words[result.words.size - 2] == atlas.word(way.previous)
+  claim (result.cost, result.words.size - 1) == weight_of(labels[goal])
+  claim if goal != start and labels[goal] is some(label) {
+    result.words.size >= 2 and result.words[result.words.size - 2] == atlas.word(label.previous)
   }
 
-  (cost, steps) = (ways[goal] else panic("the search has reached the goal")).weight
+  (cost, steps) = (labels[goal] else panic("the search has reached the goal")).weight
   var ladder: List<Text> = [atlas.word(goal)], at = goal
   while at != start {
-    invariant at < ways.size and ways[at] is not none
+    invariant at < labels.size and labels[at] is not none
     invariant joins(atlas.word_list, ladder, atlas.word(at), atlas.word(goal))
-    invariant weight_of(ways[at]).0 + cost_of(atlas.prices, ladder) == cost
-    invariant weight_of(ways[at]).1 + ladder.size - 1 == steps
+    invariant weight_of(labels[at]).0 + cost_of(atlas.prices, ladder) == cost
+    invariant weight_of(labels[at]).1 + ladder.size - 1 == steps
     invariant every i, word in ladder {
-      weight_of(ways[atlas.word_list.number(word)]).1 == weight_of(ways[at]).1 + i
+      weight_of(labels[atlas.word_list.number(word)]).1 == weight_of(labels[at]).1 + i
     }
 
     invariant if ladder.size == 1 {
       at == goal
     } else {
-      ways[goal] is some(way) and ladder[ladder.size - 2] == atlas.word(way.previous)
+      labels[goal] is some(label) and ladder[ladder.size - 2] == atlas.word(label.previous)
     }
 
-    decreases weight_of(ways[at]).1
+    decreases weight_of(labels[at]).1
 
-    at = (ways[at] else panic("a way leads back to the start")).previous
+    at = (labels[at] else panic("labels lead back to the start")).previous
     spec rest = ladder
     ladder.insert(0, atlas.word(at))
     prove ladder[1..] == rest

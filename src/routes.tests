@@ -30,7 +30,7 @@ test "of two routes that cost the same, the shorter is chosen" {
 }
 
 type Owner = Int where 0 <= it <= 2
-data Built { owner: Owner, from: u8, way: u8, is_paid: Bool }
+data Built { owner: Owner, from: u8, pick: u8, is_paid: Bool }
 
 // Some roads, with the receipts of the player in seat 0. `plain` has the model's own prices of
 // them.
@@ -45,9 +45,9 @@ fn Country.new(word_list: WordList, built: [Built]) -> Country {
   var country = Country {}
   for road in built {
     from = all[Int(road.from) % all.size]
-    ways = word_list.neighbors(from)
-    if ways.is_empty() { continue }
-    to = ways[Int(road.way) % ways.size]
+    neighbors = word_list.neighbors(from)
+    if neighbors.is_empty() { continue }
+    to = neighbors[Int(road.pick) % neighbors.size]
     country.roads.build(road.owner, from, to)
     if road.is_paid { country.receipts.add(from, to) }
     for ends in [(from, to), (to, from)] {

@@ -166,7 +166,7 @@ pub fn hinting_leaks_nothing(
       and was.seat_of(name) is some(seat)
       and a.race is some(x)
       and b.race is some(y) {
-    identical(x.players[seat], y.players[seat]) and x.best_way(seat) == y.best_way(seat)
+    identical(x.players[seat], y.players[seat]) and x.best_route(seat) == y.best_route(seat)
   }
 
   prove if name == viewer { mail_a.envelopes == mail_b.envelopes }

@@ -16,8 +16,8 @@ pub proof fn waiting_saves_nothing(
     }
   }
 
-  // No step is cheaper, so no way is.
-  prove every way: Walk { cost_of(after, way.words) >= cost_of(before, way.words) }
+  // No step is cheaper, so no walk is.
+  prove every walk: Walk { cost_of(after, walk.words) >= cost_of(before, walk.words) }
 }
 
 // A step from `from` to `to` lowers what's left to pay by no more than its price, even though the
@@ -39,23 +39,23 @@ pub proof fn own_step_saves_its_price(
   spec left = least - before.price(from, to)
   claim costs_at_least(word_list, after, to, goal, left)
 
-  prove every way: Walk {
-    if joins(word_list, way.words, to, goal) { cost_of(before, way.words) >= left }
+  prove every walk: Walk {
+    if joins(word_list, walk.words, to, goal) { cost_of(before, walk.words) >= left }
   } by {
-    longer = Walk { words: [from] + way.words }
-    prove longer.words[1..] == way.words
+    longer = Walk { words: [from] + walk.words }
+    prove longer.words[1..] == walk.words
     prove joins(word_list, longer.words, from, goal)
     prove cost_of(before, longer.words) >= least
   }
 
   prove costs_at_least(word_list, before, to, goal, left)
   prove costs_at_least(word_list, before, from, goal, left)
-  prove every way: Walk {
-    if way.words.size >= 1 and joins(word_list, way.words, way.words[0], goal) {
-      cost_of(after, way.words) >= min(left, cost_of(before, way.words))
+  prove every walk: Walk {
+    if walk.words.size >= 1 and joins(word_list, walk.words, walk.words[0], goal) {
+      cost_of(after, walk.words) >= min(left, cost_of(before, walk.words))
     }
   } by {
-    reusing_a_road_saves_nothing(word_list, before, after, from, to, goal, left, way)
+    reusing_a_road_saves_nothing(word_list, before, after, from, to, goal, left, walk)
   }
 }
 
@@ -65,7 +65,7 @@ pub spec fn differ_only_between(before: Prices, after: Prices, from: Str, to: St
   }
 }
 
-// A way that avoids the road costs what it did. One that uses it goes on from one of its ends.
+// A walk that avoids the road costs what it did. One that uses it goes on from one of its ends.
 proof fn reusing_a_road_saves_nothing(
   word_list: WordList,
   before: Prices,
@@ -74,20 +74,20 @@ proof fn reusing_a_road_saves_nothing(
   to: Str,
   goal: Str,
   left: Int,
-  way: Walk,
+  walk: Walk,
 ) {
   require differ_only_between(before, after, from, to)
   require costs_at_least(word_list, before, from, goal, left)
   require costs_at_least(word_list, before, to, goal, left)
-  require way.words.size >= 1, joins(word_list, way.words, way.words[0], goal)
-  claim cost_of(after, way.words) >= min(left, cost_of(before, way.words))
-  decreases way.words.size
+  require walk.words.size >= 1, joins(word_list, walk.words, walk.words[0], goal)
+  claim cost_of(after, walk.words) >= min(left, cost_of(before, walk.words))
+  decreases walk.words.size
 
-  if way.words.size >= 2 {
-    rest = Walk { words: way.words[1..] }
-    prove joins(word_list, rest.words, way.words[1], goal)
+  if walk.words.size >= 2 {
+    rest = Walk { words: walk.words[1..] }
+    prove joins(word_list, rest.words, walk.words[1], goal)
     reusing_a_road_saves_nothing(word_list, before, after, from, to, goal, left, rest)
-    prove if way.words[1] == from or way.words[1] == to { cost_of(before, rest.words) >= left }
+    prove if walk.words[1] == from or walk.words[1] == to { cost_of(before, rest.words) >= left }
   }
 }
 

@@ -148,14 +148,14 @@ pub fn WordList.neighbors(self, word: Str) -> List<Text> {
     if changes_one_letter(word, other) { result.has(other) }
   }
 
-  ways = @steps.successors(@number(word))
+  nexts = @steps.successors(@number(word))
 
   // The graph has just the steps from this word.
-  prove links.are_ways_from(word, ways, @spellings)
+  prove links.are_neighbors_of(word, nexts, @spellings)
 
   // Sorting loses none of them.
-  prove every to in ways { ways.sorted().has(to) }
-  ways.sorted().map(number => @spellings[number])
+  prove every to in nexts { nexts.sorted().has(to) }
+  nexts.sorted().map(number => @spellings[number])
 }
 
 // Chooses a word that has a step, on an island of at least `size` words, or if there's none, on the

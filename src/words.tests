@@ -59,12 +59,12 @@ test "a step changes one letter as a reader sees it, with all of its marks" (dra
   for from in drawn {
     is_listed = from.size >= 2
     expect list.has(spell(from)) == is_listed
-    ways = if is_listed { list.neighbors(spell(from)) } else { [] }
+    neighbors = if is_listed { list.neighbors(spell(from)) } else { [] }
     for to in drawn {
       is_step =
         from.size == to.size and List.filled_by(to.size, i => Int(from[i] != to[i])).sum() == 1
       expect is_one_letter_apart(spell(from), spell(to)) == is_step
-      expect ways.has(spell(to)) == (is_step and is_listed)
+      expect neighbors.has(spell(to)) == (is_step and is_listed)
     }
   }
 }

@@ -40,9 +40,9 @@ fn nonsense() -> WordList {
 fn events_for(game: Game, name: Text, act: Act) -> List<Event> {
   all = game.setup.word_list.spellings
   trip = game.race()?.players.first_where(player => player.name == name)?.trip
-  ways = game.setup.word_list.neighbors(trip?.at else all[0])
+  neighbors = game.setup.word_list.neighbors(trip?.at else all[0])
   events: List<Event> = match act {
-    :wander(way) => [:types(name, :step(ways[Int(way) % ways.size]))]
+    :wander(pick) => [:types(name, :step(neighbors[Int(pick) % neighbors.size]))]
     :finish => (trip?.cheapest.words else all[..2])[1..].map(word => :types(name, :step(word)))
     :look => [:types(name, :look(none))]
     :look_at(word) => [:types(name, :look(all[Int(word) % all.size]))]

@@ -52,7 +52,7 @@ fn allowed_words(before: Game, event: Event, race: Race, reader: Text) -> Allowe
 
   match (command, seat) {
     (:look(some(word)), _) => :any_of(known + [word])
-    (:hint, some(own)) => :exactly([race.best_way(own).words[1]])
+    (:hint, some(own)) => :exactly([race.best_route(own).words[1]])
     (:pass, some(own)) => :any_of(known + before.players()[own].trip.cheapest.words)
     (:log(some(whose)), _) => :exactly(words_in_log(race, whose, reader))
     (:log(none), some(_)) => :exactly(words_in_log(race, reader, reader))
