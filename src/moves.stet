@@ -83,13 +83,13 @@ pub fn Race.move(edit self, seat: Seat, to: Text, edit rng: Rng) -> Move fails B
     trip.cheapest.cost - @players[seat].trip.spent,
   )
   @players[seat].arrive()
-  finished = copy @players[seat].trip
-  if @players[seat].arrivals < @limits.journeys {
-    prove places_of(@players) == before.places_after(seat, to)
-    @players[seat].trip = deal(@district, @roads, places_of(@players), seat, edit rng)
+  if @players[seat].arrivals >= @limits.journeys {
+    return Move { from: at, to, passage, finished: @players[seat].trip }
   }
 
-  Move { from: at, to, passage, finished }
+  prove places_of(@players) == before.places_after(seat, to)
+  fresh = deal(@district, @roads, places_of(@players), seat, edit rng)
+  Move { from: at, to, passage, finished: replace(edit @players[seat].trip, fresh) }
 }
 
 // Takes the player in `seat` to the next word. They build the road, or pay its toll if that's due.
