@@ -83,6 +83,9 @@ pub fn Race.move(edit self, seat: Seat, to: Text, edit rng: Rng) -> Move fails B
     trip.cheapest.cost - @players[seat].trip.spent,
   )
   @players[seat].arrive()
+
+  // The new entry isn't a pass. Without this step, the Race's claim on logs takes a long search.
+  prove @players[seat].log.value.count(entry => entry.is_passed) == 2 - @players[seat].passes_left
   if @players[seat].arrivals >= @limits.journeys {
     return Move { from: at, to, passage, finished: @players[seat].trip }
   }

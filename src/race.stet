@@ -154,8 +154,7 @@ pub fn Race.new(word_list: Frozen<WordList>, names: [Text], limits: Limits, edit
   Race { district, players, roads: network, limits }
 }
 
-// The player in `seat` has a fresh trip, on a word that's empty in `places` if the district has
-// one.
+// The player in `seat` has a fresh trip. It begins on an empty word, if the district has one.
 spec fn Race.has_fresh_trip(self, seat: Seat, places: [Place]) -> Bool {
   require seat < @players.size
 
@@ -242,7 +241,6 @@ pub fn Race.pass(edit self, seat: Seat, edit rng: Rng) -> Trip? {
   }
 
   claim if result is not none { @players[seat].has_logged(was, was.trip, is_passed: true) }
-
   claim if result is not none { @has_fresh_trip(seat, places_of(old @players)) }
 
   // The deal is a finisher's, so no destination has any bearing on it, not even the one given up.
