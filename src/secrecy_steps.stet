@@ -61,6 +61,9 @@ fn try_in_both(
   y = attempt(b, seat, word, rng_b)
   prove identical(x.outcome, y.outcome)
   prove identical(x.race.roads, y.race.roads)
+
+  // The logs are the slow part of the next step.
+  prove logs_look_alike(x.race.players[seat].log.value, y.race.players[seat].log.value)
   prove if identical(rng_a, rng_b) {
     players_look_alike(x.race.players[seat], y.race.players[seat], viewer)
   }
